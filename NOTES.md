@@ -1,0 +1,14 @@
+# Notes
+
+## Open questions about the spec
+- **Does a wanted edge that's listed twice need two host edges?** Taken as no. It's one connection, both listings get a link, and the links may be the same host edge.
+- **What would serve a wanted edge from a node to itself?** It has no "two chains", so it's refused as invalid input.
+- **Can a host edge be unusable?** The spec only has the user supply unusable nodes. A broken edge is left out of the host graph.
+
+## Rules that must always hold
+1. Every node of my design gets a chain, and each chain is in one connected piece.
+2. No host node is in two chains, and no chain has a node that I said was unusable.
+3. Every edge that I wanted is served by an edge that the host really has, between the right two chains.
+4. The checker accepts every embedding that keeps rules 1 to 3, and nothing else, whoever made it.
+5. I'm told "impossible" only when no embedding exists. A search that gives up says just that.
+6. The same graphs and the same random numbers give me the same answer, and the search always ends.
