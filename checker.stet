@@ -1,0 +1,195 @@
+// Checks any embedding, whoever made it, in time linear in the sizes of the graphs and the chains.
+
+import ./problem { Problem }
+import ./rules {
+  Embedding, are_disjoint, are_usable, are_valid_chains, is_connected, is_cut_off, is_valid,
+}
+
+// A `chain` is numbered by its wanted node, a `node` is one of the host's, and an `edge` is a
+// position in the list of wanted edges.
+pub type Flaw =
+  | wrong_chain_count(expected: Int, given: Int)
+  | node_not_in_host(chain: Int, node: Int)
+  | unusable_node(chain: Int, node: Int)
+  | repeated_node(chain: Int, node: Int)
+  | shared_node(first_chain: Int, second_chain: Int, node: Int)
+  | empty_chain(chain: Int)
+  | disconnected_chain(chain: Int)
+  | wrong_link_count(expected: Int, given: Int)
+  | link_misses_chains(edge: Int)
+  | link_not_in_host(edge: Int)
+
+Flaw is Shown {
+  fn text(self) -> Text {
+    match self {
+      :wrong_chain_count(expected, given) => "the number of chains is {given}, and not {expected}"
+      :node_not_in_host(chain, node) => "chain {chain} has node {node}, which isn't in the host"
+      :unusable_node(chain, node) => "chain {chain} has node {node}, which is unusable"
+      :repeated_node(chain, node) => "chain {chain} has node {node} twice"
+      :shared_node(first, second, node) => "chains {first} and {second} share node {node}"
+      :empty_chain(chain) => "chain {chain} is empty"
+      :disconnected_chain(chain) => "chain {chain} isn't connected"
+      :wrong_link_count(expected, given) => "the number of links is {given}, and not {expected}"
+      :link_misses_chains(edge) => "the link for wanted edge {edge} doesn't join its two chains"
+      :link_not_in_host(edge) => "the link for wanted edge {edge} isn't an edge of the host"
+    }
+  }
+}
+
+pub fn check(problem: Problem, embedding: Embedding) fails Flaw {
+  claim succeeds == is_valid(problem, embedding)
+
+  owners = check_chains(problem, embedding.chains)
+  if embedding.links.size != problem.wanted.edges.size {
+    fail :wrong_link_count(problem.wanted.edges.size, embedding.links.size)
+  }
+
+  for edge, (u, v) in problem.wanted.edges {
+    invariant every i, done in problem.wanted.edges[..edge] {
+      rules.serves(
+        problem.host,
+        embedding.links[i],
+        embedding.chains[done.0],
+        embedding.chains[done.1],
+      )
+    }
+
+    (a, b) = embedding.links[edge]
+    joins_chains =
+      (owners.get(a) == u and owners.get(b) == v) or (owners.get(a) == v and owners.get(b) == u)
+    if not joins_chains { fail :link_misses_chains(edge) }
+    if not problem.host_neighbors[a].has(b) { fail :link_not_in_host(edge) }
+  }
+}
+
+// Returns the chain that each used host node is in.
+fn check_chains(problem: Problem, chains: [List<Int>]) -> Map<Int, Int> fails Flaw {
+  claim succeeds == are_valid_chains(problem, chains)
+  claim if succeeds { are_owners(result, chains) }
+
+  if chains.size != problem.wanted.node_count {
+    fail :wrong_chain_count(problem.wanted.node_count, chains.size)
+  }
+
+  check_nodes(problem, chains)
+  owners = owners_of(chains)
+  for chain, nodes in chains {
+    invariant every done in chains[..chain] { done.size > 0 and is_connected(problem.host, done) }
+
+    if nodes.is_empty() { fail :empty_chain(chain) }
+    if not is_one_piece(problem, nodes) { fail :disconnected_chain(chain) }
+  }
+
+  owners
+}
+
+fn check_nodes(problem: Problem, chains: [List<Int>]) fails Flaw {
+  claim succeeds == are_usable(problem, chains)
+
+  for chain, nodes in chains {
+    if nodes.first_where(node => not problem.is_usable(node)) is some(node) {
+      if problem.host.has_node(node) { fail :unusable_node(chain, node) }
+      fail :node_not_in_host(chain, node)
+    }
+  }
+}
+
+fn owners_of(chains: [List<Int>]) -> Map<Int, Int> fails Flaw {
+  claim succeeds == are_disjoint(chains)
+  claim if succeeds { are_owners(result, chains) }
+
+  var owners = Map<Int, Int>()
+  for chain, nodes in chains {
+    invariant are_owners(owners, chains[..chain]) and are_disjoint(chains[..chain])
+
+    for at, node in nodes {
+      invariant every other, owner in owners {
+        if owner == chain {
+          nodes[..at].has(other)
+        } else {
+          0 <= owner < chain and chains[owner].has(other)
+        }
+      }
+
+      invariant every u in 0..chain {
+        every other in chains[u] { owners.get(other) == u }
+      }
+
+      invariant every other in nodes[..at] { owners.get(other) == chain }
+      invariant nodes[..at].all_distinct(other => other)
+
+      if owners.get(node) is some(owner) {
+        if owner == chain { fail :repeated_node(chain, node) }
+        fail :shared_node(owner, chain, node)
+      }
+
+      owners[node] = chain
+    }
+  }
+
+  owners
+}
+
+spec fn are_owners(owners: Map<Int, Int>, chains: [List<Int>]) -> Bool {
+  (every node, owner in owners { 0 <= owner < chains.size and chains[owner].has(node) })
+    and every chain, nodes in chains {
+      every node in nodes { owners.get(node) == chain }
+    }
+}
+
+// Walks outward from the chain's first node, and sees whether that reaches all the others.
+fn is_one_piece(problem: Problem, chain: [Int]) -> Bool {
+  proved require chain.size > 0 and every node in chain { problem.is_usable(node) }
+  claim result == is_connected(problem.host, chain)
+
+  var unreached = Set.of(chain), reached: List<Int> = [chain[0]], done = 0
+  _ = unreached.swap_remove(chain[0])
+  while done < reached.size {
+    invariant 0 <= done <= reached.size
+    invariant is_walk(problem, chain, reached, unreached)
+    invariant every a in reached[..done] {
+      every b in problem.host_neighbors[a] { not unreached.has(b) }
+    }
+
+    decreases unreached.size + reached.size - done
+
+    reach(problem.host_neighbors[reached[done]], edit reached, edit unreached)
+    done += 1
+  }
+
+  prove is_cut_off(problem.host, chain, reached)
+  unreached.is_empty()
+}
+
+// Moves those of the nodes that are still unreached to the end of `reached`.
+fn reach(nodes: Set<Int>, edit reached: List<Int>, edit unreached: Set<Int>) {
+  claim (old reached).is_prefix_of(reached)
+  claim reached.size + unreached.size == old reached.size + old unreached.size
+  claim every node: Int {
+    unreached.has(node) == ((old unreached).has(node) and not nodes.has(node))
+  }
+
+  claim every node: Int {
+    reached.has(node)
+      == ((old reached).has(node) or ((old unreached).has(node) and nodes.has(node)))
+  }
+
+  for node in nodes {
+    if unreached.swap_remove(node) { reached.push(node) }
+  }
+}
+
+// Whether `reached` and `unreached` divide the chain, and no cut separates a node that has been
+// reached from the first one.
+spec fn is_walk(problem: Problem, chain: [Int], reached: [Int], unreached: Set<Int>) -> Bool {
+  chain.size > 0
+    and reached.has(chain[0])
+    and (every node in reached { chain.has(node) and not unreached.has(node) })
+    and (every node in unreached { chain.has(node) })
+    and (every node in chain { reached.has(node) or unreached.has(node) })
+    and every part: List<Int> {
+      if is_cut_off(problem.host, chain, part) {
+        every node in reached { part.has(node) == part.has(chain[0]) }
+      }
+    }
+}

@@ -1,0 +1,69 @@
+// What an embedding is, and what makes one valid. The checker and the counts are both proved
+// against these definitions, which use only what the caller supplied.
+
+import ./problem { Graph, Problem }
+
+pub data Embedding {
+  // For each wanted node, the host nodes that stand for it.
+  chains: List<List<Int>>,
+  // For each wanted edge, in the order that they were listed, the host edge that serves it.
+  links: List<(Int, Int)>,
+}
+
+pub spec fn is_valid(problem: Problem, embedding: Embedding) -> Bool {
+  are_valid_chains(problem, embedding.chains)
+    and embedding.links.size == problem.wanted.edges.size
+    and every i, edge in problem.wanted.edges {
+      serves(problem.host, embedding.links[i], embedding.chains[edge.0], embedding.chains[edge.1])
+    }
+}
+
+pub spec fn are_valid_chains(problem: Problem, chains: [List<Int>]) -> Bool {
+  chains.size == problem.wanted.node_count
+    and are_usable(problem, chains)
+    and are_disjoint(chains)
+    and every chain in chains { chain.size > 0 and is_connected(problem.host, chain) }
+}
+
+pub spec fn are_usable(problem: Problem, chains: [List<Int>]) -> Bool {
+  every chain in chains {
+    every node in chain {
+      0 <= node < problem.host.node_count and not problem.unusable.has(node)
+    }
+  }
+}
+
+// No host node is listed twice, whether in two chains or in one.
+pub spec fn are_disjoint(chains: [List<Int>]) -> Bool {
+  every u, first in chains {
+    every v, second in chains {
+      every i, a in first {
+        every j, b in second { a != b or (u == v and i == j) }
+      }
+    }
+  }
+}
+
+// However a connected chain is divided in two, some host edge joins the parts.
+pub spec fn is_connected(host: Graph, chain: [Int]) -> Bool {
+  every part: List<Int> {
+    if is_cut_off(host, chain, part) {
+      (every node in chain { part.has(node) }) or (every node in chain { not part.has(node) })
+    }
+  }
+}
+
+// Whether no host edge leads from the chain's nodes in `part` to its other nodes.
+pub spec fn is_cut_off(host: Graph, chain: [Int], part: [Int]) -> Bool {
+  every a in chain {
+    every b in chain {
+      if host.joins(a, b) { part.has(a) == part.has(b) }
+    }
+  }
+}
+
+// Whether the link is a host edge with one end in each of the two chains.
+pub spec fn serves(host: Graph, link: (Int, Int), first: [Int], second: [Int]) -> Bool {
+  host.joins(link.0, link.1)
+    and ((first.has(link.0) and second.has(link.1)) or (first.has(link.1) and second.has(link.0)))
+}

@@ -1,0 +1,57 @@
+// A slow, plain reading of the spec, which calls none of the package's code.
+
+import embedding { Embedding, Graph }
+
+pub fn joins(graph: Graph, a: Int, b: Int) -> Bool {
+  graph.edges.has((a, b)) or graph.edges.has((b, a))
+}
+
+pub fn is_valid(wanted: Graph, host: Graph, unusable: [Int], embedding: Embedding) -> Bool {
+  Embedding { chains, links } = embedding
+  if not chains_fit(wanted, host, unusable, chains) or links.size != wanted.edges.size {
+    return false
+  }
+
+  for i, (u, v) in wanted.edges {
+    (a, b) = links[i]
+    if not joins(host, a, b) { return false }
+    if not (chains[u].has(a) and chains[v].has(b) or chains[u].has(b) and chains[v].has(a)) {
+      return false
+    }
+  }
+
+  true
+}
+
+// Whether the chains are an embedding, for some choice of links.
+pub fn chains_fit(wanted: Graph, host: Graph, unusable: [Int], chains: [List<Int>]) -> Bool {
+  used = chains.flat_map(chain => chain)
+  chains.size == wanted.node_count
+    and used.all(node => 0 <= node < host.node_count and not unusable.has(node))
+    and Set.of(used).size == used.size
+    and chains.all(chain => is_connected(host, chain))
+    and wanted.edges.all(((u, v)) => chains[u].any(a => chains[v].any(b => joins(host, a, b))))
+}
+
+fn is_connected(host: Graph, chain: [Int]) -> Bool {
+  var reached: List<Int> = [chain.first() else return false]
+  for _ in chain {
+    reached = chain.filter(a => reached.any(b => a == b or joins(host, a, b)))
+  }
+
+  reached.size == chain.size
+}
+
+// Every way to give each host node to one chain or to none.
+pub fn all_chains(chain_count: Size, host_size: Size) -> List<List<List<Int>>> {
+  List.filled_by((chain_count + 1).pow(host_size), code => {
+    var chains = List.filled(chain_count, List<Int>()), digits = code
+    for node in 0..host_size {
+      owner = digits % (chain_count + 1)
+      if owner < chain_count { chains[owner].push(node) }
+      digits /= chain_count + 1
+    }
+
+    chains
+  })
+}
