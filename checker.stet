@@ -1,8 +1,9 @@
 // Checks any embedding, whoever made it, in time linear in the sizes of the graphs and the chains.
 
-import ./problem { Problem }
+import ./problem { Graph, Problem }
 import ./rules {
-  Embedding, are_disjoint, are_usable, are_valid_chains, is_connected, is_cut_off, is_valid,
+  Embedding, are_disjoint, are_usable, are_valid_chains, is_connected, is_cut_off, is_valid, serves,
+  touch,
 }
 
 // A `chain` is numbered by its wanted node, a `node` is one of the host's, and an `edge` is a
@@ -18,6 +19,7 @@ pub type Flaw =
   | wrong_link_count(expected: Int, given: Int)
   | link_misses_chains(edge: Int)
   | link_not_in_host(edge: Int)
+  | chains_do_not_touch(edge: Int)
 
 Flaw is Shown {
   fn text(self) -> Text {
@@ -32,6 +34,7 @@ Flaw is Shown {
       :wrong_link_count(expected, given) => "the number of links is {given}, and not {expected}"
       :link_misses_chains(edge) => "the link for wanted edge {edge} doesn't join its two chains"
       :link_not_in_host(edge) => "the link for wanted edge {edge} isn't an edge of the host"
+      :chains_do_not_touch(edge) => "no host edge joins the two chains of wanted edge {edge}"
     }
   }
 }
@@ -46,12 +49,7 @@ pub fn check(problem: Problem, embedding: Embedding) fails Flaw {
 
   for edge, (u, v) in problem.wanted.edges {
     invariant every i, done in problem.wanted.edges[..edge] {
-      rules.serves(
-        problem.host,
-        embedding.links[i],
-        embedding.chains[done.0],
-        embedding.chains[done.1],
-      )
+      serves(problem.host, embedding.links[i], embedding.chains[done.0], embedding.chains[done.1])
     }
 
     (a, b) = embedding.links[edge]
@@ -60,6 +58,57 @@ pub fn check(problem: Problem, embedding: Embedding) fails Flaw {
     if not joins_chains { fail :link_misses_chains(edge) }
     if not problem.host_neighbors[a].has(b) { fail :link_not_in_host(edge) }
   }
+}
+
+pub fn link_chains(problem: Problem, chains: [List<Int>]) -> Embedding fails Flaw {
+  claim succeeds
+    == (are_valid_chains(problem, chains) and every edge in problem.wanted.edges {
+      touch(problem.host, chains[edge.0], chains[edge.1])
+    })
+
+  claim if succeeds {
+    result.chains == chains
+      and is_valid(problem, result)
+      and rules.has_links_in_order(problem, result)
+  }
+
+  contacts = contacts_of(problem.host, check_chains(problem, chains))
+  var links = List<(Int, Int)>()
+  for edge, ends in problem.wanted.edges {
+    invariant links.size == edge
+    invariant every i, done in problem.wanted.edges[..edge] {
+      problem.host.joins(links[i].0, links[i].1)
+        and chains[done.0].has(links[i].0)
+        and chains[done.1].has(links[i].1)
+    }
+
+    links.push(contacts.get(ends) else fail :chains_do_not_touch(edge))
+  }
+
+  Embedding { chains, links }
+}
+
+// For each ordered pair of chains that touch, a host edge from the first to the second.
+fn contacts_of(host: Graph, owners: Map<Int, Int>) -> Map<(Int, Int), (Int, Int)> {
+  claim every pair, link in result {
+    host.joins(link.0, link.1) and owners.get(link.0) == pair.0 and owners.get(link.1) == pair.1
+  }
+
+  claim every edge in host.edges {
+    if owners.get(edge.0) is some(u) and owners.get(edge.1) is some(v) {
+      result.has((u, v)) and result.has((v, u))
+    }
+  }
+
+  var contacts = Map<(Int, Int), (Int, Int)>()
+  for (a, b) in host.edges {
+    if owners.get(a) is some(u) and owners.get(b) is some(v) {
+      contacts[(u, v)] = (a, b)
+      contacts[(v, u)] = (b, a)
+    }
+  }
+
+  contacts
 }
 
 // Returns the chain that each used host node is in.

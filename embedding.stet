@@ -19,3 +19,20 @@ pub fn check(problem: Problem, embedding: Embedding) fails Flaw {
 
   checker.check(problem, embedding)
 }
+
+// Checks chains that came without links, as another program's may, and finds a link for each wanted
+// edge. The link for the edge (u, v) starts in u's chain.
+pub fn link_chains(problem: Problem, chains: [List<Int>]) -> Embedding fails Flaw {
+  claim succeeds
+    == (rules.are_valid_chains(problem, chains) and every edge in problem.wanted.edges {
+      rules.touch(problem.host, chains[edge.0], chains[edge.1])
+    })
+
+  claim if succeeds {
+    result.chains == chains
+      and rules.is_valid(problem, result)
+      and rules.has_links_in_order(problem, result)
+  }
+
+  checker.link_chains(problem, chains)
+}

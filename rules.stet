@@ -67,3 +67,19 @@ pub spec fn serves(host: Graph, link: (Int, Int), first: [Int], second: [Int]) -
   host.joins(link.0, link.1)
     and ((first.has(link.0) and second.has(link.1)) or (first.has(link.1) and second.has(link.0)))
 }
+
+pub spec fn touch(host: Graph, first: [Int], second: [Int]) -> Bool {
+  any a in first {
+    any b in second { host.joins(a, b) }
+  }
+}
+
+// Whether the link for each wanted edge (u, v) starts in u's chain and ends in v's.
+pub spec fn has_links_in_order(problem: Problem, embedding: Embedding) -> Bool {
+  embedding.chains.size == problem.wanted.node_count
+    and embedding.links.size == problem.wanted.edges.size
+    and every i, edge in problem.wanted.edges {
+      embedding.chains[edge.0].has(embedding.links[i].0)
+        and embedding.chains[edge.1].has(embedding.links[i].1)
+    }
+}

@@ -1,4 +1,4 @@
-import embedding { Embedding, Problem, check }
+import embedding { Embedding, Graph, Problem, check, link_chains }
 import ./model
 import ./shapes { grid, path, ring }
 
@@ -47,6 +47,25 @@ test "the checker agrees with the model on every embedding of an edge in a ring 
       } else {
         expect check(problem, embedding) fails _
       }
+    }
+  }
+}
+
+test "chains without links get one for each listing of an edge, in that edge's direction" {
+  wanted = Graph { node_count: 3, edges: [(0, 1), (2, 1), (1, 0)] }
+  problem = Problem.new(wanted, path(4))
+  expect link_chains(problem, [[0], [1, 2], [3]]).links == [(0, 1), (3, 2), (1, 0)]
+  expect link_chains(problem, [[0], [1], [3]]) fails :chains_do_not_touch(1)
+}
+
+test "linking agrees with the model on all chains for a triangle in a small grid" {
+  unusable: List<Int> = each([], [5])
+  problem = Problem.new(ring(3), grid(3, 2), unusable)
+  for chains in model.all_chains(3, 6) {
+    if model.chains_fit(ring(3), grid(3, 2), unusable, chains) {
+      expect model.is_valid(ring(3), grid(3, 2), unusable, link_chains(problem, chains))
+    } else {
+      expect link_chains(problem, chains) fails _
     }
   }
 }
