@@ -3,6 +3,7 @@
 pub module
 
 import ./checker
+import ./counting
 import ./problem as problems
 import ./rules
 
@@ -11,6 +12,8 @@ pub type Problem = problems.Problem
 pub type InvalidInput = problems.InvalidInput
 pub type Embedding = rules.Embedding
 pub type Flaw = checker.Flaw
+pub type Shortage = counting.Shortage
+pub type Resource = counting.Resource
 
 // Checks any embedding, and fails with the first flaw that it finds. A link's ends may be in either
 // order.
@@ -35,4 +38,15 @@ pub fn link_chains(problem: Problem, chains: [List<Int>]) -> Embedding fails Fla
   }
 
   checker.link_chains(problem, chains)
+}
+
+// Tries to rule out every embedding by counting, without a search. A result of none doesn't mean
+// that an embedding exists.
+pub fn find_shortage(problem: Problem) -> Shortage? {
+  claim if result is some(shortage) {
+    shortage.needed > shortage.available
+      and every embedding: Embedding { not rules.is_valid(problem, embedding) }
+  }
+
+  counting.find_shortage(problem)
 }

@@ -1,6 +1,7 @@
 // A slow, plain reading of the spec, which calls none of the package's code.
 
 import embedding { Embedding, Graph }
+import random
 
 pub fn joins(graph: Graph, a: Int, b: Int) -> Bool {
   graph.edges.has((a, b)) or graph.edges.has((b, a))
@@ -54,4 +55,39 @@ pub fn all_chains(chain_count: Size, host_size: Size) -> List<List<List<Int>>> {
 
     chains
   })
+}
+
+pub fn has_embedding(wanted: Graph, host: Graph, unusable: [Int]) -> Bool {
+  all_chains(wanted.node_count, host.node_count)
+    .any(chains => chains_fit(wanted, host, unusable, chains))
+}
+
+// A problem that's small enough to solve by trying everything.
+pub data SmallProblem { wanted: Graph, host: Graph, unusable: List<Int> }
+
+// It may have repeated edges, loops in the host, separate pieces, or no nodes at all.
+pub fn small_problem(edit rng: random.Rng) -> SmallProblem {
+  wanted = small_graph(rng.below(5), edit rng)
+  host = small_graph(
+    rng.between(wanted.node_count, 6) - rng.below(min(wanted.node_count, 1) + 1),
+    edit rng,
+  )
+  var unusable = List<Int>()
+  for node in 0..host.node_count {
+    if rng.chance(0.1) { unusable.push(node) }
+  }
+
+  SmallProblem {
+    wanted: Graph { ..wanted, edges: wanted.edges.filter(((a, b)) => a != b) },
+    host,
+    unusable,
+  }
+}
+
+fn small_graph(node_count: Size, edit rng: random.Rng) -> Graph {
+  edge_count = rng.below(node_count * node_count + 1)
+  Graph {
+    node_count,
+    edges: List.filled_by(edge_count, _ => (rng.below(node_count), rng.below(node_count))),
+  }
 }

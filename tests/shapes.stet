@@ -10,6 +10,20 @@ pub fn ring(size: Size) -> Graph {
   Graph { node_count: size, edges: List.filled_by(size, i => (i, (i + 1) % size)) }
 }
 
+// Node 0 is the center.
+pub fn star(leaves: Size) -> Graph {
+  Graph { node_count: leaves + 1, edges: List.filled_by(leaves, i => (0, i + 1)) }
+}
+
+pub fn complete(size: Size) -> Graph {
+  var edges = List<(Int, Int)>()
+  for a in 0..size {
+    for b in 0..a { edges.push((b, a)) }
+  }
+
+  Graph { node_count: size, edges }
+}
+
 // The nodes are numbered row by row.
 pub fn grid(width: Size, height: Size) -> Graph {
   var edges = List<(Int, Int)>()

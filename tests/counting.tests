@@ -1,0 +1,48 @@
+import embedding { Graph, Problem, Resource, find_shortage }
+import random
+import ./model
+import ./shapes { complete, grid, path, ring, star }
+
+fn shortage(take wanted: Graph, take host: Graph, unusable: [Int] = []) -> (Resource, Int, Int)? {
+  found = try find_shortage(Problem.new(wanted, host, unusable))
+  (found.resource, found.needed, found.available)
+}
+
+test "each wanted node needs a usable host node" {
+  expect shortage(path(5), path(4)) == (Resource.nodes, 5, 4)
+  expect shortage(path(4), path(4), [3, 3]) == (Resource.nodes, 4, 3)
+  expect shortage(path(1), path(0)) == (Resource.nodes, 1, 0)
+}
+
+test "a node with more neighbors than any host node needs a longer chain" {
+  // Nine neighbors take four nodes of a grid, which have ten edges to spare.
+  expect shortage(complete(10), grid(6, 6)) == (Resource.nodes, 40, 36)
+}
+
+test "each wanted edge needs a host edge, and so does each step along a chain" {
+  expect shortage(ring(4), path(4)) == (Resource.edges, 4, 3)
+  expect shortage(ring(3), ring(4), [0]) == (Resource.edges, 3, 2)
+
+  // Both have five edges, but the star's center needs two host nodes and the edge between them.
+  wanted = Graph { node_count: 5, edges: star(4).edges + [(1, 2)] }
+  host = Graph { node_count: 6, edges: [(0, 1), (0, 2), (0, 3), (3, 4), (3, 5)] }
+  expect shortage(wanted, host) == (Resource.edges, 6, 5)
+}
+
+test "no length of ring has room for a fork" {
+  expect shortage(star(3), ring(1000)) == (Resource.branches, 1, 0)
+}
+
+test "an exact fit is no shortage, however often its edges are listed" {
+  graph = each(path(0), path(1), ring(5), star(6), complete(6), grid(4, 3))
+  doubled = Graph { ..graph, edges: graph.edges + graph.edges.map(((a, b)) => (b, a)) }
+  expect shortage(doubled, graph) is none
+}
+
+test "where there's a shortage, trying everything finds no embedding" (seed: u64) {
+  var rng = random.new(seed)
+  small = model.small_problem(edit rng)
+  if shortage(small.wanted, small.host, small.unusable) is not none {
+    expect not model.has_embedding(small.wanted, small.host, small.unusable)
+  }
+}
