@@ -1,0 +1,46 @@
+// What it costs a chain to take a host node.
+//
+// Chains negotiate for nodes, as wires do in the PathFinder router. Sharing a node is cheap at
+// first and dearer in each round, and a node that keeps being shared gets dearer even while it's
+// free, so the chain that has another way to go takes it.
+
+import random
+import ./layout { Layout }
+
+// These were tuned on the problems in bench/. A slower rise gives shorter chains, but takes longer.
+const first_pressure = 0.3
+const pressure_growth = 1.05
+const max_pressure = 1000.0
+
+// Prices vary at random by up to this much, so that ties fall differently in each round.
+pub const max_noise = 0.1
+
+pub type Prices {
+  // For each host node, its overlaps in all the rounds so far.
+  history: List<F64>,
+  // How much each occupant adds to a node's price, as a share of what it costs when it's free.
+  pressure: F64,
+  salt: u64,
+}
+
+pub fn Prices.new(host_size: Size, edit rng: random.Rng) -> Prices {
+  Prices { history: List.filled(host_size, 0.0), pressure: first_pressure, salt: rng.next() }
+}
+
+pub fn Prices.at(self, layout: Layout, node: Int) -> F64 {
+  // The top bits of this product look random enough, and need no table.
+  hash = ((u64.wrap(node) ^ @salt) *% 0x9e37_79b9_7f4a_7c15) >> 48
+  noise = max_noise * F64(hash) / 65536.0
+  (1.0 + @history[node] + noise) * (1.0 + @pressure * F64(layout.occupants[node].size))
+}
+
+pub fn Prices.raise(edit self, layout: Layout, edit rng: random.Rng) {
+  for owner, chain in layout.chains {
+    for node in chain.nodes() {
+      if layout.occupants[node][0] != owner { @history[node] += 1.0 }
+    }
+  }
+
+  @pressure = min(@pressure * pressure_growth, max_pressure)
+  @salt = rng.next()
+}

@@ -1,0 +1,181 @@
+// Grows a chain along the cheapest paths to its neighbors' chains.
+
+import ./layout { Layout }
+import ./prices { Prices }
+
+// A root is chosen from at most this many neighbors, one for each bit of `reached_by`. Asking more
+// takes longer, and gives chains that are hardly any shorter.
+const max_guides = 8
+
+// What the current search knows of a host node. One from an earlier search counts as blank, so that
+// a search takes time only for the nodes that it reaches.
+type Visit {
+  search: Int = 0,
+  // These two are for finding a root.
+  reached_by: u8 = 0,
+  arrivals: u8 = 0,
+  // These two are for growing from it.
+  cost: F64 = 0.0,
+  previous: Int = 0,
+}
+
+type Step { cost: F64, node: Int, guide: u8 = 0 }
+
+fn is_cheaper(a: Step, b: Step) -> Bool { a.cost < b.cost }
+
+pub type Router {
+  // Each host node's neighbors.
+  host: [List<Int>],
+  visits: List<Visit>,
+  search: Int = 0,
+  frontier: Heap<Step>,
+  // For each wanted node, whether the chain that's growing has yet to reach it.
+  is_awaited: List<Bool>,
+}
+
+pub fn Router.new(host: [List<Int>], wanted_size: Size) -> Router {
+  Router {
+    host,
+    visits: List.filled(host.size, Visit {}),
+    frontier: Heap(),
+    is_awaited: List.filled(wanted_size, false),
+  }
+}
+
+// Gives the owner, which has no chain, one that's linked to each of the neighbors, which all do.
+// Returns false if that takes a path that costs more than the budget, and may leave part of a
+// chain.
+pub fn Router.grow(
+  edit self,
+  edit layout: Layout,
+  owner: Int,
+  neighbors: [Int],
+  prices: Prices,
+  budget: F64 = F64.infinity(),
+) -> Bool {
+  require not neighbors.is_empty()
+
+  root = @find_root(layout, neighbors.first_items(max_guides), prices, budget) else return false
+  for neighbor in neighbors { @is_awaited[neighbor] = true }
+  layout.add(owner, root, attached_to: none)
+  is_linked = @spread(edit layout, owner, root, neighbors.size, prices, budget)
+  for neighbor in neighbors { @is_awaited[neighbor] = false }
+  if not is_linked { return false }
+
+  layout.trim(owner, root)
+  for neighbor in neighbors { layout.even_out(owner, neighbor) }
+  true
+}
+
+// Searches outward from all the guides' chains at the same pace, and returns the first node that
+// they all arrive at.
+fn Router.find_root(edit self, layout: Layout, guides: [Int], prices: Prices, budget: F64) -> Int? {
+  @begin_search()
+  for guide, neighbor in guides {
+    for node in layout.chains[neighbor].nodes() {
+      @guide_onward(layout, Step { cost: 0.0, node, guide: u8(guide) }, prices, budget)
+    }
+  }
+
+  while @frontier.pop(is_cheaper) is some(step) {
+    @visits[step.node].arrivals += 1
+    if @visits[step.node].arrivals == guides.size { return step.node }
+    @guide_onward(layout, step, prices, budget)
+  }
+
+  none
+}
+
+// Nodes have prices and edges don't, so the first way that's found to a node is the cheapest.
+fn Router.guide_onward(edit self, layout: Layout, from: Step, prices: Prices, budget: F64) {
+  bit = u8(1) << from.guide
+  for node in @host[from.node] {
+    edit visit = @visits[node]
+    if visit.search != @search { visit = Visit { search: @search } }
+    if (visit.reached_by & bit) != 0 { continue }
+
+    visit.reached_by |= bit
+    cost = from.cost + prices.at(layout, node)
+    if cost <= budget {
+      @frontier.push(Step { cost, node, guide: from.guide }, is_cheaper)
+    }
+  }
+}
+
+// Extends the chain to the nearest neighbor that's awaited, again and again. It's all one search:
+// nodes that join the chain go back on the frontier at no cost, so later paths can branch off them.
+fn Router.spread(
+  edit self,
+  edit layout: Layout,
+  owner: Int,
+  root: Int,
+  awaited_count: Int,
+  prices: Prices,
+  budget: F64,
+) -> Bool {
+  @begin_search()
+  @start_from(root)
+  var left = awaited_count
+  while @frontier.pop(is_cheaper) is some(step) {
+    if step.cost > @visits[step.node].cost { continue }
+
+    while @awaited_next_to(layout, step.node) is some((neighbor, other_node)) {
+      @take_path(edit layout, owner, step.node)
+      layout.link(owner, step.node, neighbor, other_node)
+      @is_awaited[neighbor] = false
+      left -= 1
+    }
+
+    if left == 0 { return true }
+    if step.cost == @visits[step.node].cost { @step_onward(layout, step, prices, budget) }
+  }
+
+  false
+}
+
+fn Router.step_onward(edit self, layout: Layout, from: Step, prices: Prices, budget: F64) {
+  for node in @host[from.node] {
+    cost = from.cost + prices.at(layout, node)
+    edit visit = @visits[node]
+    if cost <= budget and (visit.search != @search or cost < visit.cost) {
+      visit = Visit { search: @search, cost, previous: from.node }
+      @frontier.push(Step { cost, node }, is_cheaper)
+    }
+  }
+}
+
+// Returns an awaited neighbor whose chain is next to the node, and the node of that chain that is.
+fn Router.awaited_next_to(self, layout: Layout, node: Int) -> (Int, Int)? {
+  for other_node in @host[node] {
+    for occupant in layout.occupants[other_node] {
+      if @is_awaited[occupant] { return (occupant, other_node) }
+    }
+  }
+
+  none
+}
+
+// Adds the cheapest path from the chain to `end`, which is empty if the chain has that node.
+fn Router.take_path(edit self, edit layout: Layout, owner: Int, end: Int) {
+  var path = List<Int>(), at = end
+  while @visits[at].cost > 0.0 {
+    path.push(at)
+    at = @visits[at].previous
+  }
+
+  for node in reverse path {
+    layout.add(owner, node, attached_to: at)
+    @start_from(node)
+    at = node
+  }
+}
+
+fn Router.start_from(edit self, node: Int) {
+  @visits[node] = Visit { search: @search }
+  @frontier.push(Step { cost: 0.0, node }, is_cheaper)
+}
+
+fn Router.begin_search(edit self) {
+  @search += 1
+  @frontier.clear()
+}
