@@ -1,0 +1,34 @@
+// Only the sizes matter for choosing homes.
+fn of_sizes(sizes: [Size]) -> List<List<Int>> { sizes.map(size => List.filled(size, 0)) }
+
+test "pieces come largest first, and a node with no edges is in none" {
+  graph: List<List<Int>> = [[1], [0], [], [5], [5], [3, 4]]
+  expect pieces_of(graph) == [[3, 5, 4], [0, 1]]
+}
+
+test "each wanted piece goes where the most room is left" {
+  var rng = random.new(1)
+  expect choose_homes(of_sizes([5, 4, 2]), of_sizes([8, 5]), at_random: false, edit rng)
+    == [0, 1, 0]
+  expect choose_homes(of_sizes([9]), of_sizes([8, 5]), at_random: false, edit rng) is none
+}
+
+test "choosing at random finds a packing that the most room misses" {
+  var rng = random.new(1), found = Set<List<Int>>()
+  wanted = of_sizes([3, 2, 2])
+  host = of_sizes([4, 3])
+  expect choose_homes(wanted, host, at_random: false, edit rng) is none
+  for _ in 0..20 {
+    if choose_homes(wanted, host, at_random: true, edit rng) is some(homes) { found.add(homes) }
+  }
+
+  expect found.keys() == [[1, 0, 0]]
+}
+
+test "a node with two placed neighbors goes before a node with one" (seed: u64) {
+  // A triangle of 0, 1 and 2, with a tail from 0 to 3 and on to 4.
+  graph: List<List<Int>> = [[1, 2, 3], [0, 2], [0, 1], [0, 4], [3]]
+  var rng = random.new(seed)
+  order = growing_order(graph, 1, edit rng)
+  expect order == [1, 0, 2, 3, 4] or order == [1, 2, 0, 3, 4]
+}
