@@ -2,10 +2,12 @@
 
 pub module
 
+import random
 import ./checker
 import ./counting
 import ./problem as problems
 import ./rules
+import ./search/search
 
 pub type Graph = problems.Graph
 pub type Problem = problems.Problem
@@ -14,6 +16,31 @@ pub type Embedding = rules.Embedding
 pub type Flaw = checker.Flaw
 pub type Shortage = counting.Shortage
 pub type Resource = counting.Resource
+pub type Effort = search.Effort
+
+pub type Outcome =
+  | found(Embedding)
+  // Counting shows that no embedding exists.
+  | impossible(Shortage)
+  // The search gave up. More effort or other random numbers may still find one.
+  | not_found
+
+// Looks for an embedding. The result depends only on the arguments. Each chain is in ascending
+// order, and the link for the wanted edge (u, v) starts in u's chain.
+pub fn find(problem: Problem, edit rng: random.Rng, effort: Effort = Effort {}) -> Outcome {
+  claim if result is :found(embedding) {
+    rules.is_valid(problem, embedding) and rules.has_links_in_order(problem, embedding)
+  }
+
+  claim if result is :impossible(_) {
+    every embedding: Embedding { not rules.is_valid(problem, embedding) }
+  }
+
+  if find_shortage(problem) is some(shortage) { return :impossible(shortage) }
+  chains = search.find_chains(problem, edit rng, effort) else return :not_found
+  embedding = link_chains(problem, chains) catch flaw { panic("the search made a mistake: {flaw}") }
+  :found(embedding)
+}
 
 // Checks any embedding, and fails with the first flaw that it finds. A link's ends may be in either
 // order.

@@ -34,3 +34,31 @@ pub fn grid(width: Size, height: Size) -> Graph {
 
   Graph { node_count: width * height, edges }
 }
+
+// The fabric of D-Wave's earlier machines: a square of cells, each with four vertical nodes that
+// meet four horizontal ones, and that continue into the next cell.
+pub fn chimera(side: Size) -> Graph {
+  var edges = List<(Int, Int)>()
+  for cell in 0..side * side {
+    for lane in 0..4 {
+      vertical = 8 * cell + lane
+      horizontal = vertical + 4
+      for other in 0..4 { edges.push((vertical, 8 * cell + 4 + other)) }
+      if cell / side < side - 1 { edges.push((vertical, vertical + 8 * side)) }
+      if cell % side < side - 1 { edges.push((horizontal, horizontal + 8)) }
+    }
+  }
+
+  Graph { node_count: 8 * side * side, edges }
+}
+
+// The graphs side by side, with no edges between them.
+pub fn apart(graphs: [Graph]) -> Graph {
+  var node_count = 0, edges = List<(Int, Int)>()
+  for graph in graphs {
+    for (a, b) in graph.edges { edges.push((node_count + a, node_count + b)) }
+    node_count += graph.node_count
+  }
+
+  Graph { node_count, edges }
+}

@@ -1,0 +1,159 @@
+// Looks for an embedding. Chains may overlap at first, and are torn out and grown again until they
+// don't. Nothing here is trusted: the checker has to accept the chains that it returns.
+
+import random
+import ../problem { Problem }
+import ./layout { Layout }
+import ./plan
+import ./prices { Prices }
+import ./router { Router }
+
+// How hard to try. In one round, each chain is torn out and grown again once.
+pub data Effort {
+  // How many times to start from nothing before giving up.
+  attempts: Size = 6,
+  // How many rounds an attempt gets, to be rid of its overlaps.
+  untangling_rounds: Size = 300,
+}
+
+// The problem, in the form that the search reads fastest.
+type Graphs {
+  wanted: List<List<Int>>,
+  host: List<List<Int>>,
+  wanted_pieces: List<List<Int>>,
+  host_pieces: List<List<Int>>,
+  usable: List<Int>,
+}
+
+fn Graphs.new(problem: Problem) -> Graphs {
+  wanted = problem.wanted_neighbors.map(neighbors => neighbors.keys())
+  host = problem.host_neighbors.map(neighbors => neighbors.keys())
+  wanted_pieces = plan.pieces_of(wanted)
+  host_pieces = plan.pieces_of(host)
+  usable = List.filled_by(host.size, node => node).filter(node => problem.is_usable(node))
+  Graphs { wanted, host, wanted_pieces, host_pieces, usable }
+}
+
+pub fn find_chains(problem: Problem, edit rng: random.Rng, effort: Effort) -> List<List<Int>>? {
+  graphs = Graphs.new(problem)
+  for number in 0..effort.attempts {
+    homes = plan.choose_homes(
+      graphs.wanted_pieces,
+      graphs.host_pieces,
+      at_random: number >= 2,
+      edit rng,
+    ) else continue
+    var attempt = Attempt.new(graphs, edit rng)
+    attempt.place(homes, from_far_ends: number % 2 == 1, edit rng)
+    if attempt.untangle(effort.untangling_rounds, edit rng)
+        and attempt.finished_chains() is some(chains) {
+      return chains
+    }
+  }
+
+  none
+}
+
+type Attempt {
+  graphs: read Graphs,
+  layout: Layout,
+  router: Router,
+  prices: Prices,
+  // The wanted nodes that have edges. The others take whatever host nodes are left at the end.
+  owners: List<Int>,
+}
+
+fn Attempt.new(graphs: Graphs, edit rng: random.Rng) -> Attempt {
+  Attempt {
+    graphs,
+    layout: Layout.new(graphs.wanted.size, graphs.host.size),
+    router: Router.new(graphs.host, graphs.wanted.size),
+    prices: Prices.new(graphs.host.size, edit rng),
+    owners: graphs.wanted_pieces.flat_map(piece => piece),
+  }
+}
+
+// Grows every chain for the first time. A long, thin design only fits a long, thin host if their
+// ends line up, so `from_far_ends` starts the largest wanted piece that way.
+fn Attempt.place(edit self, homes: [Int], from_far_ends: Bool, edit rng: random.Rng) {
+  for index, piece in @graphs.wanted_pieces {
+    home = @graphs.host_pieces[homes[index]]
+    (first, node) = if from_far_ends and index == 0 {
+      (piece[piece.size - 1], home[home.size - 1])
+    } else {
+      (piece[rng.below(piece.size)], starting_node(@layout, home, edit rng))
+    }
+
+    @layout.add(first, node, attached_to: none)
+    for owner in plan.growing_order(@graphs.wanted, first, edit rng)[1..] { @grow(owner, edit rng) }
+  }
+}
+
+// Returns a random node of the host piece, which is a free one if any is.
+fn starting_node(layout: Layout, home: [Int], edit rng: random.Rng) -> Int {
+  at = rng.below(home.size)
+  home[at..].first_where(node => layout.is_free(node))
+    else home[..at].first_where(node => layout.is_free(node))
+    else home[at]
+}
+
+// Returns whether the overlaps were gone within that many rounds.
+fn Attempt.untangle(edit self, rounds: Size, edit rng: random.Rng) -> Bool {
+  for _ in 0..rounds {
+    if @layout.overlaps == 0 { break }
+
+    @prices.raise(@layout, edit rng)
+    for owner in shuffled(@owners, edit rng) {
+      @layout.tear_out(owner)
+      @grow(owner, edit rng)
+      if @layout.overlaps == 0 { break }
+    }
+  }
+
+  @layout.overlaps == 0
+}
+
+// Grows a chain to the neighbors that have one, overlapping others if it has to.
+fn Attempt.grow(edit self, owner: Int, edit rng: random.Rng) {
+  var neighbors = @graphs.wanted[owner].filter(neighbor => @layout.chains[neighbor].size() > 0)
+  rng.shuffle(edit neighbors)
+  for neighbor in neighbors { @widen_if_cramped(neighbor, edit rng) }
+  if not @router.grow(edit @layout, owner, neighbors, @prices) {
+    panic("a wanted piece's chains are all in one host piece, so there's always a path")
+  }
+}
+
+// Adds a node to a chain that has fewer host nodes around it than it has neighbors. Without this,
+// those neighbors would stay piled on each other, as none of them gains by moving farther off.
+fn Attempt.widen_if_cramped(edit self, owner: Int, edit rng: random.Rng) {
+  chain = @layout.chains[owner]
+  var border = Map<Int, Int>()  // Each node around the chain, and a member that it's next to.
+  for member in chain.nodes() {
+    for node in @graphs.host[member] {
+      if not chain.has(node) { border[node] = member }
+    }
+
+    if border.size >= @graphs.wanted[owner].size { return }
+  }
+
+  node = border.keys().min_by(each_node => @prices.at(@layout, each_node) * (1.0 + rng.float()))
+    else return
+  @layout.add(owner, node, attached_to: border[node])
+}
+
+// Returns none if too few nodes are left for the wanted nodes that have no edges.
+fn Attempt.finished_chains(self) -> List<List<Int>>? {
+  var spare = @graphs.usable.filter(node => @layout.is_free(node)).reversed()
+  var chains = List<List<Int>>()
+  for chain in @layout.chains {
+    chains.push(if chain.size() > 0 { chain.nodes().sorted() } else { [try spare.pop()] })
+  }
+
+  chains
+}
+
+fn shuffled(items: [Int], edit rng: random.Rng) -> List<Int> {
+  var order = copy items
+  rng.shuffle(edit order)
+  order
+}

@@ -1,0 +1,84 @@
+import embedding { Effort, Embedding, Graph, Outcome, Problem, find }
+import random
+import ./model
+import ./shapes { apart, chimera, complete, grid, path, ring, star }
+
+fn outcome(
+  wanted: Graph,
+  host: Graph,
+  unusable: [Int] = [],
+  seed: u64 = 1,
+  effort: Effort = Effort {},
+) -> Outcome {
+  var rng = random.new(seed)
+  find(Problem.new(wanted, host, unusable), edit rng, effort)
+}
+
+// Expects an embedding to be found, and the model to accept it.
+fn embedded(
+  wanted: Graph,
+  host: Graph,
+  unusable: [Int] = [],
+  seed: u64 = 1,
+  effort: Effort = Effort {},
+) -> Embedding {
+  :found(embedding) = outcome(wanted, host, unusable, seed, effort) else panic("none was found")
+  expect model.is_valid(wanted, host, unusable, embedding)
+  embedding
+}
+
+test "a triangle goes around a broken node" (seed: u64) {
+  // The eight nodes around the center are the only cycle that's left.
+  found = embedded(ring(3), grid(3, 3), [4], seed)
+  expect found.chains.sum(chain => chain.size) == 8
+}
+
+test "a complete graph fits a sparse host with broken nodes" {
+  _ = embedded(complete(12), chimera(4), [3, 20, 41, 77, 100], seed: each(1, 2, 3))
+}
+
+test "a hub gets a chain that's long enough for all its leaves" {
+  _ = embedded(star(30), grid(16, 16), seed: each(1, 2, 3))
+}
+
+test "a long path fits a path of just its length" { _ = embedded(path(100), path(100)) }
+
+test "separate pieces and lone nodes fill a host that's in pieces" (seed: u64) {
+  wanted = apart([path(1), ring(3), path(2), path(1), ring(4)])
+  _ = embedded(wanted, apart([path(2), ring(4), path(1), ring(3), path(1)]), seed: seed)
+}
+
+test "a design moves to a smaller piece of the host if the largest has the wrong shape" {
+  _ = embedded(ring(3), apart([path(10), ring(4)]), effort: Effort {
+    attempts: 20,
+    untangling_rounds: 10,
+  })
+}
+
+test "an empty design fits any host" {
+  expect embedded(path(0), path(each(0, 3))) == Embedding { chains: [], links: [] }
+}
+
+test "giving up isn't reported as impossible, and a shortage is" {
+  // No grid has room for five nodes that all meet, but counting can't show that.
+  expect outcome(complete(5), grid(5, 5), effort: Effort { untangling_rounds: 20 }) is :not_found
+  expect outcome(path(2), path(2), effort: Effort { attempts: 0 }) is :not_found
+  expect outcome(path(3), path(2), effort: Effort { attempts: 0 }) is :impossible(_)
+}
+
+test "the random numbers alone decide which embedding is found" {
+  first = embedded(complete(6), chimera(2), seed: 7)
+  expect embedded(complete(6), chimera(2), seed: 7) == first
+  expect embedded(complete(6), chimera(2), seed: 8) != first
+}
+
+test "on small problems, it finds an embedding just when trying everything does" (seed: u64) {
+  var rng = random.new(seed)
+  small = model.small_problem(edit rng)
+  effort = Effort { attempts: 30, untangling_rounds: 30 }
+  if model.has_embedding(small.wanted, small.host, small.unusable) {
+    _ = embedded(small.wanted, small.host, small.unusable, seed, effort)
+  } else {
+    expect outcome(small.wanted, small.host, small.unusable, seed, effort) is not :found(_)
+  }
+}
