@@ -69,6 +69,22 @@ pub fn Layout.even_out(edit self, owner: Int, neighbor: Int) {
   }
 }
 
+// Copies of some chains, and their owners.
+pub type Saved = List<(Int, Chain)>
+
+pub fn Layout.save(self, owners: [Int]) -> Saved { owners.map(owner => (owner, @chains[owner])) }
+
+// Undoes every change since the save, as long as only the saved chains have changed.
+pub fn Layout.restore(edit self, take saved: Saved) {
+  for (owner, chain) in take saved {
+    for node in @chains[owner].nodes() { @vacate(owner, node) }
+    for node in chain.nodes() { @occupy(owner, node) }
+    @chains[owner] = chain
+  }
+}
+
+pub fn Layout.longest_chain(self) -> Size { @chains.map(chain => chain.size()).max() else 0 }
+
 fn Layout.occupy(edit self, owner: Int, node: Int) {
   if not @is_free(node) { @overlaps += 1 }
   @occupants[node].push(owner)

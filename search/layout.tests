@@ -49,3 +49,11 @@ test "a long chain hands part of a branch to a short neighbor" {
   expect layout.chains[1].anchor(2) == 4 and layout.chains[2].anchor(1) == 5
   expect layout.occupants[5] == [2] and layout.total_size == 8
 }
+
+test "restoring undoes a tearing out" {
+  var layout = three_in_a_row()
+  saved = layout.save([0, 1])
+  layout.tear_out(0)
+  layout.restore(saved)
+  expect layout == three_in_a_row()
+}

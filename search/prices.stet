@@ -13,7 +13,7 @@ const pressure_growth = 1.05
 const max_pressure = 1000.0
 
 // Prices vary at random by up to this much, so that ties fall differently in each round.
-pub const max_noise = 0.1
+const max_noise = 0.1
 
 pub type Prices {
   // For each host node, its overlaps in all the rounds so far.
@@ -26,6 +26,14 @@ pub type Prices {
 pub fn Prices.new(host_size: Size, edit rng: random.Rng) -> Prices {
   Prices { history: List.filled(host_size, 0.0), pressure: first_pressure, salt: rng.next() }
 }
+
+// Prices at which free nodes all cost about the same, and a taken one is beyond any budget.
+pub fn Prices.without_sharing(host_size: Size, edit rng: random.Rng) -> Prices {
+  Prices { history: List.filled(host_size, 0.0), pressure: F64.max_value(), salt: rng.next() }
+}
+
+// The most that this many free nodes cost at those prices.
+pub fn budget_for(node_count: Int) -> F64 { F64(node_count) * (1.0 + max_noise) }
 
 pub fn Prices.at(self, layout: Layout, node: Int) -> F64 {
   // The top bits of this product look random enough, and need no table.
@@ -42,5 +50,10 @@ pub fn Prices.raise(edit self, layout: Layout, edit rng: random.Rng) {
   }
 
   @pressure = min(@pressure * pressure_growth, max_pressure)
-  @salt = rng.next()
+  @vary(edit rng)
 }
+
+pub fn Prices.vary(edit self, edit rng: random.Rng) { @salt = rng.next() }
+
+// Makes sharing cheap again, but remembers which nodes were fought over.
+pub fn Prices.ease(edit self) { @pressure = first_pressure }

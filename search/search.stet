@@ -5,7 +5,7 @@ import random
 import ../problem { Problem }
 import ./layout { Layout }
 import ./plan
-import ./prices { Prices }
+import ./prices { Prices, budget_for }
 import ./router { Router }
 
 // How hard to try. In one round, each chain is torn out and grown again once.
@@ -14,6 +14,11 @@ pub data Effort {
   attempts: Size = 6,
   // How many rounds an attempt gets, to be rid of its overlaps.
   untangling_rounds: Size = 300,
+  // How many rounds are then spent on shortening the chains, with no overlaps allowed.
+  shortening_rounds: Size = 30,
+  // How many more times to let the chains overlap, and then untangle and shorten them again. That
+  // lets them pass each other, which shortening alone can't.
+  refinements: Size = 2,
 }
 
 // The problem, in the form that the search reads fastest.
@@ -45,10 +50,8 @@ pub fn find_chains(problem: Problem, edit rng: random.Rng, effort: Effort) -> Li
     ) else continue
     var attempt = Attempt.new(graphs, edit rng)
     attempt.place(homes, from_far_ends: number % 2 == 1, edit rng)
-    if attempt.untangle(effort.untangling_rounds, edit rng)
-        and attempt.finished_chains() is some(chains) {
-      return chains
-    }
+    attempt.improve(effort, edit rng)
+    if attempt.best is some(best) { return best.chains }
   }
 
   none
@@ -61,7 +64,12 @@ type Attempt {
   prices: Prices,
   // The wanted nodes that have edges. The others take whatever host nodes are left at the end.
   owners: List<Int>,
+  best: Best? = none,
 }
+
+// Chains that don't overlap. The size is that of the longest and then of them all, and less is
+// better.
+type Best { size: (Int, Int), chains: List<List<Int>> }
 
 fn Attempt.new(graphs: Graphs, edit rng: random.Rng) -> Attempt {
   Attempt {
@@ -97,6 +105,22 @@ fn starting_node(layout: Layout, home: [Int], edit rng: random.Rng) -> Int {
     else home[at]
 }
 
+fn Attempt.improve(edit self, effort: Effort, edit rng: random.Rng) {
+  for pass in 0..=effort.refinements {
+    if pass > 0 {
+      @prices.ease()
+      for owner in shuffled(@owners, edit rng) { @regrow(owner, edit rng) }
+    }
+
+    if not @untangle(effort.untangling_rounds, edit rng) { return }
+    @shorten(effort.shortening_rounds, edit rng)
+    if @is_perfect() { return }
+  }
+}
+
+// Whether each chain is a single node.
+fn Attempt.is_perfect(self) -> Bool { @layout.total_size == @owners.size }
+
 // Returns whether the overlaps were gone within that many rounds.
 fn Attempt.untangle(edit self, rounds: Size, edit rng: random.Rng) -> Bool {
   for _ in 0..rounds {
@@ -104,13 +128,17 @@ fn Attempt.untangle(edit self, rounds: Size, edit rng: random.Rng) -> Bool {
 
     @prices.raise(@layout, edit rng)
     for owner in shuffled(@owners, edit rng) {
-      @layout.tear_out(owner)
-      @grow(owner, edit rng)
+      @regrow(owner, edit rng)
       if @layout.overlaps == 0 { break }
     }
   }
 
   @layout.overlaps == 0
+}
+
+fn Attempt.regrow(edit self, owner: Int, edit rng: random.Rng) {
+  @layout.tear_out(owner)
+  @grow(owner, edit rng)
 }
 
 // Grows a chain to the neighbors that have one, overlapping others if it has to.
@@ -141,15 +169,61 @@ fn Attempt.widen_if_cramped(edit self, owner: Int, edit rng: random.Rng) {
   @layout.add(owner, node, attached_to: border[node])
 }
 
-// Returns none if too few nodes are left for the wanted nodes that have no edges.
-fn Attempt.finished_chains(self) -> List<List<Int>>? {
+fn Attempt.shorten(edit self, rounds: Size, edit rng: random.Rng) {
+  var prices = Prices.without_sharing(@graphs.host.size, edit rng)
+  @keep_if_best()
+  for round in 0..rounds {
+    if @is_perfect() { return }
+
+    prices.vary(edit rng)
+    longest = @layout.longest_chain()
+    for owner in shuffled(@owners, edit rng) {
+      // Early on, a chain may sometimes take one node more, which gets it out of dead ends.
+      slack = Int(round < rounds / 2 and rng.below(3) == 0)
+      @regrow_if_shorter(owner, slack, longest, prices, edit rng)
+    }
+
+    @keep_if_best()
+  }
+}
+
+// Regrows a chain on free nodes. It's put back as it was if the layout would gain more than `slack`
+// nodes, or a chain longer than `longest`.
+fn Attempt.regrow_if_shorter(
+  edit self,
+  owner: Int,
+  slack: Int,
+  longest: Size,
+  prices: Prices,
+  edit rng: random.Rng,
+) {
+  neighbors = shuffled(@graphs.wanted[owner], edit rng)
+  affected = neighbors + [owner]
+  saved = @layout.save(affected)
+  allowed_size = @layout.total_size + slack
+  @layout.tear_out(owner)
+  budget = budget_for(allowed_size - @layout.total_size)
+  is_kept = @router.grow(edit @layout, owner, neighbors, prices, budget)
+    and @layout.total_size <= allowed_size
+    and affected.all(other => @layout.chains[other].size() <= longest)
+
+  if not is_kept { @layout.restore(saved) }
+}
+
+// The layout is no use if it leaves too few nodes for the wanted nodes that have no edges.
+fn Attempt.keep_if_best(edit self) {
+  require @layout.overlaps == 0
+
+  size = (@layout.longest_chain(), @layout.total_size)
+  if @best is some(best) and best.size <= size { return }
+
   var spare = @graphs.usable.filter(node => @layout.is_free(node)).reversed()
   var chains = List<List<Int>>()
   for chain in @layout.chains {
-    chains.push(if chain.size() > 0 { chain.nodes().sorted() } else { [try spare.pop()] })
+    chains.push(if chain.size() > 0 { chain.nodes().sorted() } else { [spare.pop() else return] })
   }
 
-  chains
+  @best = Best { size, chains }
 }
 
 fn shuffled(items: [Int], edit rng: random.Rng) -> List<Int> {

@@ -37,6 +37,29 @@ test "a complete graph fits a sparse host with broken nodes" {
   _ = embedded(complete(12), chimera(4), [3, 20, 41, 77, 100], seed: each(1, 2, 3))
 }
 
+fn size_of(embedding: Embedding) -> (Int, Int) {
+  (
+    embedding.chains.map(chain => chain.size).max() else 0,
+    embedding.chains.sum(chain => chain.size),
+  )
+}
+
+test "chains come out as short as they can be, in some cases where that's known" {
+  seed: u64 = each(1, 2, 3)
+  expect size_of(embedded(ring(3), grid(9, 9), seed: seed)) == (2, 4)
+  expect size_of(embedded(ring(8), grid(9, 9), seed: seed)) == (1, 8)
+  expect size_of(embedded(complete(5), chimera(3), seed: seed)) == (2, 8)
+}
+
+test "shortening shortens, and refining never gives a worse result" {
+  seed: u64 = each(1, 2, 3)
+  sizes = [(0, 0), (30, 0), (30, 2)].map(((shortening_rounds, refinements)) => {
+    size_of(embedded(complete(12), chimera(4), [], seed, Effort { shortening_rounds, refinements }))
+  })
+
+  expect sizes[0] > sizes[1] >= sizes[2]
+}
+
 test "a hub gets a chain that's long enough for all its leaves" {
   _ = embedded(star(30), grid(16, 16), seed: each(1, 2, 3))
 }
