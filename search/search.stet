@@ -8,6 +8,9 @@ import ./plan
 import ./prices { Prices, budget_for }
 import ./router { Router }
 
+// A careful start takes about as long as this many rounds, at most.
+const careful_steps_per_chain = 50
+
 // How hard to try. In one round, each chain is torn out and grown again once.
 pub data Effort {
   // How many times to start from nothing before giving up.
@@ -49,7 +52,7 @@ pub fn find_chains(problem: Problem, edit rng: random.Rng, effort: Effort) -> Li
       edit rng,
     ) else continue
     var attempt = Attempt.new(graphs, edit rng)
-    attempt.place(homes, from_far_ends: number % 2 == 1, edit rng)
+    attempt.place(homes, is_careful: number % 2 == 1, edit rng)
     attempt.improve(effort, edit rng)
     if attempt.best is some(best) { return best.chains }
   }
@@ -62,6 +65,8 @@ type Attempt {
   layout: Layout,
   router: Router,
   prices: Prices,
+  // For the steps in which chains may only take free nodes.
+  free_prices: Prices,
   // The wanted nodes that have edges. The others take whatever host nodes are left at the end.
   owners: List<Int>,
   best: Best? = none,
@@ -77,24 +82,63 @@ fn Attempt.new(graphs: Graphs, edit rng: random.Rng) -> Attempt {
     layout: Layout.new(graphs.wanted.size, graphs.host.size),
     router: Router.new(graphs.host, graphs.wanted.size),
     prices: Prices.new(graphs.host.size, edit rng),
+    free_prices: Prices.without_sharing(graphs.host.size, edit rng),
     owners: graphs.wanted_pieces.flat_map(piece => piece),
   }
 }
 
-// Grows every chain for the first time. A long, thin design only fits a long, thin host if their
-// ends line up, so `from_far_ends` starts the largest wanted piece that way.
-fn Attempt.place(edit self, homes: [Int], from_far_ends: Bool, edit rng: random.Rng) {
+// Grows every chain for the first time.
+//
+// Letting chains overlap from the start suits most designs. A long, thin one does better with a
+// careful start: it may only fit if its end is at an end of the host, and once it has crossed
+// itself in a flat host, regrowing one chain at a time seldom undoes the knot.
+fn Attempt.place(edit self, homes: [Int], is_careful: Bool, edit rng: random.Rng) {
   for index, piece in @graphs.wanted_pieces {
     home = @graphs.host_pieces[homes[index]]
-    (first, node) = if from_far_ends and index == 0 {
+    (first, node) = if is_careful and index == 0 {
       (piece[piece.size - 1], home[home.size - 1])
     } else {
       (piece[rng.below(piece.size)], starting_node(@layout, home, edit rng))
     }
 
     @layout.add(first, node, attached_to: none)
-    for owner in plan.growing_order(@graphs.wanted, first, edit rng)[1..] { @grow(owner, edit rng) }
+    order = plan.growing_order(@graphs.wanted, first, edit rng)
+    placed = if is_careful { @grow_apart(order, edit rng) } else { 1 }
+    for owner in order[placed..] { @grow(owner, edit rng) }
   }
+}
+
+// Grows chains in order on free nodes, backing up at each dead end. The first owner has its chain
+// already. Returns how many have one when the steps run out.
+fn Attempt.grow_apart(edit self, order: [Int], edit rng: random.Rng) -> Size {
+  var placed = 1
+  for _ in 0..order.size * careful_steps_per_chain {
+    if placed == order.size { break }
+
+    @free_prices.vary(edit rng)
+    neighbors = @placed_neighbors(order[placed], edit rng)
+    if @router.grow(
+      edit @layout,
+      order[placed],
+      neighbors,
+      @free_prices,
+      budget_for(@graphs.host.size),
+    ) {
+      placed += 1
+    } else {
+      // This usually backs up by a chain or two, but now and then by enough to leave any trap.
+      kept = max(placed - placed / rng.between(1, placed), 1)
+      for owner in reverse order[kept..placed + 1] { @layout.tear_out(owner) }
+      placed = kept
+    }
+  }
+
+  placed
+}
+
+// The neighbors that have a chain, in a random order.
+fn Attempt.placed_neighbors(self, owner: Int, edit rng: random.Rng) -> List<Int> {
+  shuffled(@graphs.wanted[owner].filter(neighbor => @layout.chains[neighbor].size() > 0), edit rng)
 }
 
 // Returns a random node of the host piece, which is a free one if any is.
@@ -143,8 +187,7 @@ fn Attempt.regrow(edit self, owner: Int, edit rng: random.Rng) {
 
 // Grows a chain to the neighbors that have one, overlapping others if it has to.
 fn Attempt.grow(edit self, owner: Int, edit rng: random.Rng) {
-  var neighbors = @graphs.wanted[owner].filter(neighbor => @layout.chains[neighbor].size() > 0)
-  rng.shuffle(edit neighbors)
+  neighbors = @placed_neighbors(owner, edit rng)
   for neighbor in neighbors { @widen_if_cramped(neighbor, edit rng) }
   if not @router.grow(edit @layout, owner, neighbors, @prices) {
     panic("a wanted piece's chains are all in one host piece, so there's always a path")
@@ -170,17 +213,16 @@ fn Attempt.widen_if_cramped(edit self, owner: Int, edit rng: random.Rng) {
 }
 
 fn Attempt.shorten(edit self, rounds: Size, edit rng: random.Rng) {
-  var prices = Prices.without_sharing(@graphs.host.size, edit rng)
   @keep_if_best()
   for round in 0..rounds {
     if @is_perfect() { return }
 
-    prices.vary(edit rng)
+    @free_prices.vary(edit rng)
     longest = @layout.longest_chain()
     for owner in shuffled(@owners, edit rng) {
       // Early on, a chain may sometimes take one node more, which gets it out of dead ends.
       slack = Int(round < rounds / 2 and rng.below(3) == 0)
-      @regrow_if_shorter(owner, slack, longest, prices, edit rng)
+      @regrow_if_shorter(owner, slack, longest, edit rng)
     }
 
     @keep_if_best()
@@ -194,7 +236,6 @@ fn Attempt.regrow_if_shorter(
   owner: Int,
   slack: Int,
   longest: Size,
-  prices: Prices,
   edit rng: random.Rng,
 ) {
   neighbors = shuffled(@graphs.wanted[owner], edit rng)
@@ -203,7 +244,7 @@ fn Attempt.regrow_if_shorter(
   allowed_size = @layout.total_size + slack
   @layout.tear_out(owner)
   budget = budget_for(allowed_size - @layout.total_size)
-  is_kept = @router.grow(edit @layout, owner, neighbors, prices, budget)
+  is_kept = @router.grow(edit @layout, owner, neighbors, @free_prices, budget)
     and @layout.total_size <= allowed_size
     and affected.all(other => @layout.chains[other].size() <= longest)
 
@@ -226,8 +267,7 @@ fn Attempt.keep_if_best(edit self) {
   @best = Best { size, chains }
 }
 
-fn shuffled(items: [Int], edit rng: random.Rng) -> List<Int> {
-  var order = copy items
-  rng.shuffle(edit order)
-  order
+fn shuffled(take items: List<Int>, edit rng: random.Rng) -> List<Int> {
+  rng.shuffle(edit items)
+  items
 }

@@ -66,6 +66,11 @@ test "a hub gets a chain that's long enough for all its leaves" {
 
 test "a long path fits a path of just its length" { _ = embedded(path(100), path(100)) }
 
+test "a long path winds through a flat host without crossing itself" {
+  effort = Effort { untangling_rounds: 10 }
+  _ = embedded(path(200), grid(22, 22), [30, 150, 151, 300], seed: each(1, 2, 3), effort: effort)
+}
+
 test "separate pieces and lone nodes fill a host that's in pieces" (seed: u64) {
   wanted = apart([path(1), ring(3), path(2), path(1), ring(4)])
   _ = embedded(wanted, apart([path(2), ring(4), path(1), ring(3), path(1)]), seed: seed)
