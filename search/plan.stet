@@ -5,30 +5,6 @@
 
 import random
 
-// Returns the connected pieces that have an edge, largest first. Each is in breadth-first order, so
-// its last node is at one of its far ends.
-pub fn pieces_of(graph: [List<Int>]) -> List<List<Int>> {
-  var pieces = List<List<Int>>(), is_seen = List.filled(graph.size, false)
-  for first, neighbors in graph {
-    if is_seen[first] or neighbors.is_empty() { continue }
-
-    var piece: List<Int> = [first], done = 0
-    is_seen[first] = true
-    while done < piece.size {
-      for next in graph[piece[done]] {
-        if not replace(edit is_seen[next], true) { piece.push(next) }
-      }
-
-      done += 1
-    }
-
-    pieces.push(piece)
-  }
-
-  pieces.sort_by_int(piece => -piece.size)
-  pieces
-}
-
 // A host piece, and its size less the sizes of the wanted pieces that it's home to.
 type Vacancy { home: Int, room: Int }
 

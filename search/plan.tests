@@ -1,11 +1,6 @@
 // Only the sizes matter for choosing homes.
 fn of_sizes(sizes: [Size]) -> List<List<Int>> { sizes.map(size => List.filled(size, 0)) }
 
-test "pieces come largest first, and a node with no edges is in none" {
-  graph: List<List<Int>> = [[1], [0], [], [5], [5], [3, 4]]
-  expect pieces_of(graph) == [[3, 5, 4], [0, 1]]
-}
-
 test "each wanted piece goes where the most room is left" {
   var rng = random.new(1)
   expect choose_homes(of_sizes([5, 4, 2]), of_sizes([8, 5]), at_random: false, edit rng)

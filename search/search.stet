@@ -2,6 +2,7 @@
 // don't. Nothing here is trusted: the checker has to accept the chains that it returns.
 
 import random
+import ../pieces { pieces_of }
 import ../problem { Problem }
 import ./layout { Layout }
 import ./plan
@@ -28,6 +29,7 @@ pub data Effort {
 type Graphs {
   wanted: List<List<Int>>,
   host: List<List<Int>>,
+  // These leave out nodes that have no edges.
   wanted_pieces: List<List<Int>>,
   host_pieces: List<List<Int>>,
   usable: List<Int>,
@@ -36,8 +38,8 @@ type Graphs {
 fn Graphs.new(problem: Problem) -> Graphs {
   wanted = problem.wanted_neighbors.map(neighbors => neighbors.keys())
   host = problem.host_neighbors.map(neighbors => neighbors.keys())
-  wanted_pieces = plan.pieces_of(wanted)
-  host_pieces = plan.pieces_of(host)
+  wanted_pieces = pieces_of(problem.wanted_neighbors).filter(piece => piece.size > 1)
+  host_pieces = pieces_of(problem.host_neighbors).filter(piece => piece.size > 1)
   usable = List.filled_by(host.size, node => node).filter(node => problem.is_usable(node))
   Graphs { wanted, host, wanted_pieces, host_pieces, usable }
 }
