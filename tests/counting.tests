@@ -33,6 +33,11 @@ test "no length of ring has room for a fork" {
   expect shortage(star(3), ring(1000)) == (Resource.branches, 1, 0)
 }
 
+test "a broken node can cut the host into pieces that are all too small" {
+  expect shortage(path(6), path(10), [4]) == (Resource.connected_nodes, 6, 5)
+  expect shortage(path(5), path(10), [4]) is none
+}
+
 test "an exact fit is no shortage, however often its edges are listed" {
   graph = each(path(0), path(1), ring(5), star(6), complete(6), grid(4, 3))
   doubled = Graph { ..graph, edges: graph.edges + graph.edges.map(((a, b)) => (b, a)) }

@@ -5,7 +5,7 @@ part of counting
 proof fn supplies_meet_demands(
   problem: Problem,
   embedding: Embedding,
-  resource: Resource,
+  tally: Tally,
   top_degree: Size,
   demands: [Int],
   supplies: [Int],
@@ -14,10 +14,10 @@ proof fn supplies_meet_demands(
   require every neighbors in problem.host_neighbors { neighbors.size <= top_degree }
   require demands.size == problem.wanted.node_count and supplies.size == problem.host.node_count
   require every v, amount in demands {
-    amount == demand(resource, problem.wanted_neighbors[v].size, top_degree)
+    amount == demand(tally, problem.wanted_neighbors[v].size, top_degree)
   }
 
-  require every node, amount in supplies { amount == supply(problem, resource, node) }
+  require every node, amount in supplies { amount == supply(problem, tally, node) }
   claim demands.sum() <= supplies.sum()
 
   prove every v, chain in embedding.chains { demands[v] <= total(supplies, chain) } by {
@@ -26,7 +26,7 @@ proof fn supplies_meet_demands(
       problem,
       chain,
       problem.wanted_neighbors[v].size,
-      resource,
+      tally,
       top_degree,
       supplies,
     )
@@ -156,7 +156,7 @@ proof fn chain_meets_demand(
   problem: Problem,
   chain: [Int],
   degree: Size,
-  resource: Resource,
+  tally: Tally,
   top_degree: Size,
   supplies: [Int],
 ) {
@@ -168,14 +168,14 @@ proof fn chain_meets_demand(
   require degree + 2 * (chain.size - 1) <= ends_of(problem, chain)
   require every neighbors in problem.host_neighbors { neighbors.size <= top_degree }
   require supplies.size == problem.host.node_count
-  require every node, amount in supplies { amount == supply(problem, resource, node) }
-  claim demand(resource, degree, top_degree) <= total(supplies, chain)
+  require every node, amount in supplies { amount == supply(problem, tally, node) }
+  claim demand(tally, degree, top_degree) <= total(supplies, chain)
 
   prove ends_of(problem, chain) <= chain.size * top_degree
   prove shortest_chain(degree, top_degree) <= chain.size
-  prove if resource is :nodes { total(supplies, chain) == chain.size }
-  prove if resource is :edges { total(supplies, chain) == ends_of(problem, chain) }
-  prove if resource is :branches {
+  prove if tally is :nodes { total(supplies, chain) == chain.size }
+  prove if tally is :edges { total(supplies, chain) == ends_of(problem, chain) }
+  prove if tally is :branches {
     total(supplies, chain) >= ends_of(problem, chain) - 2 * chain.size
       and total(supplies, chain) >= 0
   }
