@@ -110,3 +110,46 @@ test "on small problems, it finds an embedding just when trying everything does"
     expect outcome(small.wanted, small.host, small.unusable, seed, effort) is not :found(_)
   }
 }
+
+// Makes a design that's sure to fit, by merging some host nodes, and dropping some edges and all
+// the unusable nodes. It doesn't use the package's code.
+fn planted_design(host: Graph, unusable: [Int], edit rng: random.Rng) -> Graph {
+  edges = host.edges.filter(((a, b)) => not unusable.has(a) and not unusable.has(b))
+  var groups = List.filled_by(host.node_count, node => node)
+  for (a, b) in rng.sample(edges, rng.below(edges.size + 1)) {
+    groups = groups.map(group => if group == groups[a] { groups[b] } else { group })
+  }
+
+  var numbers = Map<Int, Int>(), kept = List<(Int, Int)>()
+  for node, group in groups {
+    if not unusable.has(node) and not numbers.has(group) { numbers[group] = numbers.size }
+  }
+
+  for (a, b) in edges {
+    if groups[a] != groups[b] and rng.chance(0.9) {
+      kept.push((numbers[groups[a]], numbers[groups[b]]))
+    }
+  }
+
+  Graph { node_count: numbers.size, edges: kept }
+}
+
+test "a design that was cut from its host is never called impossible, or embedded wrongly" (
+  seed: u64,
+) {
+  var rng = random.new(seed)
+  size = rng.between(2, 30)
+  host = Graph {
+    node_count: size,
+    edges: List.filled_by(rng.below(3 * size), _ => (rng.below(size), rng.below(size))),
+  }
+
+  unusable = List.filled_by(rng.below(4), _ => rng.below(size))
+  wanted = planted_design(host, unusable, edit rng)
+  effort = Effort { attempts: 4, untangling_rounds: 20, shortening_rounds: 4, refinements: 1 }
+  match outcome(wanted, host, unusable, seed, effort) {
+    :found(embedding) => expect model.is_valid(wanted, host, unusable, embedding)
+    :impossible(shortage) => panic("{shortage}")
+    :not_found => {}
+  }
+}

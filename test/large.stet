@@ -1,0 +1,28 @@
+// Runs sizes that are too large for the ordinary tests, to catch work that grows too fast.
+
+import embedding { Graph, Problem }
+import random
+import ../tests/shapes { apart, chimera, complete, grid, path, ring, star }
+
+fn expect_found(name: Str, take wanted: Graph, take host: Graph, unusable: [Int] = []) {
+  var rng = random.new(1)
+  problem = Problem.new(wanted, host, unusable)
+  :found(found) = embedding.find(problem, edit rng) else panic("{name}: none was found")
+  embedding.check(problem, found)
+}
+
+fn main() {
+  expect_found("a tight fit", complete(30), chimera(8), [17, 200, 333])
+  expect_found("a large host", complete(12), chimera(160))
+  expect_found(
+    "many pieces",
+    apart(List.filled(30_000, ring(3))),
+    apart(List.filled(30_000, ring(3))),
+  )
+  expect_found("no edges", Graph { node_count: 90_000, edges: [] }, grid(300, 300))
+
+  // The checker gets one very long chain, and then one chain with very many links.
+  _ = embedding.link_chains(Problem.new(path(1), path(300_000)), [List.filled_by(300_000, i => i)])
+  hub = Problem.new(star(300_000), star(300_000))
+  embedding.check(hub, embedding.link_chains(hub, List.filled_by(300_001, i => [i])))
+}
