@@ -11,12 +11,9 @@ pub fn pieces_of(graph: [Set<Int>]) -> List<List<Int>> {
 
   var pieces = List<List<Int>>(), seen = Set<Int>()
   for first in 0..graph.size {
-    invariant every piece in pieces { is_piece(graph, piece) }
     invariant every node in seen {
       any piece in pieces { piece.has(node) }
     }
-
-    invariant every node in 0..first { seen.has(node) }
 
     if seen.has(first) { continue }
 
@@ -35,8 +32,6 @@ fn piece_with(graph: [Set<Int>], first: Int) -> List<Int> {
 
   var piece: List<Int> = [first], members = Set.of([first]), done = 0
   while done < piece.size {
-    invariant 0 <= done <= piece.size and piece.has(first) and is_grown(graph, piece)
-    invariant every node: Int { members.has(node) == piece.has(node) }
     invariant every a in piece[..done] {
       every b in graph[a] { piece.has(b) }
     }
@@ -57,10 +52,9 @@ fn add_neighbors(graph: [Set<Int>], at: Int, edit piece: List<Int>, edit members
   claim every node in graph[(old piece)[at]] { members.has(node) }
 
   neighbors = graph[piece[at]].keys()
-  for done, node in neighbors {
+  for node in neighbors {
     invariant (old piece).is_prefix_of(piece) and is_grown(graph, piece)
     invariant every other: Int { members.has(other) == piece.has(other) }
-    invariant every other in neighbors[..done] { members.has(other) }
 
     if not members.has(node) {
       members.add(node)

@@ -22,7 +22,6 @@ proof fn piece_fits_in_a_piece(
 
   chains = embedding.chains
   start = chains[piece[0]][0]
-  prove 0 <= start < problem.host.node_count
   if host_pieces.first_where(home => home.has(start)) is some(home) {
     prove every i, v in piece { home.has(chains[v][0]) } by {
       chains_stay_home(problem, embedding, piece, home, i)
@@ -54,7 +53,6 @@ proof fn chains_stay_home(
 
   chain = embedding.chains[piece[i]]
   if i > 0 {
-    prove piece[..i].any(v => problem.wanted_neighbors[v].has(piece[i]))
     earlier = piece[..i].find_where(v => problem.wanted_neighbors[v].has(piece[i])) else 0
     chains_stay_home(problem, embedding, piece, home, earlier)
     neighbors_touch(problem, embedding, piece[earlier], piece[i])

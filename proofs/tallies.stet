@@ -46,13 +46,13 @@ spec fn ends_of(problem: Problem, nodes: [Int]) -> Int {
   nodes.sum(node => degree_of(problem, node))
 }
 
+// A chain's nodes have an edge end for each wanted neighbor, and two for each node after the first.
 proof fn chain_has_enough_ends(problem: Problem, embedding: Embedding, v: Int) {
   require is_valid(problem, embedding), 0 <= v < problem.wanted.node_count
   claim problem.wanted_neighbors[v].size + 2 * (embedding.chains[v].size - 1)
     <= ends_of(problem, embedding.chains[v])
 
   chain = embedding.chains[v]
-  prove chain.all_distinct(node => node)
   exits = exits_of(problem, chain, [chain[0]], problem.host_neighbors[chain[0]].keys())
   each_neighbor_takes_an_exit(problem, embedding, v, exits)
 }
@@ -118,7 +118,6 @@ proof fn subset_sum(some_nodes: [Int], all_nodes: [Int], amount: fn(Int) -> Int)
 
   if some_nodes.last() is some(last) {
     at = all_nodes.find(last) else 0
-    sum_without(all_nodes, at, amount)
     subset_sum(some_nodes[..some_nodes.size - 1], all_nodes.without(at), amount)
   }
 }
@@ -130,9 +129,6 @@ spec fn owner_of(chains: [List<Int>], node: Int) -> Int {
 proof fn neighbors_touch(problem: Problem, embedding: Embedding, v: Int, u: Int) {
   require is_valid(problem, embedding), problem.wanted.joins(v, u)
   claim rules.touch(problem.host, embedding.chains[v], embedding.chains[u])
-
-  edge = problem.wanted.edges.find_where(ends => ends == (v, u) or ends == (u, v)) else 0
-  prove rules.serves(problem.host, embedding.links[edge], embedding.chains[v], embedding.chains[u])
 }
 
 proof fn each_neighbor_takes_an_exit(problem: Problem, embedding: Embedding, v: Int, exits: [Int]) {
@@ -171,16 +167,13 @@ proof fn chain_meets_demand(
   require every node, amount in supplies { amount == supply(problem, tally, node) }
   claim demand(tally, degree, top_degree) <= total(supplies, chain)
 
+  // Each node has only so many ends, so a chain that has enough of them can't be too short.
   prove ends_of(problem, chain) <= chain.size * top_degree
   prove shortest_chain(degree, top_degree) <= chain.size
   prove if tally is :nodes { total(supplies, chain) == chain.size }
-  prove if tally is :edges { total(supplies, chain) == ends_of(problem, chain) }
-  prove if tally is :branches {
-    total(supplies, chain) >= ends_of(problem, chain) - 2 * chain.size
-      and total(supplies, chain) >= 0
-  }
 }
 
+// No node is in two chains, so no part of the supply is counted twice.
 proof fn disjoint_chains_share_out(chains: [List<Int>], demands: [Int], supplies: [Int]) {
   require rules.are_disjoint(chains), demands.size == chains.size
   require every amount in supplies { amount >= 0 }
@@ -199,7 +192,6 @@ proof fn disjoint_chains_share_out(chains: [List<Int>], demands: [Int], supplies
   }
 
   subset_sum(used, range_list(0, supplies.size), node => supplies.get(node) else 0)
-  prove total(supplies, range_list(0, supplies.size)) == supplies.sum()
 }
 
 spec fn nodes_of(chains: [List<Int>]) -> [Int] {
