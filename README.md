@@ -1,2 +1,95 @@
 # embedding
-Fits one graph inside another, by giving each wanted node a connected chain of host nodes.
+Fits a graph that you want inside a sparser host graph, such as a chip's fabric, and works around broken host nodes. Each wanted node gets a *chain* of connected host nodes, and each wanted edge gets a *link*, which is a host edge between its two chains. This is also known as minor embedding.
+
+Here four nodes that all meet are fitted into a grid, where `#` is broken:
+
+    . D-D-D . . .
+      |   |
+    B-D # D-D-A .
+    | |       |
+    B C-C # # A .
+    | | |     |
+    B-B-A-A-A-A .
+
+    . # . . . . .
+
+demo/main.stet is the program that draws it.
+
+## Using it
+Add the package to your project with `stet add DIR local/embedding`, where DIR is this folder.
+
+```stet
+import local/embedding { Graph, Problem }
+import random
+
+fn main() {
+  triangle = Graph { node_count: 3, edges: [(0, 1), (1, 2), (2, 0)] }
+
+  // 0 1 2
+  // 3 4 5
+  grid = Graph { node_count: 6, edges: [(0, 1), (1, 2), (3, 4), (4, 5), (0, 3), (1, 4), (2, 5)] }
+  problem = Problem.new(triangle, grid, unusable: [5])
+
+  var rng = random.new(1)
+  match embedding.find(problem, edit rng) {
+    :found(found) => Console.print("chains {found.chains}, links {found.links}")
+    :impossible(shortage) => Console.print("none exists: {shortage}")
+    :not_found => Console.print("none was found, but one may exist")
+  }
+}
+```
+
+It prints `chains [[3, 4], [1], [0]], links [(4, 1), (1, 0), (0, 3)]`. `chains[v]` is the chain of wanted node v, and `links[i]` serves wanted edge i.
+
+| Call | What it does |
+|-|-|
+| `Problem.new(wanted, host, unusable)` | Takes two undirected graphs, whose nodes are numbered from 0. It fails if a node number is out of range, or a wanted edge joins a node to itself. |
+| `find(problem, edit rng, effort)` | Returns `:found`, `:impossible` or `:not_found`. The effort is optional. |
+| `check(problem, embedding)` | Checks any embedding, and fails with the first `Flaw` that it finds. |
+| `link_chains(problem, chains)` | Checks chains that came without links, and finds the links. |
+| `find_shortage(problem)` | Does just the counting, with no search. |
+
+**`:impossible` is a proof, and `:not_found` isn't.** A `Shortage` says what the host has too few of, how many it would take, and how many there are. Counting misses many impossible cases, such as five nodes that all meet in a flat grid, and those end as `:not_found`.
+
+| Resource | What's counted |
+|-|-|
+| `nodes` | The shortest chain that could touch all of a node's neighbors, for each wanted node |
+| `branches` | Each node's neighbors beyond two, since no chain can fork more than its nodes do |
+| `edges` | The wanted edges, and those that hold the shortest chains together |
+| `connected_nodes` | The nodes in the largest connected piece |
+
+## The search
+Each chain is grown along the cheapest paths to its neighbors' chains, and may overlap others at first. In each *round*, every chain is torn out and grown again, while shared nodes get dearer. Once nothing overlaps, more rounds shorten the chains. The result is the embedding seen with the shortest longest chain, and then the fewest nodes. It may not be the best that exists.
+
+To try harder or give up sooner, pass an effort such as `embedding.Effort { attempts: 20 }`.
+
+| Field | Default | Meaning |
+|-|-:|-|
+| `attempts` | 6 | Fresh starts before giving up. The first that succeeds is the last. |
+| `untangling_rounds` | 300 | Rounds that an attempt gets to be rid of its overlaps |
+| `shortening_rounds` | 30 | Rounds then spent on shortening |
+| `refinements` | 2 | Further passes of untangling and shortening. Raise this for shorter chains. |
+
+These times are from bench/main.stet, on one core with the default effort. Chimera n is a quantum annealer's fabric of n by n cells, with up to six edges at each node.
+
+| Wanted | Host | Time | Longest chain |
+|-|-|-:|-:|
+| 32 nodes that all meet | Chimera 8 (512 nodes) | 0.8 s | 13 |
+| 60 nodes that all meet | Chimera 16 (2,048 nodes), 2% broken | 10 s | 32 |
+| A 16 by 16 grid | Chimera 16, 2% broken | 0.8 s | 4 |
+| A 28 by 28 grid | Chimera 32 (8,192 nodes), 2% broken | 7 s | 5 |
+| 20 nodes that all meet | Chimera 360 (a million nodes), 2% broken | 2 s | 8 |
+| 36 nodes that all meet | Chimera 8, where they can't fit | 7 s | not found |
+
+A chain that's blocked may search the whole host, so giving up takes longer in a larger host, and designs of thousands of nodes can take minutes. The search is weakest in flat hosts, where chains can't cross: it may miss a large tree in a grid, or a design that needs nearly every node.
+
+## What's proved
+rules.stet defines a valid embedding. Every wanted node has a chain that's connected and not empty, no host node is used twice, none is unusable, and each wanted edge has a host edge between its two chains.
+- `check` accepts every valid embedding, and nothing else.
+- `link_chains` succeeds exactly when the chains can be made into a valid embedding, and returns one with those chains.
+- When `find` says `:impossible`, or `find_shortage` returns a shortage, no valid embedding exists.
+- `Problem.new` refuses just the input that's described above, and keeps the rest as it was given.
+
+**Checked on every call:** an embedding that `find` returns is valid. The search itself isn't proved, so its chains go through the proved checker, and a mistake would be a panic and not a wrong answer.
+
+**Only tested:** that the search finds embeddings, keeps chains short, ends, and repeats itself given the same random numbers; that counting notices a shortage, and the numbers that it reports; which flaw is named; and that nothing panics. On small problems, the tests compare the answers with trying every possibility.
