@@ -32,6 +32,7 @@ pub fn find(problem: Problem, edit rng: random.Rng, effort: Effort = Effort {}) 
     rules.is_valid(problem, embedding) and rules.has_links_in_order(problem, embedding)
   }
 
+  claim if result is :found(embedding) { rules.are_ascending(embedding.chains) }
   claim if result is :impossible(_) {
     every embedding: Embedding { not rules.is_valid(problem, embedding) }
   }

@@ -83,3 +83,9 @@ pub spec fn has_links_in_order(problem: Problem, embedding: Embedding) -> Bool {
         and embedding.chains[edge.1].has(embedding.links[i].1)
     }
 }
+
+pub spec fn are_ascending(chains: [List<Int>]) -> Bool {
+  every chain in chains {
+    every i in 1..chain.size { chain[i - 1] <= chain[i] }
+  }
+}

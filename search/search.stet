@@ -4,6 +4,7 @@
 import random
 import ../pieces { pieces_of }
 import ../problem { Problem }
+import ../rules { are_ascending }
 import ./layout { Layout }
 import ./plan
 import ./prices { Prices, budget_for }
@@ -45,6 +46,8 @@ fn Graphs.new(problem: Problem) -> Graphs {
 }
 
 pub fn find_chains(problem: Problem, edit rng: random.Rng, effort: Effort) -> List<List<Int>>? {
+  claim if result is some(chains) { are_ascending(chains) }
+
   graphs = Graphs.new(problem)
   for number in 0..effort.attempts {
     homes = plan.choose_homes(
@@ -77,6 +80,7 @@ type Attempt {
 // Chains that don't overlap. The size is that of the longest and then of them all, and less is
 // better.
 type Best { size: (Int, Int), chains: List<List<Int>> }
+  claim are_ascending(@chains)
 
 fn Attempt.new(graphs: Graphs, edit rng: random.Rng) -> Attempt {
   Attempt {

@@ -14,7 +14,8 @@ fn outcome(
   find(Problem.new(wanted, host, unusable), edit rng, effort)
 }
 
-// Expects an embedding to be found, and the model to accept it.
+// Expects an embedding to be found, the model to accept it, and its chains and links to be in
+// order.
 fn embedded(
   wanted: Graph,
   host: Graph,
@@ -24,6 +25,8 @@ fn embedded(
 ) -> Embedding {
   :found(embedding) = outcome(wanted, host, unusable, seed, effort) else panic("none was found")
   expect model.is_valid(wanted, host, unusable, embedding)
+  expect embedding.chains.all(chain => chain.is_sorted())
+  for i, (u, _) in wanted.edges { expect embedding.chains[u].has(embedding.links[i].0) }
   embedding
 }
 
