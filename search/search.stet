@@ -81,6 +81,30 @@ type Attempt {
 // better.
 type Best { size: (Int, Int), chains: List<List<Int>> }
   claim are_ascending(@chains)
+  claim @size.0 == longest_of(lengths_of(@chains)) and @size.1 == lengths_of(@chains).sum()
+
+spec fn lengths_of(chains: [List<Int>]) -> [Int] { chains.map(chain => chain.size) }
+
+spec fn longest_of(lengths: [Int]) -> Int {
+  claim every length in lengths { length <= result }
+  claim result >= 0 and (result == 0 or lengths.has(result))
+
+  last = lengths.last() else return 0
+  max(longest_of(lengths[..lengths.size - 1]), last)
+}
+
+spec fn is_kept_or_beaten(before: Best?, after: Best?) -> Bool {
+  if before is some(earlier) { is_no_worse(after, lengths_of(earlier.chains)) }
+}
+
+// Whether there's a best, and chains of these lengths wouldn't beat it. The longest chain decides,
+// and the number of nodes only breaks a tie.
+spec fn is_no_worse(best: Best?, lengths: [Int]) -> Bool {
+  best is some(kept)
+    and longest_of(lengths_of(kept.chains)) <= longest_of(lengths)
+    and (longest_of(lengths_of(kept.chains)) < longest_of(lengths)
+      or lengths_of(kept.chains).sum() <= lengths.sum())
+}
 
 fn Attempt.new(graphs: Graphs, edit rng: random.Rng) -> Attempt {
   Attempt {
@@ -156,7 +180,11 @@ fn starting_node(layout: Layout, home: [Int], edit rng: random.Rng) -> Int {
 }
 
 fn Attempt.improve(edit self, effort: Effort, edit rng: random.Rng) {
+  claim is_kept_or_beaten(old @best, @best)
+
   for pass in 0..=effort.refinements {
+    invariant is_kept_or_beaten(old @best, @best)
+
     if pass > 0 {
       @prices.ease()
       for owner in shuffled(@owners, edit rng) { @regrow(owner, edit rng) }
@@ -219,8 +247,13 @@ fn Attempt.widen_if_cramped(edit self, owner: Int, edit rng: random.Rng) {
 }
 
 fn Attempt.shorten(edit self, rounds: Size, edit rng: random.Rng) {
+  claim is_kept_or_beaten(old @best, @best) and @has_been_weighed()
+
   @keep_if_best()
   for round in 0..rounds {
+    // A round may make things worse, so the layout is weighed after each, and not just the last.
+    invariant is_kept_or_beaten(old @best, @best) and @has_been_weighed()
+
     if @is_perfect() { return }
 
     @free_prices.vary(edit rng)
@@ -260,17 +293,31 @@ fn Attempt.regrow_if_shorter(
 // The layout is no use if it leaves too few nodes for the wanted nodes that have no edges.
 fn Attempt.keep_if_best(edit self) {
   require @layout.overlaps == 0
+  claim is_kept_or_beaten(old @best, @best) and @has_been_weighed()
 
-  size = (@layout.longest_chain(), @layout.total_size)
+  // A wanted node that has no chain yet will get a single node.
+  lengths = @layout.chains.map(chain => max(chain.size(), 1))
+  size = (lengths.max() else 0, lengths.sum())
   if @best is some(best) and best.size <= size { return }
 
   var spare = @graphs.usable.filter(node => @layout.is_free(node)).reversed()
   var chains = List<List<Int>>()
-  for chain in @layout.chains {
+  for done, chain in @layout.chains {
+    invariant lengths_of(chains) == lengths[..done]
+    invariant spare.size + @layout.chains[..done].count(other => other.size() == 0)
+      == @graphs.usable.count(node => @layout.is_free(node))
+
     chains.push(if chain.size() > 0 { chain.nodes().sorted() } else { [spare.pop() else return] })
   }
 
   @best = Best { size, chains }
+}
+
+// Whether the best is at least as good as the layout, if that has room for the nodes with no edges.
+spec fn Attempt.has_been_weighed(self) -> Bool {
+  @graphs.usable.count(node => @layout.is_free(node))
+      < @layout.chains.count(chain => chain.size() == 0)
+    or is_no_worse(@best, @layout.chains.map(chain => max(chain.size(), 1)))
 }
 
 fn shuffled(take items: List<Int>, edit rng: random.Rng) -> List<Int> {
