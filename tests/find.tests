@@ -63,6 +63,52 @@ test "shortening shortens, and refining never gives a worse result" {
   expect sizes[0] > sizes[1] >= sizes[2]
 }
 
+test "each rise in refinements gives shorter chains overall, and never longer ones" {
+  var totals = List<(Int, Int)>(), previous = List<(Int, Int)>()
+  for refinements in [0, 1, 2, 8] {
+    sizes = List.filled_by(8, seed => {
+      size_of(embedded(grid(5, 5), chimera(4), [], u64(seed), Effort { refinements }))
+    })
+
+    for seed, before in previous { expect sizes[seed] <= before }
+    total = (sizes.sum(size => size.0), sizes.sum(size => size.1))
+    if totals.last() is some(before) { expect total < before }
+    totals.push(total)
+    previous = sizes
+  }
+
+  // It's the longest chains that get shorter, and not just the number of nodes.
+  expect totals[3].0 < totals[0].0
+}
+
+test "more shortening rounds give shorter chains overall" {
+  totals = [0, 2, 30].map(shortening_rounds => {
+    effort = Effort { shortening_rounds, refinements: 0 }
+    found = List.filled_by(4, seed => embedded(complete(12), chimera(5), [], u64(seed), effort))
+    found.sum(embedding => size_of(embedding).1)
+  })
+
+  expect totals[0] > totals[1] > totals[2]
+}
+
+test "an attempt gives up when its untangling rounds run out" {
+  seed: u64 = each(1, 2, 3)
+  hasty = Effort { attempts: 1, untangling_rounds: 1 }
+  expect outcome(complete(12), chimera(4), [], seed, hasty) is :not_found
+  _ = embedded(complete(12), chimera(4), [], seed, Effort { attempts: 1 })
+}
+
+test "the first attempt that succeeds is the last" {
+  seed: u64 = each(1, 2, 3)
+  first = embedded(complete(8), chimera(3), [], seed, Effort { attempts: 1 })
+  expect embedded(complete(8), chimera(3), [], seed, Effort { attempts: 20 }) == first
+}
+
+test "the default effort is the one in the README" {
+  expect Effort {}
+    == Effort { attempts: 6, untangling_rounds: 300, shortening_rounds: 30, refinements: 2 }
+}
+
 test "a hub gets a chain that's long enough for all its leaves" {
   _ = embedded(star(30), grid(16, 16), seed: each(1, 2, 3))
 }
