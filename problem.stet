@@ -25,6 +25,21 @@ InvalidInput is Shown {
   }
 }
 
+// Whether the input really has the fault that's named.
+pub spec fn is_fault_in(fault: InvalidInput, wanted: Graph, host: Graph, unusable: [Int]) -> Bool {
+  match fault {
+    :wanted_edge_out_of_range(edge) => is_out_of_range(wanted, edge)
+    :wanted_edge_is_loop(edge) => wanted.edges.get(edge) is some((a, b)) and a == b
+    :host_edge_out_of_range(edge) => is_out_of_range(host, edge)
+    :unusable_node_out_of_range(node) => unusable.has(node) and not (0 <= node < host.node_count)
+  }
+}
+
+spec fn is_out_of_range(graph: Graph, edge: Int) -> Bool {
+  graph.edges.get(edge) is some((a, b))
+    and not (0 <= a < graph.node_count and 0 <= b < graph.node_count)
+}
+
 pub type Problem {
   pub readonly wanted: Graph,
   pub readonly host: Graph,
@@ -45,6 +60,7 @@ pub fn Problem.new(take wanted: Graph, take host: Graph, unusable: [Int] = []) -
       and has_ends_in_range(old host)
       and every node in unusable { (old host).has_node(node) })
 
+  claim if fails fault { is_fault_in(fault, old wanted, old host, unusable) }
   claim if succeeds { result.wanted == old wanted and result.host == old host }
   claim if succeeds {
     every node: Int { result.unusable.has(node) == unusable.has(node) }
@@ -78,6 +94,7 @@ pub fn Problem.is_usable(self, node: Int) -> Bool {
 
 fn first_edge_out_of_range(graph: Graph) -> Int? {
   claim (result is none) == has_ends_in_range(graph)
+  claim if result is some(edge) { is_out_of_range(graph, edge) }
 
   graph.edges.find_where(((a, b)) => not graph.has_node(a) or not graph.has_node(b))
 }
