@@ -1,46 +1,15 @@
 // Checks any embedding, whoever made it, in time linear in the sizes of the graphs and the chains.
 
+import ./flaws { Flaw, is_in_chains, is_in_embedding }
 import ./problem { Graph, Problem }
 import ./rules {
   Embedding, are_disjoint, are_usable, are_valid_chains, is_connected, is_cut_off, is_valid, serves,
   touch,
 }
 
-// A `chain` is numbered by its wanted node, a `node` is one of the host's, and an `edge` is a
-// position in the list of wanted edges.
-pub type Flaw =
-  | wrong_chain_count(expected: Int, given: Int)
-  | node_not_in_host(chain: Int, node: Int)
-  | unusable_node(chain: Int, node: Int)
-  | repeated_node(chain: Int, node: Int)
-  | shared_node(first_chain: Int, second_chain: Int, node: Int)
-  | empty_chain(chain: Int)
-  | disconnected_chain(chain: Int)
-  | wrong_link_count(expected: Int, given: Int)
-  | link_misses_chains(edge: Int)
-  | link_not_in_host(edge: Int)
-  | chains_do_not_touch(edge: Int)
-
-Flaw is Shown {
-  fn text(self) -> Text {
-    match self {
-      :wrong_chain_count(expected, given) => "the number of chains is {given}, and not {expected}"
-      :node_not_in_host(chain, node) => "chain {chain} has node {node}, which isn't in the host"
-      :unusable_node(chain, node) => "chain {chain} has node {node}, which is unusable"
-      :repeated_node(chain, node) => "chain {chain} has node {node} twice"
-      :shared_node(first, second, node) => "chains {first} and {second} share node {node}"
-      :empty_chain(chain) => "chain {chain} is empty"
-      :disconnected_chain(chain) => "chain {chain} isn't connected"
-      :wrong_link_count(expected, given) => "the number of links is {given}, and not {expected}"
-      :link_misses_chains(edge) => "the link for wanted edge {edge} doesn't join its two chains"
-      :link_not_in_host(edge) => "the link for wanted edge {edge} isn't an edge of the host"
-      :chains_do_not_touch(edge) => "no host edge joins the two chains of wanted edge {edge}"
-    }
-  }
-}
-
 pub fn check(problem: Problem, embedding: Embedding) fails Flaw {
   claim succeeds == is_valid(problem, embedding)
+  claim if fails flaw { is_in_embedding(flaw, problem, embedding) }
 
   owners = check_chains(problem, embedding.chains)
   if embedding.links.size != problem.wanted.edges.size {
@@ -66,6 +35,7 @@ pub fn link_chains(problem: Problem, chains: [List<Int>]) -> Embedding fails Fla
       touch(problem.host, chains[edge.0], chains[edge.1])
     })
 
+  claim if fails flaw { is_in_chains(flaw, problem, chains) }
   claim if succeeds {
     result.chains == chains
       and is_valid(problem, result)
@@ -114,6 +84,7 @@ fn contacts_of(host: Graph, owners: Map<Int, Int>) -> Map<(Int, Int), (Int, Int)
 // Returns the chain that each used host node is in.
 fn check_chains(problem: Problem, chains: [List<Int>]) -> Map<Int, Int> fails Flaw {
   claim succeeds == are_valid_chains(problem, chains)
+  claim if fails flaw { is_in_chains(flaw, problem, chains) }
   claim if succeeds { are_owners(result, chains) }
 
   if chains.size != problem.wanted.node_count {
@@ -134,6 +105,7 @@ fn check_chains(problem: Problem, chains: [List<Int>]) -> Map<Int, Int> fails Fl
 
 fn check_nodes(problem: Problem, chains: [List<Int>]) fails Flaw {
   claim succeeds == are_usable(problem, chains)
+  claim if fails flaw { is_in_chains(flaw, problem, chains) }
 
   for chain, nodes in chains {
     if nodes.first_where(node => not problem.is_usable(node)) is some(node) {
@@ -145,6 +117,12 @@ fn check_nodes(problem: Problem, chains: [List<Int>]) fails Flaw {
 
 fn owners_of(chains: [List<Int>]) -> Map<Int, Int> fails Flaw {
   claim succeeds == are_disjoint(chains)
+
+  // A node that's listed twice is a flaw whatever the problem is.
+  claim if fails flaw {
+    every problem: Problem { is_in_chains(flaw, problem, chains) }
+  }
+
   claim if succeeds { are_owners(result, chains) }
 
   var owners = Map<Int, Int>()

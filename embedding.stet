@@ -5,6 +5,7 @@ pub module
 import random
 import ./checker
 import ./counting
+import ./flaws
 import ./problem as problems
 import ./rules
 import ./search/search
@@ -13,7 +14,7 @@ pub type Graph = problems.Graph
 pub type Problem = problems.Problem
 pub type InvalidInput = problems.InvalidInput
 pub type Embedding = rules.Embedding
-pub type Flaw = checker.Flaw
+pub type Flaw = flaws.Flaw
 pub type Shortage = counting.Shortage
 pub type Resource = counting.Resource
 pub type Effort = search.Effort
@@ -47,6 +48,7 @@ pub fn find(problem: Problem, edit rng: random.Rng, effort: Effort = Effort {}) 
 // order.
 pub fn check(problem: Problem, embedding: Embedding) fails Flaw {
   claim succeeds == rules.is_valid(problem, embedding)
+  claim if fails flaw { flaws.is_in_embedding(flaw, problem, embedding) }
 
   checker.check(problem, embedding)
 }
@@ -59,6 +61,7 @@ pub fn link_chains(problem: Problem, chains: [List<Int>]) -> Embedding fails Fla
       rules.touch(problem.host, chains[edge.0], chains[edge.1])
     })
 
+  claim if fails flaw { flaws.is_in_chains(flaw, problem, chains) }
   claim if succeeds {
     result.chains == chains
       and rules.is_valid(problem, result)

@@ -1,4 +1,4 @@
-import embedding { Embedding, Graph, Problem, check, link_chains }
+import embedding { Embedding, Flaw, Graph, Problem, check, link_chains }
 import ./model
 import ./shapes { grid, path, ring }
 
@@ -34,6 +34,22 @@ test "each flaw in the links is named" {
   expect check_triangle(chains, [(0, 1), (1, 2), (3, 0)]) fails :link_misses_chains(1)
   expect check_triangle(chains, [(0, 1), (1, 4), (3, -7)]) fails :link_misses_chains(2)
   expect check_triangle(chains, [(0, 1), (1, 3), (3, 0)]) fails :link_not_in_host(1)
+}
+
+fn message(flaw: Flaw) -> Text { "{flaw}" }
+
+test message {
+  :wrong_chain_count(3, 2) => "the number of chains is 2, and not 3"
+  :node_not_in_host(1, 6)  => "chain 1 has node 6, which isn't in the host"
+  :unusable_node(2, 5)     => "chain 2 has node 5, which is unusable"
+  :repeated_node(2, 3)     => "chain 2 has node 3 twice"
+  :shared_node(1, 2, 4)    => "chains 1 and 2 share node 4"
+  :empty_chain(1)          => "chain 1 is empty"
+  :disconnected_chain(1)   => "chain 1 isn't connected"
+  :wrong_link_count(3, 1)  => "the number of links is 1, and not 3"
+  :link_misses_chains(2)   => "the link for wanted edge 2 doesn't join its two chains"
+  :link_not_in_host(2)     => "the link for wanted edge 2 isn't an edge of the host"
+  :chains_do_not_touch(2)  => "no host edge joins the two chains of wanted edge 2"
 }
 
 test "the checker agrees with the model on every embedding of an edge in a ring of four" {
