@@ -47,6 +47,8 @@ pub fn find(problem: Problem, edit rng: random.Rng, effort: Effort = Effort {}) 
 // Checks any embedding, and fails with the first flaw that it finds. A link's ends may be in either
 // order.
 pub fn check(problem: Problem, embedding: Embedding) fails Flaw {
+  claim never panics
+  claim terminates
   claim succeeds == rules.is_valid(problem, embedding)
   claim if fails flaw { flaws.is_in_embedding(flaw, problem, embedding) }
 
@@ -56,6 +58,8 @@ pub fn check(problem: Problem, embedding: Embedding) fails Flaw {
 // Checks chains that came without links, as another program's may, and finds a link for each wanted
 // edge. The link for the edge (u, v) starts in u's chain.
 pub fn link_chains(problem: Problem, chains: [List<Int>]) -> Embedding fails Flaw {
+  claim never panics
+  claim terminates
   claim succeeds
     == (rules.are_valid_chains(problem, chains) and every edge in problem.wanted.edges {
       rules.touch(problem.host, chains[edge.0], chains[edge.1])
@@ -74,6 +78,9 @@ pub fn link_chains(problem: Problem, chains: [List<Int>]) -> Embedding fails Fla
 // Tries to rule out every embedding by counting, without a search. A result of none doesn't mean
 // that an embedding exists.
 pub fn find_shortage(problem: Problem) -> Shortage? {
+  // A total could only overflow in a graph with more edges than any memory holds.
+  claim never panics except [prelude.Slice.sum]
+  claim terminates
   claim if result is some(shortage) {
     shortage.needed > shortage.available
       and every embedding: Embedding { not rules.is_valid(problem, embedding) }

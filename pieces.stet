@@ -36,6 +36,9 @@ fn piece_with(graph: [Set<Int>], first: Int) -> List<Int> {
       every b in graph[a] { piece.has(b) }
     }
 
+    decreases graph.size - done
+
+    proof pigeonhole_in_range(piece, node => node, 0, graph.size)
     add_neighbors(graph, done, edit piece, edit members)
     done += 1
   }

@@ -54,6 +54,8 @@ pub type Problem {
 
 pub fn Problem.new(take wanted: Graph, take host: Graph, unusable: [Int] = []) -> Problem
     fails InvalidInput {
+  claim never panics
+  claim terminates
   claim succeeds
     == (has_ends_in_range(old wanted)
       and has_no_loops(old wanted)
