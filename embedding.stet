@@ -28,7 +28,9 @@ pub type Outcome =
 
 // Looks for an embedding. The result depends only on the arguments. Each chain is in ascending
 // order, and the link for the wanted edge (u, v) starts in u's chain.
-pub fn find(problem: Problem, edit rng: random.Rng, effort: Effort = Effort {}) -> Outcome {
+pub fn find(problem: Problem, edit rng: random.Rng, effort: Effort = Effort {}) -> Outcome
+    uses nothing {
+  claim terminates
   claim if result is :found(embedding) {
     rules.is_valid(problem, embedding) and rules.has_links_in_order(problem, embedding)
   }

@@ -78,6 +78,8 @@ fn Router.find_root(edit self, layout: Layout, guides: [Int], prices: Prices, bu
   }
 
   while @frontier.pop(is_cheaper) is some(step) {
+    decreases @guiding_left()
+
     @visits[step.node].arrivals += 1
     if @visits[step.node].arrivals == guides.size { return step.node }
     @guide_onward(layout, step, prices, budget)
@@ -88,8 +90,12 @@ fn Router.find_root(edit self, layout: Layout, guides: [Int], prices: Prices, bu
 
 // Nodes have prices and edges don't, so the first way that's found to a node is the cheapest.
 fn Router.guide_onward(edit self, layout: Layout, from: Step, prices: Prices, budget: F64) {
+  claim @guiding_left() <= (old self).guiding_left()
+
   bit = u8(1) << from.guide
   for node in @host[from.node] {
+    invariant @guiding_left() <= (old self).guiding_left()
+
     edit visit = @visits[node]
     if visit.search != @search { visit = Visit { search: @search } }
     if (visit.reached_by & bit) != 0 { continue }
@@ -117,9 +123,15 @@ fn Router.spread(
   @start_from(root)
   var left = awaited_count
   while @frontier.pop(is_cheaper) is some(step) {
+    decreases (@links_left(), @spreading_left())
+
     if step.cost > @visits[step.node].cost { continue }
 
+    spec before = self
     while @awaited_next_to(layout, step.node) is some((neighbor, other_node)) {
+      invariant @links_left() < before.links_left() or identical(self, before)
+      decreases @links_left()
+
       @take_path(edit layout, owner, step.node)
       layout.link(owner, step.node, neighbor, other_node)
       @is_awaited[neighbor] = false
@@ -134,7 +146,11 @@ fn Router.spread(
 }
 
 fn Router.step_onward(edit self, layout: Layout, from: Step, prices: Prices, budget: F64) {
+  claim @spreading_left() <= (old self).spreading_left()
+
   for node in @host[from.node] {
+    invariant @spreading_left() <= (old self).spreading_left()
+
     cost = from.cost + prices.at(layout, node)
     edit visit = @visits[node]
     if cost <= budget and (visit.search != @search or cost < visit.cost) {
@@ -146,6 +162,8 @@ fn Router.step_onward(edit self, layout: Layout, from: Step, prices: Prices, bud
 
 // Returns an awaited neighbor whose chain is next to the node, and the node of that chain that is.
 fn Router.awaited_next_to(self, layout: Layout, node: Int) -> (Int, Int)? {
+  claim if result is some((neighbor, _)) { @is_awaited.get(neighbor) == true }
+
   for other_node in @host[node] {
     for occupant in layout.occupants[other_node] {
       if @is_awaited[occupant] { return (occupant, other_node) }
@@ -159,6 +177,9 @@ fn Router.awaited_next_to(self, layout: Layout, node: Int) -> (Int, Int)? {
 fn Router.take_path(edit self, edit layout: Layout, owner: Int, end: Int) {
   var path = List<Int>(), at = end
   while @visits[at].cost > 0.0 {
+    decreases @visits.size - path.size
+
+    if path.size >= @visits.size { panic("a cheapest path never comes back to a node") }
     path.push(at)
     at = @visits[at].previous
   }
@@ -178,4 +199,31 @@ fn Router.start_from(edit self, node: Int) {
 fn Router.begin_search(edit self) {
   @search += 1
   @frontier.clear()
+}
+
+// Why the searches end: each turn of their loops lowers one of these counts.
+
+spec fn Router.links_left(self) -> Int { @is_awaited.count(is_awaited => is_awaited) }
+
+// A guide only puts a node on the frontier when it sets its own bit there.
+spec fn Router.guiding_left(self) -> Int {
+  claim result >= 0
+
+  @frontier.size
+    + @visits.sum(visit => if visit.search == @search { 255 - Int(visit.reached_by) } else { 255 })
+}
+
+// Between links, a node only goes on the frontier when it's first reached, or reached more cheaply.
+spec fn Router.spreading_left(self) -> Int {
+  claim result >= 0
+
+  @frontier.size
+    + @visits.sum(visit => if visit.search == @search { rank(visit.cost) } else { 2.power(64) })
+}
+
+// Numbers the floats in ascending order, so a cost can't go on falling forever.
+spec fn rank(cost: F64) -> Int {
+  claim 0 <= result < 1 << 64
+
+  if cost.bits() < 1 << 63 { (1 << 63) + Int(cost.bits()) } else { (1 << 64) - 1 - cost.bits() }
 }
