@@ -40,6 +40,13 @@ pub fn find(problem: Problem, edit rng: random.Rng, effort: Effort = Effort {}) 
     every embedding: Embedding { not rules.is_valid(problem, embedding) }
   }
 
+  // Whatever the effort, counting gets its say.
+  claim if result is :impossible(shortage) {
+    find_shortage(problem) == shortage
+  } else {
+    find_shortage(problem) is none
+  }
+
   if find_shortage(problem) is some(shortage) { return :impossible(shortage) }
   chains = search.find_chains(problem, edit rng, effort) else return :not_found
   embedding = link_chains(problem, chains) catch flaw { panic("the search made a mistake: {flaw}") }

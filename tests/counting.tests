@@ -1,7 +1,7 @@
 import embedding { Graph, Problem, Resource, find_shortage }
 import random
 import ./model
-import ./shapes { complete, grid, path, ring, star }
+import ./shapes { apart, complete, grid, path, ring, star }
 
 fn shortage(take wanted: Graph, take host: Graph, unusable: [Int] = []) -> (Resource, Int, Int)? {
   found = try find_shortage(Problem.new(wanted, host, unusable))
@@ -50,4 +50,48 @@ test "where there's a shortage, trying everything finds no embedding" (seed: u64
   if shortage(small.wanted, small.host, small.unusable) is not none {
     expect not model.has_embedding(small.wanted, small.host, small.unusable)
   }
+}
+
+test "the first shortage is reported, with the model's numbers" {
+  graphs = [
+    path(0),
+    path(1),
+    path(4),
+    path(9),
+    ring(5),
+    star(3),
+    star(7),
+    complete(4),
+    complete(6),
+    grid(3, 2),
+    grid(3, 3),
+    apart([ring(3), ring(3), path(1)]),
+    apart([complete(4), complete(4)]),
+    apart([path(3), star(3), path(2)]),
+  ]
+
+  var seen = Set<List<Resource>>()
+  for wanted in graphs {
+    for host in graphs {
+      for broken_count in 0..=min(host.node_count, 2) {
+        unusable =
+          List.filled_by(broken_count, i => host.node_count / 2 - i).filter(node => node >= 0)
+        expected = model.shortages(wanted, host, unusable)
+        expect find_shortage(Problem.new(wanted, host, unusable)) == expected.first()
+        seen.add(expected.first_items(2).map(count => count.resource))
+      }
+    }
+  }
+
+  // These graphs do put each resource up against each later one.
+  for i, first in Resource.all {
+    for second in Resource.all[i + 1..] { expect seen.has([first, second]) }
+  }
+}
+
+test "counting agrees with the model when edges repeat or loop" (seed: u64) {
+  var rng = random.new(seed)
+  small = model.small_problem(edit rng)
+  expect find_shortage(Problem.new(small.wanted, small.host, small.unusable))
+    == model.shortages(small.wanted, small.host, small.unusable).first()
 }

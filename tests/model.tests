@@ -1,6 +1,6 @@
 // A slow, plain reading of the spec, which calls none of the package's code.
 
-import embedding { Embedding, Graph }
+import embedding { Embedding, Graph, Resource, Shortage }
 import random
 
 pub fn joins(graph: Graph, a: Int, b: Int) -> Bool {
@@ -35,12 +35,17 @@ pub fn chains_fit(wanted: Graph, host: Graph, unusable: [Int], chains: [List<Int
 }
 
 fn is_connected(host: Graph, chain: [Int]) -> Bool {
-  var reached: List<Int> = [chain.first() else return false]
-  for _ in chain {
-    reached = chain.filter(a => reached.any(b => a == b or joins(host, a, b)))
+  reached_from(host, chain, chain.first() else return false).size == chain.size
+}
+
+// Those of the nodes that can be reached from the first, by way of each other.
+fn reached_from(graph: Graph, nodes: [Int], first: Int) -> List<Int> {
+  var reached: List<Int> = [first]
+  for _ in nodes {
+    reached = nodes.filter(a => reached.any(b => a == b or joins(graph, a, b)))
   }
 
-  reached.size == chain.size
+  reached
 }
 
 // Every way to give each host node to one chain or to none.
@@ -60,6 +65,49 @@ pub fn all_chains(chain_count: Size, host_size: Size) -> List<List<List<Int>>> {
 pub fn has_embedding(wanted: Graph, host: Graph, unusable: [Int]) -> Bool {
   all_chains(wanted.node_count, host.node_count)
     .any(chains => chains_fit(wanted, host, unusable, chains))
+}
+
+// Every resource that the host is short of, as the README's table counts them, and in its order.
+pub fn shortages(wanted: Graph, host: Graph, unusable: [Int]) -> List<Shortage> {
+  wanted_nodes = List.filled_by(wanted.node_count, node => node)
+  usable = List.filled_by(host.node_count, node => node).filter(node => not unusable.has(node))
+  wanted_degrees = degrees(wanted, wanted_nodes)
+  host_degrees = degrees(host, usable)
+  lengths = wanted_degrees.map(degree => shortest_chain(degree, host_degrees.max() else 0))
+  counts = [
+    (Resource.nodes, lengths.sum(), usable.size),
+    (Resource.branches, branches(wanted_degrees), branches(host_degrees)),
+    (
+      Resource.edges,
+      wanted_degrees.sum() / 2 + lengths.sum(length => length - 1),
+      host_degrees.sum() / 2,
+    ),
+    (Resource.connected_nodes, largest_piece(wanted, wanted_nodes), largest_piece(host, usable)),
+  ]
+
+  counts
+    .map(((resource, needed, available)) => Shortage { resource, needed, available })
+    .filter(count => count.needed > count.available)
+}
+
+fn degrees(graph: Graph, nodes: [Int]) -> List<Int> {
+  nodes.map(a => nodes.count(b => a != b and joins(graph, a, b)))
+}
+
+fn branches(degrees: [Int]) -> Int {
+  degrees.filter(degree => degree > 2).sum(degree => degree - 2)
+}
+
+// Adds nodes until there's an edge to spare for each neighbor. Where a longer chain would have no
+// more edges to spare, it's counted as one node.
+fn shortest_chain(degree: Int, top_degree: Int) -> Int {
+  var length = 1
+  while top_degree > 2 and length * top_degree - 2 * (length - 1) < degree { length += 1 }
+  length
+}
+
+fn largest_piece(graph: Graph, nodes: [Int]) -> Int {
+  nodes.map(first => reached_from(graph, nodes, first).size).max() else 0
 }
 
 // A problem that's small enough to solve by trying everything.
