@@ -55,3 +55,12 @@ test "no path is taken that's over the budget" {
   var rng = random.new(1), layout = layout_with(6, [0, 2]), router = Router.new(two_ways, 3)
   expect not router.grow(edit layout, 0, [1, 2], Prices.new(6, edit rng), budget: 0.5)
 }
+
+test "a growth that fails partway leaves nothing behind for the next one" {
+  // The eight guides surround node 0, and the ninth neighbor is on a node that's cut off.
+  host = lists_of(10, List.filled_by(8, i => (0, i + 1)))
+  nodes = List.filled_by(9, i => i + 1)
+  var rng = random.new(1), layout = layout_with(10, nodes), router = Router.new(host, 10)
+  expect not router.grow(edit layout, 0, nodes, Prices.new(10, edit rng))
+  expect not router.is_awaited.has(true)
+}

@@ -104,6 +104,24 @@ test "the first attempt that succeeds is the last" {
   expect embedded(complete(8), chimera(3), [], seed, Effort { attempts: 20 }) == first
 }
 
+// The next random number after a search, which shows whether it did the same work as another.
+fn number_after(wanted: Graph, effort: Effort) -> u64 {
+  var rng = random.new(1)
+  _ = find(Problem.new(wanted, grid(4, 4)), edit rng, effort)
+  rng.next()
+}
+
+test "effort beyond the default is really spent" {
+  // The first design doesn't fit, and the second can't have chains of just one node.
+  (wanted, more) = each(
+    (complete(5), Effort { attempts: 7 }),
+    (complete(5), Effort { untangling_rounds: 301 }),
+    (ring(3), Effort { shortening_rounds: 31 }),
+    (ring(3), Effort { refinements: 3 }),
+  )
+  expect number_after(wanted, more) != number_after(wanted, Effort {})
+}
+
 test "the default effort is the one in the README" {
   expect Effort {}
     == Effort { attempts: 6, untangling_rounds: 300, shortening_rounds: 30, refinements: 2 }
@@ -196,6 +214,36 @@ test "a design that was cut from its host is never called impossible, or embedde
   unusable = List.filled_by(rng.below(4), _ => rng.below(size))
   wanted = planted_design(host, unusable, edit rng)
   effort = Effort { attempts: 4, untangling_rounds: 20, shortening_rounds: 4, refinements: 1 }
+  match outcome(wanted, host, unusable, seed, effort) {
+    :found(embedding) => expect model.is_valid(wanted, host, unusable, embedding)
+    :impossible(shortage) => panic("{shortage}")
+    :not_found => {}
+  }
+}
+
+type Few = Int where 0 <= it <= 3
+
+test "any small effort gives a valid embedding or none, in a broken chip" (
+  seed: u64,
+  attempts: Few,
+  rounds: (Few, Few),
+  refinements: Few,
+) {
+  var rng = random.new(seed)
+  host = apart([chimera(2), grid(3, 3), path(2)])
+  unusable = List.filled_by(rng.below(12), _ => rng.below(host.node_count))
+  planted = planted_design(host, unusable, edit rng)
+
+  // Dropping more of its edges leaves separate pieces, lone nodes and room to move.
+  share = rng.float()
+  wanted = Graph { ..planted, edges: planted.edges.filter(_ => rng.chance(share)) }
+  effort = Effort {
+    attempts,
+    untangling_rounds: 10 * rounds.0,
+    shortening_rounds: rounds.1,
+    refinements,
+  }
+
   match outcome(wanted, host, unusable, seed, effort) {
     :found(embedding) => expect model.is_valid(wanted, host, unusable, embedding)
     :impossible(shortage) => panic("{shortage}")
