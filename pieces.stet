@@ -56,7 +56,6 @@ fn add_neighbors(graph: [Set<Int>], at: Int, edit piece: List<Int>, edit members
 
   neighbors = graph[piece[at]].keys()
   for node in neighbors {
-    invariant (old piece).is_prefix_of(piece) and is_grown(graph, piece)
     invariant every other: Int { members.has(other) == piece.has(other) }
 
     if not members.has(node) {

@@ -63,7 +63,6 @@ pub fn growing_order(wanted: [List<Int>], first: Int, edit rng: random.Rng) -> L
   var arrival = 0
   candidates.push(Candidate { owner: first, placed_neighbors: 0, arrival }, goes_first)
   while candidates.pop(goes_first) is some(next) {
-    invariant every owner in order { 0 <= owner < wanted.size }
     decreases (wanted.size - order.size, candidates.size)
 
     proof pigeonhole_in_range(order.keys(), owner => owner, 0, wanted.size)

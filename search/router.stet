@@ -149,8 +149,6 @@ fn Router.step_onward(edit self, layout: Layout, from: Step, prices: Prices, bud
   claim @spreading_left() <= (old self).spreading_left()
 
   for node in @host[from.node] {
-    invariant @spreading_left() <= (old self).spreading_left()
-
     cost = from.cost + prices.at(layout, node)
     edit visit = @visits[node]
     if cost <= budget and (visit.search != @search or cost < visit.cost) {

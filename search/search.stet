@@ -183,8 +183,6 @@ fn Attempt.improve(edit self, effort: Effort, edit rng: random.Rng) {
   claim is_kept_or_beaten(old @best, @best)
 
   for pass in 0..=effort.refinements {
-    invariant is_kept_or_beaten(old @best, @best)
-
     if pass > 0 {
       @prices.ease()
       for owner in shuffled(@owners, edit rng) { @regrow(owner, edit rng) }
