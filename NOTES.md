@@ -12,11 +12,14 @@
 4. The checker accepts every embedding that keeps rules 1 to 3, and nothing else, whoever made it.
 5. I'm told "impossible" only when no embedding exists. A search that gives up says just that.
 6. The same graphs and the same random numbers give me the same answer, and the search always ends.
+7. When my input or my embedding is refused, the fault that I'm told of is really there, at the place that's named.
 
 ## Other rules that a user would notice
 - A host edge from a node to itself is ignored. A repeated edge or unusable node counts once.
 - A graph with no nodes fits any host.
 - `find` returns each chain in ascending order. `find` and `link_chains` start the link for the wanted edge (u, v) in u's chain, but `check` accepts its ends in either order.
 - The checker refuses a chain that lists a node twice.
+- When two chains share a node, the lower-numbered chain is named first.
 - If the host is short of several things, the first of nodes, branches, edges and connected nodes is reported.
 - Counting comes before the search, so it answers even with an effort of no attempts.
+- Refining stops early if a pass can't get rid of its overlaps, and the best embedding so far is returned.

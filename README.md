@@ -59,7 +59,7 @@ It prints `chains [[3, 4], [1], [0]], links [(4, 1), (1, 0), (0, 3)]`. `chains[v
 | `connected_nodes` | The nodes in the largest connected piece |
 
 ## The search
-Each chain is grown along the cheapest paths to its neighbors' chains, and may overlap others at first. In each *round*, every chain is torn out and grown again, while shared nodes get dearer. Once nothing overlaps, more rounds shorten the chains. The result is the embedding seen with the shortest longest chain, and then the fewest nodes. It may not be the best that exists.
+Each chain is grown along the cheapest paths to its neighbors' chains, and may overlap others at first. In each *round*, every chain is torn out and grown again, while shared nodes get dearer. Once nothing overlaps, more rounds shorten the chains. Of the embeddings seen before and after each of those rounds, the result is the one with the shortest longest chain, and then the fewest nodes. It may not be the best that exists.
 
 To try harder or give up sooner, pass an effort such as `embedding.Effort { attempts: 20 }`.
 
@@ -87,9 +87,21 @@ A chain that's blocked may search the whole host, so giving up takes longer in a
 rules.stet defines a valid embedding. Every wanted node has a chain that's connected and not empty, no host node is used twice, none is unusable, and each wanted edge has a host edge between its two chains.
 - `check` accepts every valid embedding, and nothing else.
 - `link_chains` succeeds exactly when the chains can be made into a valid embedding, and returns one with those chains.
-- When `find` says `:impossible`, or `find_shortage` returns a shortage, no valid embedding exists.
-- `Problem.new` refuses just the input that's described above, and keeps the rest as it was given.
+- The flaw that either of them names is really there, at the chain, node or edge that it names. flaws.stet says what each flaw means.
+- When `find` says `:impossible`, or `find_shortage` returns a shortage, no valid embedding exists. `find` says so exactly when `find_shortage` does, whatever the effort.
+- `Problem.new` refuses just the input that's described above, and keeps the rest as it was given. The edge or node that it names really has that fault.
+- `find` returns each chain in ascending order, and the link for the wanted edge (u, v) starts in u's chain.
+- The search never trades the best embedding that it has kept for a worse one, judged by the longest chain and then the number of nodes. After each shortening round, the one that's kept is at least as good as that round's, unless that left no room for the wanted nodes that have no edges. That `find` then returns the one that was kept is only tested.
+- All five calls always end, though nothing bounds how long they take. For `find`, a panic would count as an end.
+- `Problem.new`, `check` and `link_chains` never panic, whatever they're given. Nor does `find_shortage`, short of a total that overflows 64 bits. Running out of memory isn't covered.
 
-**Checked on every call:** an embedding that `find` returns is valid. The search itself isn't proved, so its chains go through the proved checker, and a mistake would be a panic and not a wrong answer.
+The compiler also checks that `find` can't reach the clock, the system's random numbers or anything else outside its arguments, so the same arguments give the same answer.
 
-**Only tested:** that the search finds embeddings, keeps chains short, ends, and repeats itself given the same random numbers; that counting notices a shortage, and the numbers that it reports; which flaw is named; and that nothing panics. On small problems, the tests compare the answers with trying every possibility.
+**Checked on every call:** an embedding that `find` returns is valid. The search's chains go through the proved checker, so a mistake would be a panic and not a wrong answer. The proof that the search ends also leans on one such check, that a path is never longer than the host.
+
+**Only tested:**
+- That the search finds embeddings, and doesn't panic. On small problems, the tests compare its answers with trying every possibility.
+- That chains come out short. test/chip.stet bounds their lengths for three designs in a broken chip of 2,048 nodes.
+- That each part of the effort is spent, and that more refinements or shortening rounds give shorter chains over several runs. They may not in any one run.
+- That counting notices a shortage, which one it reports, and its numbers. These are compared with a plain model.
+- Which flaw is named when there are several, and the wording of the messages.
