@@ -150,6 +150,12 @@ test "a design moves to a smaller piece of the host if the largest has the wrong
   })
 }
 
+test "the scraps that broken nodes cut off don't stop a design that fits the rest" {
+  var rng = random.new(each(1, 2, 3))
+  broken = rng.sample(List.filled_by(1600, node => node), 560)
+  for seed in 1..=10 { _ = embedded(complete(4), grid(40, 40), broken, u64(seed)) }
+}
+
 test "an empty design fits any host" {
   expect embedded(path(0), path(each(0, 3))) == Embedding { chains: [], links: [] }
 }
