@@ -156,6 +156,35 @@ test "the scraps that broken nodes cut off don't stop a design that fits the res
   for seed in 1..=10 { _ = embedded(complete(4), grid(40, 40), broken, u64(seed)) }
 }
 
+// A graph in one piece: a tree, with some more edges.
+fn random_piece(size: Size, more_edges: Size, edit rng: random.Rng) -> Graph {
+  tree = List.filled_by(size - 1, i => (i + 1, rng.below(i + 1)))
+  more = List.filled_by(more_edges, _ => (rng.below(size), rng.below(size)))
+  Graph { node_count: size, edges: tree + more.filter(((a, b)) => a != b) }
+}
+
+test "what's found in the host's largest piece alone is found with smaller pieces beside it" (
+  seed: u64,
+) {
+  var rng = random.new(seed)
+  wanted = random_piece(rng.between(2, 12), rng.below(12), edit rng)
+  largest = random_piece(rng.between(20, 40), rng.below(40), edit rng)
+  smaller = List.filled_by(rng.between(1, 6), _ => {
+    random_piece(rng.between(1, 19), rng.below(8), edit rng)
+  })
+
+  host = apart([largest] + smaller)
+  others = List.filled_by(host.node_count - largest.node_count, i => largest.node_count + i)
+
+  // With so few rounds, it's often a late attempt that succeeds.
+  for untangling_rounds in 0..8 {
+    effort = Effort { attempts: rng.between(1, 8), untangling_rounds, shortening_rounds: 1 }
+    if outcome(wanted, host, others, seed, effort) is :found(_) {
+      _ = embedded(wanted, host, [], seed, effort)
+    }
+  }
+}
+
 test "an empty design fits any host" {
   expect embedded(path(0), path(each(0, 3))) == Embedding { chains: [], links: [] }
 }
