@@ -13,6 +13,7 @@
 5. I'm told "impossible" only when no embedding exists. A search that gives up says just that.
 6. The same graphs and the same random numbers give me the same answer, and the search always ends.
 7. When my input or my embedding is refused, the fault that I'm told of is really there, at the place that's named.
+8. If a design that's in one piece is found in the host's largest piece alone, it's also found with smaller pieces beside that, from the same random numbers.
 
 ## Other rules that a user would notice
 - A host edge from a node to itself is ignored. A repeated edge or unusable node counts once.

@@ -10,25 +10,38 @@ type Vacancy { home: Int, room: Int }
 
 fn has_more_room(a: Vacancy, b: Vacancy) -> Bool { (a.room, b.home) > (b.room, a.home) }
 
-// Returns the host piece for each wanted piece, or none if one was left without room.
-//
-// The piece with the most room is usually the best, but it may have the wrong shape, or be needed
-// for others. So if `at_random` is set, any piece that's large enough may be chosen.
-pub fn choose_homes(
-  wanted: [List<Int>],
-  host: [List<Int>],
-  at_random: Bool,
-  edit rng: random.Rng,
-) -> List<Int>? {
-  var rooms = host.map(piece => piece.size), homes = List<Int>()
-  var vacancies =
-    Heap.of(List.filled_by(host.size, home => Vacancy { home, room: rooms[home] }), has_more_room)
+// Gives each wanted piece the host piece with the most room left, which is usually the best.
+pub fn roomiest_homes(wanted: [List<Int>], host: [List<Int>]) -> List<Int>? {
+  move_in(wanted, host, wishes: List<Int?>.filled(wanted.size, none))
+}
+
+// The piece with the most room may have the wrong shape, or be needed for others. So here any piece
+// that's large enough may be chosen.
+pub fn random_homes(wanted: [List<Int>], host: [List<Int>], edit rng: random.Rng) -> List<Int>? {
+  var wishes = List<Int?>()
   for piece in wanted {
     large_enough = host.partition_point(home => home.size >= piece.size)
     if large_enough == 0 { return none }
 
-    var home = rng.below(large_enough)
-    if not at_random or rooms[home] < piece.size { home = roomiest(edit vacancies, rooms) }
+    wishes.push(rng.below(large_enough))
+  }
+
+  move_in(wanted, host, wishes)
+}
+
+// Gives each wanted piece the home that it wishes for if that still has room, or else the roomiest.
+// Returns none if one was left without room.
+fn move_in(wanted: [List<Int>], host: [List<Int>], wishes: [Int?]) -> List<Int>? {
+  var rooms = host.map(piece => piece.size), homes = List<Int>()
+  var vacancies =
+    Heap.of(List.filled_by(host.size, home => Vacancy { home, room: rooms[home] }), has_more_room)
+  for index, piece in wanted {
+    home = if wishes[index] is some(wish) and rooms[wish] >= piece.size {
+      wish
+    } else {
+      try roomiest(edit vacancies, rooms)
+    }
+
     if rooms[home] < piece.size { return none }
 
     rooms[home] -= piece.size
@@ -40,7 +53,9 @@ pub fn choose_homes(
 }
 
 // The heap keeps a piece's older vacancies, which are dropped as they come to the top.
-fn roomiest(edit vacancies: Heap<Vacancy>, rooms: [Int]) -> Int {
+fn roomiest(edit vacancies: Heap<Vacancy>, rooms: [Int]) -> Int? {
+  if rooms.is_empty() { return none }
+
   loop {
     vacancy = vacancies.peek() else panic("each host piece has a vacancy that's up to date")
     if vacancy.room == rooms[vacancy.home] { return vacancy.home }

@@ -2,19 +2,18 @@
 fn of_sizes(sizes: [Size]) -> List<List<Int>> { sizes.map(size => List.filled(size, 0)) }
 
 test "each wanted piece goes where the most room is left" {
-  var rng = random.new(1)
-  expect choose_homes(of_sizes([5, 4, 2]), of_sizes([8, 5]), at_random: false, edit rng)
-    == [0, 1, 0]
-  expect choose_homes(of_sizes([9]), of_sizes([8, 5]), at_random: false, edit rng) is none
+  expect roomiest_homes(of_sizes([5, 4, 2]), of_sizes([8, 5])) == [0, 1, 0]
+  expect roomiest_homes(of_sizes([9]), of_sizes([8, 5])) is none
+  expect roomiest_homes(of_sizes([2]), []) is none
 }
 
 test "choosing at random finds a packing that the most room misses" {
   var rng = random.new(1), found = Set<List<Int>>()
   wanted = of_sizes([3, 2, 2])
   host = of_sizes([4, 3])
-  expect choose_homes(wanted, host, at_random: false, edit rng) is none
+  expect roomiest_homes(wanted, host) is none
   for _ in 0..20 {
-    if choose_homes(wanted, host, at_random: true, edit rng) is some(homes) { found.add(homes) }
+    if random_homes(wanted, host, edit rng) is some(homes) { found.add(homes) }
   }
 
   expect found.keys() == [[1, 0, 0]]

@@ -49,16 +49,23 @@ pub fn find_chains(problem: Problem, edit rng: random.Rng, effort: Effort) -> Li
   claim if result is some(chains) { are_ascending(chains) }
 
   graphs = Graphs.new(problem)
+
+  // Second starts draw their own numbers, so that they can't change what the first starts find.
+  var second_rng = random.new(rng.next())
+  roomiest = plan.roomiest_homes(graphs.wanted_pieces, graphs.host_pieces)
   for number in 0..effort.attempts {
-    homes = plan.choose_homes(
-      graphs.wanted_pieces,
-      graphs.host_pieces,
-      at_random: number >= 2,
-      edit rng,
-    ) else continue
-    var attempt = Attempt.new(graphs, edit rng)
-    attempt.place(homes, is_careful: number % 2 == 1, edit rng)
-    attempt.improve(effort, edit rng)
+    is_careful = number % 2 == 1
+    if roomiest is some(homes) {
+      attempt = Attempt.run(graphs, homes, is_careful, effort, edit rng)
+      if attempt.best is some(best) { return best.chains }
+    }
+
+    // The host pieces with the most room may have the wrong shape, so others get a second start.
+    homes =
+      plan.random_homes(graphs.wanted_pieces, graphs.host_pieces, edit second_rng) else continue
+    if roomiest == homes { continue }
+
+    attempt = Attempt.run(graphs, homes, is_careful, effort, edit second_rng)
     if attempt.best is some(best) { return best.chains }
   }
 
@@ -115,6 +122,20 @@ fn Attempt.new(graphs: Graphs, edit rng: random.Rng) -> Attempt {
     free_prices: Prices.without_sharing(graphs.host.size, edit rng),
     owners: graphs.wanted_pieces.flat_map(piece => piece),
   }
+}
+
+// Starts from nothing, with each wanted piece in the host piece that's its home.
+fn Attempt.run(
+  graphs: Graphs,
+  homes: [Int],
+  is_careful: Bool,
+  effort: Effort,
+  edit rng: random.Rng,
+) -> Attempt {
+  var attempt = Attempt.new(graphs, edit rng)
+  attempt.place(homes, is_careful, edit rng)
+  attempt.improve(effort, edit rng)
+  attempt
 }
 
 // Grows every chain for the first time.
