@@ -185,6 +185,13 @@ test "what's found in the host's largest piece alone is found with smaller piece
   }
 }
 
+test "a design in many pieces stays out of a larger host piece that has the wrong shape" {
+  // No flat grid can hold five nodes that all meet, and the chip can hold all ten such groups.
+  wanted = apart(List.filled(10, complete(5)))
+  host = apart([chimera(4), grid(15, 15)])
+  _ = embedded(wanted, host, seed: each(1, 2, 3), effort: Effort { untangling_rounds: 30 })
+}
+
 test "an empty design fits any host" {
   expect embedded(path(0), path(each(0, 3))) == Embedding { chains: [], links: [] }
 }
