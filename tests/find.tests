@@ -192,6 +192,26 @@ test "a design in many pieces stays out of a larger host piece that has the wron
   _ = embedded(wanted, host, seed: each(1, 2, 3), effort: Effort { untangling_rounds: 30 })
 }
 
+test "each piece of a design finds its way to a host piece that suits it" (seed: u64) {
+  var rng = random.new(seed)
+
+  // Any of these fits the grid with room to spare, and none fits a path.
+  shapes = [ring(3), ring(4), star(3), star(4)]
+  var pieces = List.filled_by(rng.between(1, 15), _ => shapes[rng.below(shapes.size)])
+  var host = [grid(14, 14)] + List.filled_by(rng.between(1, 2), _ => path(rng.between(4, 400)))
+
+  // This one is too long for the grid, so the pieces can't all have the same home.
+  if rng.chance(0.5) {
+    pieces.push(path(200))
+    host.push(path(200))
+  }
+
+  rng.shuffle(edit pieces)
+  rng.shuffle(edit host)
+  effort = Effort { attempts: 200, untangling_rounds: 10, shortening_rounds: 0, refinements: 0 }
+  _ = embedded(apart(pieces), apart(host), [], seed, effort)
+}
+
 test "an empty design fits any host" {
   expect embedded(path(0), path(each(0, 3))) == Embedding { chains: [], links: [] }
 }
