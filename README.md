@@ -61,7 +61,7 @@ It prints `chains [[3, 4], [1], [0]], links [(4, 1), (1, 0), (0, 3)]`. `chains[v
 ## The search
 Each chain is grown along the cheapest paths to its neighbors' chains, and may overlap others at first. In each *round*, every chain is torn out and grown again, while shared nodes get dearer. Once nothing overlaps, more rounds shorten the chains. Of the embeddings seen before and after each of those rounds, the result is the one with the shortest longest chain, and then the fewest nodes. It may not be the best that exists.
 
-A host may be in several pieces, as it often is once nodes break. Each attempt puts the design's pieces where there's the most room. If that fails, it makes a second start with other pieces of the host, chosen at random, so giving up can take twice as long.
+A host may be in several pieces, as it often is once nodes break. Each attempt puts the design's pieces where there's the most room. If that fails, it makes a second start with other pieces of the host, chosen at random, so giving up can take twice as long. A piece of the design that fitted in one second start usually stays in the same piece of the host for the next.
 
 To try harder or give up sooner, pass an effort such as `embedding.Effort { attempts: 20 }`.
 

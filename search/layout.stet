@@ -23,6 +23,10 @@ pub fn Layout.new(wanted_size: Size, host_size: Size) -> Layout {
 
 pub fn Layout.is_free(self, node: Int) -> Bool { @occupants[node].is_empty() }
 
+pub fn Layout.has_overlap(self, owner: Int) -> Bool {
+  @chains[owner].nodes().any(node => @occupants[node].size > 1)
+}
+
 pub fn Layout.add(edit self, owner: Int, node: Int, attached_to: Int?) {
   @chains[owner].add(node, attached_to)
   @occupy(owner, node)

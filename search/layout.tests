@@ -27,6 +27,10 @@ test "overlaps are counted as chains come and go" {
 
   layout.tear_out(1)
   expect layout.overlaps == 1 and layout.total_size == 4 and layout.is_free(3)
+  expect layout.has_overlap(0) and not layout.has_overlap(1) and layout.has_overlap(2)
+
+  layout.tear_out(2)
+  expect not layout.has_overlap(0)
 }
 
 test "tearing out a chain cuts back the branch that led to it, from either end" {

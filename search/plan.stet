@@ -10,43 +10,72 @@ type Vacancy { home: Int, room: Int }
 
 fn has_more_room(a: Vacancy, b: Vacancy) -> Bool { (a.room, b.home) > (b.room, a.home) }
 
+// A wanted piece, and the home that it would like if it has a choice.
+type Wish { piece: Int, home: Int? = none }
+
+// Where a wanted piece was in a start that failed, and whether its chains were left overlapping.
+pub data Stay { home: Int, is_tangled: Bool }
+
 // Gives each wanted piece the host piece with the most room left, which is usually the best.
 pub fn roomiest_homes(wanted: [List<Int>], host: [List<Int>]) -> List<Int>? {
-  move_in(wanted, host, wishes: List<Int?>.filled(wanted.size, none))
+  move_in(wanted, host, List.filled_by(wanted.size, piece => Wish { piece }))
 }
 
-// The piece with the most room may have the wrong shape, or be needed for others. So here any piece
-// that's large enough may be chosen.
-pub fn random_homes(wanted: [List<Int>], host: [List<Int>], edit rng: random.Rng) -> List<Int>? {
-  var wishes = List<Int?>()
-  for piece in wanted {
-    large_enough = host.partition_point(home => home.size >= piece.size)
+// Draws a new home for each piece that was left tangled. Most of the others stay where they were,
+// since many pieces would hardly ever draw well all at once. If none was tangled, they all draw.
+pub fn next_homes(
+  wanted: [List<Int>],
+  host: [List<Int>],
+  stays: [Stay],
+  edit rng: random.Rng,
+) -> List<Int>? {
+  tangled_homes = Set.of(stays.filter(stay => stay.is_tangled).map(stay => stay.home))
+  var moving = List<Wish>(), staying = List<Wish>()
+  for piece, owners in wanted {
+    if not tangled_homes.is_empty() and not stays[piece].is_tangled {
+      // It may have crowded out a piece in its home, so now and then it moves anyway. Elsewhere
+      // that's rarer, and is just so that no plan is ever ruled out.
+      odds = if tangled_homes.has(stays[piece].home) { wanted.size } else { 10 * wanted.size }
+      if rng.below(odds) > 0 {
+        staying.push(Wish { piece, home: stays[piece].home })
+        continue
+      }
+    }
+
+    large_enough = host.partition_point(home => home.size >= owners.size)
     if large_enough == 0 { return none }
 
-    wishes.push(rng.below(large_enough))
+    // The last home is made less likely but isn't ruled out, as it may just have been crowded.
+    var home = rng.below(large_enough)
+    if stays.get(piece)?.home == home { home = rng.below(large_enough) }
+    moving.push(Wish { piece, home })
   }
 
-  move_in(wanted, host, wishes)
+  // Those that move choose first, or one that fits anywhere could keep another from its only home.
+  // If that leaves a large piece without room, the largest choose first instead.
+  wishes = moving + staying
+  move_in(wanted, host, wishes) else move_in(wanted, host, wishes.sorted_by(wish => wish.piece))
 }
 
-// Gives each wanted piece the home that it wishes for if that still has room, or else the roomiest.
-// Returns none if one was left without room.
-fn move_in(wanted: [List<Int>], host: [List<Int>], wishes: [Int?]) -> List<Int>? {
-  var rooms = host.map(piece => piece.size), homes = List<Int>()
+// Gives each wanted piece in turn the home that it wishes for if that still has room, or else the
+// roomiest. Returns none if one was left without room.
+fn move_in(wanted: [List<Int>], host: [List<Int>], wishes: [Wish]) -> List<Int>? {
+  var rooms = host.map(piece => piece.size), homes = List.filled(wanted.size, 0)
   var vacancies =
     Heap.of(List.filled_by(host.size, home => Vacancy { home, room: rooms[home] }), has_more_room)
-  for index, piece in wanted {
-    home = if wishes[index] is some(wish) and rooms[wish] >= piece.size {
-      wish
+  for wish in wishes {
+    size = wanted[wish.piece].size
+    home = if wish.home is some(wished) and rooms[wished] >= size {
+      wished
     } else {
       try roomiest(edit vacancies, rooms)
     }
 
-    if rooms[home] < piece.size { return none }
+    if rooms[home] < size { return none }
 
-    rooms[home] -= piece.size
+    rooms[home] -= size
     vacancies.push(Vacancy { home, room: rooms[home] }, has_more_room)
-    homes.push(home)
+    homes[wish.piece] = home
   }
 
   homes

@@ -6,7 +6,7 @@ import ../pieces { pieces_of }
 import ../problem { Problem }
 import ../rules { are_ascending }
 import ./layout { Layout }
-import ./plan
+import ./plan { Stay }
 import ./prices { Prices, budget_for }
 import ./router { Router }
 
@@ -52,21 +52,27 @@ pub fn find_chains(problem: Problem, edit rng: random.Rng, effort: Effort) -> Li
 
   // Second starts draw their own numbers, so that they can't change what the first starts find.
   var second_rng = random.new(rng.next())
+  var stays = List<Stay>()  // How the homes that were last drawn turned out.
   roomiest = plan.roomiest_homes(graphs.wanted_pieces, graphs.host_pieces)
   for number in 0..effort.attempts {
     is_careful = number % 2 == 1
+    var first_stays = List<Stay>()
     if roomiest is some(homes) {
       attempt = Attempt.run(graphs, homes, is_careful, effort, edit rng)
       if attempt.best is some(best) { return best.chains }
+      first_stays = attempt.stays_in(homes)
     }
 
     // The host pieces with the most room may have the wrong shape, so others get a second start.
-    homes =
-      plan.random_homes(graphs.wanted_pieces, graphs.host_pieces, edit second_rng) else continue
-    if roomiest == homes { continue }
-
-    attempt = Attempt.run(graphs, homes, is_careful, effort, edit second_rng)
-    if attempt.best is some(best) { return best.chains }
+    homes = plan.next_homes(graphs.wanted_pieces, graphs.host_pieces, stays, edit second_rng)
+      else continue
+    stays = if roomiest == homes {
+      first_stays  // These homes have just been tried.
+    } else {
+      attempt = Attempt.run(graphs, homes, is_careful, effort, edit second_rng)
+      if attempt.best is some(best) { return best.chains }
+      attempt.stays_in(homes)
+    }
   }
 
   none
@@ -136,6 +142,14 @@ fn Attempt.run(
   attempt.place(homes, is_careful, edit rng)
   attempt.improve(effort, edit rng)
   attempt
+}
+
+// How each wanted piece fared in its home.
+fn Attempt.stays_in(self, homes: [Int]) -> List<Stay> {
+  List.filled_by(homes.size, index => Stay {
+    home: homes[index],
+    is_tangled: @graphs.wanted_pieces[index].any(owner => @layout.has_overlap(owner)),
+  })
 }
 
 // Grows every chain for the first time.

@@ -208,8 +208,15 @@ test "each piece of a design finds its way to a host piece that suits it" (seed:
 
   rng.shuffle(edit pieces)
   rng.shuffle(edit host)
-  effort = Effort { attempts: 200, untangling_rounds: 10, shortening_rounds: 0, refinements: 0 }
+  effort = Effort { attempts: 200, untangling_rounds: 40, shortening_rounds: 0, refinements: 0 }
   _ = embedded(apart(pieces), apart(host), [], seed, effort)
+}
+
+test "a piece that fits anywhere makes way for one that has only one home" (seed: u64) {
+  // The chip has a node for each of the eight, but the four that all meet take six.
+  wanted = apart([complete(4), path(4)])
+  host = apart([chimera(1), path(4)])
+  _ = embedded(wanted, host, [], seed, Effort { attempts: 200, untangling_rounds: 25 })
 }
 
 test "an empty design fits any host" {
