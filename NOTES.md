@@ -4,6 +4,8 @@
 - **Does a wanted edge that's listed twice need two host edges?** Taken as no. It's one connection, both listings get a link, and the links may be the same host edge.
 - **What would serve a wanted edge from a node to itself?** It has no "two chains", so it's refused as invalid input.
 - **Can a host edge be unusable?** The spec only has the user supply unusable nodes. A broken edge is left out of the host graph.
+- **Should the search keep to one region of a very large host?** Taken as no, so a chain can take any detour that the host offers. The price is that giving up on a five-node design takes about 20 minutes in a grid of a million nodes. Keeping to a region should cut that to seconds, but would miss designs that need a long way round.
+- **How short must chains be?** The spec sets no bound, and the first attempt that succeeds is the last. So the longest chain can be many times the least possible. Running every attempt and keeping the best would often help, at up to six times the time.
 
 ## Rules that must always hold
 1. Every node of my design gets a chain, and each chain is in one connected piece.
@@ -11,7 +13,7 @@
 3. Every edge that I wanted is served by an edge that the host really has, between the right two chains.
 4. The checker accepts every embedding that keeps rules 1 to 3, and nothing else, whoever made it.
 5. I'm told "impossible" only when no embedding exists. A search that gives up says just that.
-6. The same graphs and the same random numbers give me the same answer, and the search always ends.
+6. The same graphs, with their edges listed in the same order, and the same random numbers and effort give me the same answer, and the search always ends.
 7. When my input or my embedding is refused, the fault that I'm told of is really there, at the place that's named.
 8. If a design that's in one piece is found in the host's largest piece alone, it's also found with smaller pieces beside that, from the same random numbers.
 

@@ -59,7 +59,7 @@ It prints `chains [[3, 4], [1], [0]], links [(4, 1), (1, 0), (0, 3)]`. `chains[v
 | `connected_nodes` | The nodes in the largest connected piece |
 
 ## The search
-Each chain is grown along the cheapest paths to its neighbors' chains, and may overlap others at first. In each *round*, every chain is torn out and grown again, while shared nodes get dearer. Once nothing overlaps, more rounds shorten the chains. Of the embeddings seen before and after each of those rounds, the result is the one with the shortest longest chain, and then the fewest nodes. It may not be the best that exists.
+Each chain is grown along the cheapest paths to its neighbors' chains, and may overlap others at first. In each *round*, every chain is torn out and grown again, while shared nodes get dearer. Once nothing overlaps, more rounds shorten the chains. Of the embeddings seen before and after each of those rounds, the result is the one with the shortest longest chain, and then the fewest nodes. It may be far from the best that exists: an 8 by 8 grid in a much larger one gets a longest chain of 1 from some seeds, and 20 from others. If short chains matter, try several seeds.
 
 A host may be in several pieces, as it often is once nodes break. Each attempt puts the design's pieces where there's the most room. If that fails, it makes a second start with other pieces of the host, chosen at random, so giving up can take twice as long. A piece of the design that fitted in one second start usually stays in the same piece of the host for the next.
 
@@ -67,7 +67,7 @@ To try harder or give up sooner, pass an effort such as `embedding.Effort { atte
 
 | Field | Default | Meaning |
 |-|-:|-|
-| `attempts` | 6 | Fresh starts before giving up. The first that succeeds is the last. |
+| `attempts` | 6 | Tries from nothing before giving up. The first that succeeds is the last. |
 | `untangling_rounds` | 300 | Rounds that an attempt gets to be rid of its overlaps |
 | `shortening_rounds` | 30 | Rounds then spent on shortening |
 | `refinements` | 2 | Further passes of untangling and shortening. Raise this for shorter chains. |
@@ -83,7 +83,9 @@ These times are from bench/main.stet, on one core with the default effort. Chime
 | 20 nodes that all meet | Chimera 360 (a million nodes), 2% broken | 2 s | 8 |
 | 36 nodes that all meet | Chimera 8, where they can't fit | 7 s | not found |
 
-A chain that's blocked may search the whole host, so giving up takes longer in a larger host, and designs of thousands of nodes can take minutes. The search is weakest in flat hosts, where chains can't cross: it may miss a large tree in a grid, or a design that needs nearly every node.
+**An attempt that fails takes time in proportion to the whole host,** however small the design is, since a chain that's blocked may search all of it. Giving up on five nodes that all meet takes 2 s in a 50 by 50 grid, and about 20 minutes in a 1,000 by 1,000 one. In a very large host, start with a small effort such as `Effort { attempts: 1, untangling_rounds: 30 }`, which gives up there within a second. Designs of thousands of nodes can take minutes too.
+
+The search is weakest in flat hosts, where chains can't cross: it may miss a tree of 255 nodes in a 60 by 60 grid. It may also miss a design that needs nearly every node, or that suits only one of many small pieces of the host.
 
 ## What's proved
 rules.stet defines a valid embedding. Every wanted node has a chain that's connected and not empty, no host node is used twice, none is unusable, and each wanted edge has a host edge between its two chains.
@@ -103,6 +105,7 @@ The compiler also checks that `find` can't reach the clock, the system's random 
 
 **Only tested:**
 - That the search finds embeddings, and doesn't panic. On small problems, the tests compare its answers with trying every possibility.
+- That smaller pieces of the host never cost a connected design the embedding that it would get in the largest, and that a design's pieces find host pieces that suit them.
 - That chains come out short. test/chip.stet bounds their lengths for three designs in a broken chip of 2,048 nodes.
 - That each part of the effort is spent, and that more refinements or shortening rounds give shorter chains over several runs. They may not in any one run.
 - That counting notices a shortage, which one it reports, and its numbers. These are compared with a plain model.

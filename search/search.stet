@@ -15,7 +15,8 @@ const careful_steps_per_chain = 50
 
 // How hard to try. In one round, each chain is torn out and grown again once.
 pub data Effort {
-  // How many times to start from nothing before giving up.
+  // How many times to try from nothing before giving up. In a host of several pieces, an attempt
+  // may make a second start in other pieces.
   attempts: Size = 6,
   // How many rounds an attempt gets, to be rid of its overlaps.
   untangling_rounds: Size = 300,
