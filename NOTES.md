@@ -1,10 +1,6 @@
 # Notes
 
 ## Open questions about the spec
-- **Does a wanted edge that's listed twice need two host edges?** Taken as no. It's one connection, both listings get a link, and the links may be the same host edge.
-- **What would serve a wanted edge from a node to itself?** It has no "two chains", so it's refused as invalid input.
-- **Can a host edge be unusable?** The spec only has the user supply unusable nodes. A broken edge is left out of the host graph.
-- **Should the search keep to one region of a very large host?** Taken as no, so a chain can take any detour that the host offers. The price is that giving up on a five-node design takes about 20 minutes in a grid of a million nodes. Keeping to a region should cut that to seconds, but would miss designs that need a long way round.
 - **How short must chains be?** The spec sets no bound, and the first attempt that succeeds is the last. So the longest chain can be many times the least possible. Running every attempt and keeping the best would often help, at up to six times the time.
 
 ## Rules that must always hold
@@ -18,6 +14,10 @@
 8. If a design that's in one piece is found in the host's largest piece alone, it's also found with smaller pieces beside that, from the same random numbers.
 
 ## Other rules that a user would notice
+- A wanted edge that's listed twice is one connection. Both listings get a link, and the links may be the same host edge.
+- A wanted edge from a node to itself is refused as invalid input.
+- Only nodes can be marked unusable. A broken host edge is left out of the host graph.
+- The search doesn't keep to one region of the host, so a design that needs a long way round is still found.
 - A host edge from a node to itself is ignored. A repeated edge or unusable node counts once.
 - A graph with no nodes fits any host.
 - `find` returns each chain in ascending order. `find` and `link_chains` start the link for the wanted edge (u, v) in u's chain, but `check` accepts its ends in either order.
