@@ -50,30 +50,47 @@ pub fn find_chains(problem: Problem, edit rng: random.Rng, effort: Effort) -> Li
   claim if result is some(chains) { are_ascending(chains) }
 
   graphs = Graphs.new(problem)
-
-  // Second starts draw their own numbers, so that they can't change what the first starts find.
-  var second_rng = random.new(rng.next())
-  var stays = List<Stay>()  // How the homes that were last drawn turned out.
-  roomiest = plan.roomiest_homes(graphs.wanted_pieces, graphs.host_pieces)
+  var search = Search.new(graphs, rng.next())
   for number in 0..effort.attempts {
-    is_careful = number % 2 == 1
-    var first_stays = List<Stay>()
-    if roomiest is some(homes) {
-      attempt = Attempt.run(graphs, homes, is_careful, effort, edit rng)
-      if attempt.best is some(best) { return best.chains }
-      first_stays = attempt.stays_in(homes)
-    }
+    found = search.attempt(is_careful: number % 2 == 1, effort, edit rng) else continue
+    return found.chains
+  }
 
-    // The host pieces with the most room may have the wrong shape, so others get a second start.
-    homes = plan.next_homes(graphs.wanted_pieces, graphs.host_pieces, stays, edit second_rng)
-      else continue
-    stays = if roomiest == homes {
-      first_stays  // These homes have just been tried.
-    } else {
-      attempt = Attempt.run(graphs, homes, is_careful, effort, edit second_rng)
-      if attempt.best is some(best) { return best.chains }
-      attempt.stays_in(homes)
-    }
+  none
+}
+
+// What's carried from one attempt to the next.
+type Search {
+  graphs: read Graphs,
+  roomiest: List<Int>?,
+  // Second starts draw their own numbers, so that they can't change what the first starts find.
+  second_rng: random.Rng,
+  // How the homes that were last drawn turned out.
+  stays: List<Stay> = [],
+}
+
+fn Search.new(graphs: Graphs, seed: u64) -> Search {
+  roomiest = plan.roomiest_homes(graphs.wanted_pieces, graphs.host_pieces)
+  Search { graphs, roomiest, second_rng: random.new(seed) }
+}
+
+// Makes a start in the roomiest pieces of the host, and if that fails, a second one in others.
+fn Search.attempt(edit self, is_careful: Bool, effort: Effort, edit rng: random.Rng) -> Best? {
+  var first_stays = List<Stay>()
+  if @roomiest is some(homes) {
+    attempt = Attempt.run(@graphs, homes, is_careful, effort, edit rng)
+    if attempt.best is some(best) { return best }
+    first_stays = attempt.stays_in(homes)
+  }
+
+  // The host pieces with the most room may have the wrong shape, so others get a second start.
+  homes = try plan.next_homes(@graphs.wanted_pieces, @graphs.host_pieces, @stays, edit @second_rng)
+  @stays = if @roomiest == homes {
+    first_stays  // These homes have just been tried.
+  } else {
+    attempt = Attempt.run(@graphs, homes, is_careful, effort, edit @second_rng)
+    if attempt.best is some(best) { return best }
+    attempt.stays_in(homes)
   }
 
   none
