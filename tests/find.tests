@@ -54,6 +54,10 @@ test "chains come out as short as they can be, in some cases where that's known"
   expect size_of(embedded(complete(5), chimera(3), seed: seed)) == (2, 8)
 }
 
+test "an unlucky attempt doesn't leave a grid with long chains in a larger grid" {
+  expect size_of(embedded(grid(10, 10), grid(40, 40), seed: u64(each(1..=20)))).0 <= 3
+}
+
 test "shortening shortens, and refining never gives a worse result" {
   seed: u64 = each(1, 2, 3)
   sizes = [(0, 0), (30, 0), (30, 2)].map(((shortening_rounds, refinements)) => {
