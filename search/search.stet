@@ -25,6 +25,8 @@ pub data Effort {
   // How many more times to let the chains overlap, and then untangle and shorten them again. That
   // lets them pass each other, which shortening alone can't.
   refinements: Size = 2,
+  // How many attempts have to succeed before the search stops and returns the best. 0 is like 1.
+  candidates: Size = 3,
 }
 
 // The problem, in the form that the search reads fastest.
@@ -48,6 +50,11 @@ fn Graphs.new(problem: Problem) -> Graphs {
 
 pub fn find_chains(problem: Problem, edit rng: random.Rng, effort: Effort) -> List<List<Int>>? {
   claim if result is some(chains) { are_ascending(chains) }
+  claim result == earliest_best(candidates_so_far())?.chains
+
+  // It stops as soon as it has tried enough, and no sooner.
+  claim before Search.attempt(_) { not has_tried_enough(effort) }
+  claim has_tried_enough(effort)
 
   graphs = Graphs.new(problem)
   var search = Search.new(graphs, rng.next())
@@ -57,6 +64,24 @@ pub fn find_chains(problem: Problem, edit rng: random.Rng, effort: Effort) -> Li
   }
 
   none
+}
+
+// What each attempt that succeeded found, in order.
+spec fn candidates_so_far() -> [Best] { Search.attempt.calls.filter_map(call => try call.result) }
+
+spec fn has_tried_enough(effort: Effort) -> Bool {
+  Search.attempt.calls.size >= effort.attempts
+    or candidates_so_far().size >= max(effort.candidates, 1)
+    or candidates_so_far().any(found => found.chains.all(chain => chain.size <= 1))
+}
+
+spec fn earliest_best(candidates: [Best]) -> Best? {
+  // Nothing that was found is better, and a search that found something never ends with nothing.
+  claim every candidate in candidates { is_no_worse(result, lengths_of(candidate.chains)) }
+
+  latest = candidates.last() else return none
+  earlier = earliest_best(candidates[..candidates.size - 1])
+  if is_no_worse(earlier, lengths_of(latest.chains)) { earlier } else { latest }
 }
 
 // What's carried from one attempt to the next.
