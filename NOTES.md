@@ -1,7 +1,7 @@
 # Notes
 
 ## Open questions about the spec
-- **How short must chains be?** The spec sets no bound, and the first attempt that succeeds is the last. So the longest chain can be many times the least possible. Running every attempt and keeping the best would often help, at up to six times the time.
+None.
 
 ## Rules that must always hold
 1. Every node of my design gets a chain, and each chain is in one connected piece.
@@ -12,8 +12,11 @@
 6. The same graphs, with their edges listed in the same order, and the same random numbers and effort give me the same answer, and the search always ends.
 7. When my input or my embedding is refused, the fault that I'm told of is really there, at the place that's named.
 8. If a design that's in one piece is found in the host's largest piece alone, it's also found with smaller pieces beside that, from the same random numbers.
+9. With the same problem and random numbers, raising `candidates` or `attempts` never gives me a worse embedding, and never loses one.
+10. `candidates` never changes whether I'm told found, impossible or not found.
 
 ## Other rules that a user would notice
+- There's no fixed bound on how long a chain may be.
 - A wanted edge that's listed twice is one connection. Both listings get a link, and the links may be the same host edge.
 - A wanted edge from a node to itself is refused as invalid input.
 - Only nodes can be marked unusable. A broken host edge is left out of the host graph.

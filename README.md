@@ -67,7 +67,8 @@ To try harder or give up sooner, pass an effort such as `embedding.Effort { atte
 
 | Field | Default | Meaning |
 |-|-:|-|
-| `attempts` | 6 | Tries from nothing before giving up. The first that succeeds is the last. |
+| `attempts` | 6 | The most tries from nothing |
+| `candidates` | 3 | How many attempts have to succeed before the search stops. 0 means the same as 1. |
 | `untangling_rounds` | 300 | Rounds that an attempt gets to be rid of its overlaps |
 | `shortening_rounds` | 30 | Rounds then spent on shortening |
 | `refinements` | 2 | Further passes of untangling and shortening. Raise this for shorter chains. |

@@ -15,8 +15,8 @@ const careful_steps_per_chain = 50
 
 // How hard to try. In one round, each chain is torn out and grown again once.
 pub data Effort {
-  // How many times to try from nothing before giving up. In a host of several pieces, an attempt
-  // may make a second start in other pieces.
+  // The most times to try from nothing. In a host of several pieces, an attempt may make a second
+  // start in other pieces.
   attempts: Size = 6,
   // How many rounds an attempt gets, to be rid of its overlaps.
   untangling_rounds: Size = 300,
@@ -57,13 +57,27 @@ pub fn find_chains(problem: Problem, edit rng: random.Rng, effort: Effort) -> Li
   claim has_tried_enough(effort)
 
   graphs = Graphs.new(problem)
-  var search = Search.new(graphs, rng.next())
+  seed = rng.next()
+  var search = Search.new(graphs, seed)
+  var best: Best? = none, successes = 0
   for number in 0..effort.attempts {
+    invariant Search.attempt.calls.size == number and candidates_so_far().size == successes
+    invariant best == earliest_best(candidates_so_far())
+    invariant number == effort.attempts or not has_tried_enough(effort)
+
     found = search.attempt(is_careful: number % 2 == 1, effort, edit rng) else continue
-    return found.chains
+    successes += 1
+    is_perfect = found.size.0 <= 1
+    if not (best is some(kept) and kept.size <= found.size) { best = found }
+    if is_perfect or successes >= effort.candidates { break }
+
+    // What comes next mustn't depend on how many numbers this attempt spent on refining, or more
+    // refinements could give a worse result.
+    rng = random.stream(seed, 2 * successes)
+    search.second_rng = random.stream(seed, 2 * successes + 1)
   }
 
-  none
+  (try best).chains
 }
 
 // What each attempt that succeeded found, in order.

@@ -3,8 +3,9 @@
 //
 // Each limit lies between what the search gives and what it gives with no refinements. The limits
 // are on the mean of several runs, so that a change which only draws other random numbers passes.
+// Each run has one candidate, since the best of several would hide a worse search.
 
-import embedding { Graph, Problem }
+import embedding { Effort, Graph, Problem }
 import random
 import ../tests/shapes { chimera, complete, grid, ring }
 
@@ -15,7 +16,8 @@ fn expect_short(name: Str, wanted: Graph, runs: Size, max_longest: F64, max_node
     chip = chimera(16)
     broken = rng.sample(List.filled_by(chip.node_count, node => node), chip.node_count / 50)
     problem = Problem.new(copy wanted, chip, broken)
-    :found(found) = embedding.find(problem, edit rng) else panic("{name}: none was found")
+    :found(found) = embedding.find(problem, edit rng, Effort { candidates: 1 })
+      else panic("{name}: none was found")
     embedding.check(problem, found)
     longest += found.chains.map(chain => chain.size).max() else 0
     nodes += found.chains.sum(chain => chain.size)

@@ -1,6 +1,6 @@
 // Runs sizes that are too large for the ordinary tests, to catch work that grows too fast.
 
-import embedding { Graph, Problem }
+import embedding { Effort, Graph, Problem }
 import random
 import ../tests/shapes { apart, chimera, complete, grid, path, ring, star }
 
@@ -11,12 +11,16 @@ fn expect_found(
   take host: Graph,
   unusable: [Int] = [],
 ) {
-  var rng = random.new(1)
   problem = Problem.new(wanted, host, unusable)
-  :found(found) = embedding.find(problem, edit rng) else panic("{name}: none was found")
-  embedding.check(problem, found)
-  longest = found.chains.map(chain => chain.size).max() else 0
-  if longest > max_length { panic("{name}: a chain has {longest} nodes") }
+
+  // The limits are for one candidate too, since the best of several would hide a worse search.
+  for effort in [Effort { candidates: 1 }, Effort {}] {
+    var rng = random.new(1)
+    :found(found) = embedding.find(problem, edit rng, effort) else panic("{name}: none was found")
+    embedding.check(problem, found)
+    longest = found.chains.map(chain => chain.size).max() else 0
+    if longest > max_length { panic("{name}: a chain has {longest} nodes") }
+  }
 }
 
 fn main() {

@@ -49,9 +49,10 @@ fn size_of(embedding: Embedding) -> (Int, Int) {
 
 test "chains come out as short as they can be, in some cases where that's known" {
   seed: u64 = each(1, 2, 3)
-  expect size_of(embedded(ring(3), grid(9, 9), seed: seed)) == (2, 4)
-  expect size_of(embedded(ring(8), grid(9, 9), seed: seed)) == (1, 8)
-  expect size_of(embedded(complete(5), chimera(3), seed: seed)) == (2, 8)
+  effort = Effort { candidates: each(1, 3) }
+  expect size_of(embedded(ring(3), grid(9, 9), [], seed, effort)) == (2, 4)
+  expect size_of(embedded(ring(8), grid(9, 9), [], seed, effort)) == (1, 8)
+  expect size_of(embedded(complete(5), chimera(3), [], seed, effort)) == (2, 8)
 }
 
 test "an unlucky attempt doesn't leave a grid with long chains in a larger grid" {
@@ -60,18 +61,24 @@ test "an unlucky attempt doesn't leave a grid with long chains in a larger grid"
 
 test "shortening shortens, and refining never gives a worse result" {
   seed: u64 = each(1, 2, 3)
+  candidates: Size = each(1, 3)
   sizes = [(0, 0), (30, 0), (30, 2)].map(((shortening_rounds, refinements)) => {
-    size_of(embedded(complete(12), chimera(4), [], seed, Effort { shortening_rounds, refinements }))
+    effort = Effort { shortening_rounds, refinements, candidates }
+    size_of(embedded(complete(12), chimera(4), [], seed, effort))
   })
 
-  expect sizes[0] > sizes[1] >= sizes[2]
+  expect sizes[0] >= sizes[1] >= sizes[2]
+
+  // The best of several may have nothing left to shorten.
+  if candidates == 1 { expect sizes[0] > sizes[1] }
 }
 
 test "each rise in refinements gives shorter chains overall, and never longer ones" {
+  candidates: Size = each(1, 3)
   var totals = List<(Int, Int)>(), previous = List<(Int, Int)>()
   for refinements in [0, 1, 2, 8] {
     sizes = List.filled_by(8, seed => {
-      size_of(embedded(grid(5, 5), chimera(4), [], u64(seed), Effort { refinements }))
+      size_of(embedded(grid(5, 5), chimera(4), [], u64(seed), Effort { refinements, candidates }))
     })
 
     for seed, before in previous { expect sizes[seed] <= before }
@@ -86,8 +93,9 @@ test "each rise in refinements gives shorter chains overall, and never longer on
 }
 
 test "more shortening rounds give shorter chains overall" {
+  candidates: Size = each(1, 3)
   totals = [0, 2, 30].map(shortening_rounds => {
-    effort = Effort { shortening_rounds, refinements: 0 }
+    effort = Effort { shortening_rounds, refinements: 0, candidates }
     found = List.filled_by(4, seed => embedded(complete(12), chimera(5), [], u64(seed), effort))
     found.sum(embedding => size_of(embedding).1)
   })
@@ -102,10 +110,11 @@ test "an attempt gives up when its untangling rounds run out" {
   _ = embedded(complete(12), chimera(4), [], seed, Effort { attempts: 1 })
 }
 
-test "the first attempt that succeeds is the last" {
+test "with one candidate, the first attempt that succeeds is the last" {
   seed: u64 = each(1, 2, 3)
   first = embedded(complete(8), chimera(3), [], seed, Effort { attempts: 1 })
-  expect embedded(complete(8), chimera(3), [], seed, Effort { attempts: 20 }) == first
+  expect embedded(complete(8), chimera(3), [], seed, Effort { attempts: 20, candidates: 1 })
+    == first
 }
 
 // The next random number after a search, which shows whether it did the same work as another.
@@ -127,8 +136,13 @@ test "effort beyond the default is really spent" {
 }
 
 test "the default effort is the one in the README" {
-  expect Effort {}
-    == Effort { attempts: 6, untangling_rounds: 300, shortening_rounds: 30, refinements: 2 }
+  expect Effort {} == Effort {
+    attempts: 6,
+    untangling_rounds: 300,
+    shortening_rounds: 30,
+    refinements: 2,
+    candidates: 3,
+  }
 }
 
 test "a hub gets a chain that's long enough for all its leaves" {
