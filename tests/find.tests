@@ -117,6 +117,51 @@ test "with one candidate, the first attempt that succeeds is the last" {
     == first
 }
 
+test "one candidate, or none, gives the answers from before there were candidates" {
+  (seed, longest) = each((1, 2), (4, 19), (16, 23))
+  found = embedded(grid(10, 10), grid(40, 40), [], u64(seed), Effort { candidates: 1 })
+  expect size_of(found).0 == longest
+  expect embedded(grid(10, 10), grid(40, 40), [], u64(seed), Effort { candidates: 0 }) == found
+}
+
+test "more candidates sometimes give shorter chains, and never longer ones" {
+  set_time_limit(120s)
+
+  var has_fallen = false
+  for seed in 1..=20 {
+    sizes = [1, 2, 3, 6].map(candidates => {
+      size_of(embedded(complete(12), chimera(4), [], u64(seed), Effort { candidates }))
+    })
+
+    expect sizes[0] >= sizes[1] >= sizes[2] >= sizes[3]
+    if sizes[3] < sizes[0] { has_fallen = true }
+  }
+
+  expect has_fallen
+}
+
+test "with one attempt, more candidates change nothing" {
+  seed = u64(each(1..=20))
+  found = [1, 2, 3, 6].map(candidates => {
+    embedded(complete(12), chimera(4), [], seed, Effort { attempts: 1, candidates })
+  })
+
+  expect found.all(embedding => embedding == found[0])
+}
+
+test "the earliest wins a tie, as in the README's example" {
+  triangle = Graph { node_count: 3, edges: [(0, 1), (1, 2), (2, 0)] }
+  host = Graph { node_count: 6, edges: [(0, 1), (1, 2), (3, 4), (4, 5), (0, 3), (1, 4), (2, 5)] }
+  expect embedded(triangle, host, [5])
+    == Embedding { chains: [[3, 4], [1], [0]], links: [(4, 1), (1, 0), (0, 3)] }
+}
+
+test "more candidates don't change a verdict of not found or impossible" {
+  effort = Effort { candidates: each(1, 3) }
+  expect outcome(complete(5), grid(4, 4), effort: effort) is :not_found
+  expect outcome(complete(5), path(4), effort: effort) is :impossible(_)
+}
+
 // The next random number after a search, which shows whether it did the same work as another.
 fn number_after(wanted: Graph, effort: Effort) -> u64 {
   var rng = random.new(1)
@@ -131,8 +176,14 @@ test "effort beyond the default is really spent" {
     (complete(5), Effort { untangling_rounds: 301 }),
     (ring(3), Effort { shortening_rounds: 31 }),
     (ring(3), Effort { refinements: 3 }),
+    (ring(3), Effort { candidates: 4 }),
   )
   expect number_after(wanted, more) != number_after(wanted, Effort {})
+}
+
+test "giving up takes no more work with more candidates" {
+  expect number_after(complete(5), Effort { candidates: 6 })
+    == number_after(complete(5), Effort { candidates: 1 })
 }
 
 test "the default effort is the one in the README" {
@@ -199,6 +250,45 @@ test "what's found in the host's largest piece alone is found with smaller piece
     effort = Effort { attempts: rng.between(1, 8), untangling_rounds, shortening_rounds: 1 }
     if outcome(wanted, host, others, seed, effort) is :found(_) {
       _ = embedded(wanted, host, [], seed, effort)
+    }
+  }
+}
+
+// Whether the later outcome is the earlier one, or else an embedding that's strictly better.
+fn is_same_or_better(later: Outcome, earlier: Outcome) -> Bool {
+  later == earlier or match (later, earlier) {
+    (:found(new), :found(previous)) => size_of(new) < size_of(previous)
+    (:found(_), :not_found) => true
+    else => false
+  }
+}
+
+test "more attempts or candidates never do worse, and candidates never change the verdict" (
+  seed: u64,
+) {
+  var rng = random.new(seed)
+  wanted = apart(List.filled_by(rng.between(1, 2), _ => {
+    random_piece(rng.between(1, 6), rng.below(8), edit rng)
+  }))
+
+  host = apart(List.filled_by(rng.between(1, 3), _ => {
+    random_piece(rng.between(6, 20), rng.below(30), edit rng)
+  }))
+
+  // With so few rounds, attempts that succeed are mixed with ones that fail.
+  hasty = Effort { untangling_rounds: rng.below(12), shortening_rounds: 1, refinements: 1 }
+  outcomes = List.filled_by(6, attempts => List.filled_by(5, candidates => {
+    outcome(wanted, host, [], seed, Effort { ..hasty, attempts, candidates })
+  }))
+
+  for attempts, row in outcomes {
+    expect row[0] == row[1]
+    for candidates, later in row {
+      expect (later is :found(_)) == (row[1] is :found(_))
+      if candidates > 0 { expect is_same_or_better(later, row[candidates - 1]) }
+      if attempts > 0 {
+        expect is_same_or_better(later, outcomes[attempts - 1][candidates])
+      }
     }
   }
 }
