@@ -28,4 +28,5 @@ None.
 - When two chains share a node, the lower-numbered chain is named first.
 - If the host is short of several things, the first of nodes, branches, edges and connected nodes is reported.
 - Counting comes before the search, so it answers even with an effort of no attempts.
+- An attempt only makes a second start if its first fails. If the second succeeds, the next second start uses the same pieces of the host.
 - Refining stops early if a pass can't get rid of its overlaps, and the best embedding so far is returned.

@@ -106,6 +106,8 @@ type Search {
   second_rng: random.Rng,
   // How the homes that were last drawn turned out.
   stays: List<Stay> = [],
+  // If the last second start succeeded, its homes. A fresh draw would seldom do as well.
+  good_homes: List<Int>? = none,
 }
 
 fn Search.new(graphs: Graphs, seed: u64) -> Search {
@@ -123,12 +125,17 @@ fn Search.attempt(edit self, is_careful: Bool, effort: Effort, edit rng: random.
   }
 
   // The host pieces with the most room may have the wrong shape, so others get a second start.
-  homes = try plan.next_homes(@graphs.wanted_pieces, @graphs.host_pieces, @stays, edit @second_rng)
+  homes = @good_homes.take()
+    else try plan.next_homes(@graphs.wanted_pieces, @graphs.host_pieces, @stays, edit @second_rng)
   @stays = if @roomiest == homes {
     first_stays  // These homes have just been tried.
   } else {
     attempt = Attempt.run(@graphs, homes, is_careful, effort, edit @second_rng)
-    if attempt.best is some(best) { return best }
+    if attempt.best is some(best) {
+      @good_homes = homes
+      return best
+    }
+
     attempt.stays_in(homes)
   }
 

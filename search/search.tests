@@ -1,5 +1,5 @@
 import ../problem { Graph }
-import ../tests/shapes { chimera, complete, grid, path, star }
+import ../tests/shapes { apart, chimera, complete, grid, path, ring, star }
 
 // Lays chains of these lengths end to end in a host that's a path, and offers them as the best.
 fn Attempt.offer(edit self, lengths: [Size]) {
@@ -39,6 +39,21 @@ test "a layout that leaves no usable node for a wanted node with no edges isn't 
   expect best_of([[2, 2, 0]], host_size: 5, unusable: [4]) is none
   expect best_of([[3, 1, 0], [2, 2, 0]], host_size: 4) is none
   expect best_of([[4, 1, 0], [3, 3, 0]], host_size: 6) == [4, 1, 1]
+}
+
+test "once a second start has succeeded, later attempts go back to the same homes" (seed: u64) {
+  // Of the host's ten pieces, only one has a cycle, and it isn't the roomiest.
+  graphs = Graphs.new(Problem.new(ring(3), apart([ring(4)] + List.filled(9, path(5)))))
+  var rng = random.new(seed)
+  var search = Search.new(graphs, rng.next())
+  effort = Effort { untangling_rounds: 30 }
+  for _ in 0..200 {
+    if search.attempt(is_careful: false, effort, edit rng) is not none { break }
+  }
+
+  for _ in 0..3 {
+    expect search.attempt(is_careful: false, effort, edit rng) is not none
+  }
 }
 
 // Recounts what the layout keeps track of, and looks at each link.
