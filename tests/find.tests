@@ -186,6 +186,18 @@ test "giving up takes no more work with more candidates" {
     == number_after(complete(5), Effort { candidates: 1 })
 }
 
+test "no more effort is spent once every chain is a single node" {
+  least = Effort { attempts: 1, candidates: 1, refinements: 0 }
+  expect number_after(path(2), Effort {}) == number_after(path(2), least)
+
+  found = embedded(path(2), grid(4, 4))
+  expect size_of(found) == (1, 2)
+
+  billion = 1_000_000_000
+  endless = Effort { attempts: billion, candidates: billion, refinements: billion }
+  expect embedded(path(2), grid(4, 4), effort: endless) == found
+}
+
 test "the default effort is the one in the README" {
   expect Effort {} == Effort {
     attempts: 6,
