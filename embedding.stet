@@ -26,8 +26,9 @@ pub type Outcome =
   // The search gave up. More effort or other random numbers may still find one.
   | not_found
 
-// Looks for an embedding. The result depends only on the arguments. Each chain is in ascending
-// order, and the link for the wanted edge (u, v) starts in u's chain.
+// Looks for an embedding, and returns the best that its attempts found. The result depends only on
+// the arguments. Each chain is in ascending order, and the link for the wanted edge (u, v) starts
+// in u's chain.
 pub fn find(problem: Problem, edit rng: random.Rng, effort: Effort = Effort {}) -> Outcome
     uses nothing {
   claim terminates
@@ -45,6 +46,13 @@ pub fn find(problem: Problem, edit rng: random.Rng, effort: Effort = Effort {}) 
     find_shortage(problem) == shortage
   } else {
     find_shortage(problem) is none
+  }
+
+  // Otherwise the answer is the search's.
+  claim match result {
+    :found(embedding) => search.find_chains(effort: effort) returned some(embedding.chains)
+    :not_found => search.find_chains(effort: effort) returned none
+    :impossible(_) => true
   }
 
   if find_shortage(problem) is some(shortage) { return :impossible(shortage) }
