@@ -59,9 +59,13 @@ It prints `chains [[3, 4], [1], [0]], links [(4, 1), (1, 0), (0, 3)]`. `chains[v
 | `connected_nodes` | The nodes in the largest connected piece |
 
 ## The search
-Each chain is grown along the cheapest paths to its neighbors' chains, and may overlap others at first. In each *round*, every chain is torn out and grown again, while shared nodes get dearer. Once nothing overlaps, more rounds shorten the chains. Of the embeddings seen before and after each of those rounds, the result is the one with the shortest longest chain, and then the fewest nodes. It may be far from the best that exists: an 8 by 8 grid in a much larger one gets a longest chain of 1 from some seeds, and 20 from others. If short chains matter, try several seeds.
+Each chain is grown along the cheapest paths to its neighbors' chains, and may overlap others at first. In each *round*, every chain is torn out and grown again, while shared nodes get dearer. Once nothing overlaps, more rounds shorten the chains. That's one *attempt*, and it keeps the best of the embeddings seen before and after each of those rounds.
 
-A host may be in several pieces, as it often is once nodes break. Each attempt puts the design's pieces where there's the most room. If that fails, it makes a second start with other pieces of the host, chosen at random, so giving up can take twice as long. A piece of the design that fitted in one second start usually stays in the same piece of the host for the next.
+An attempt can be unlucky, so the search goes on until three have succeeded or the attempts are used up. It stops at once if every chain is a single node. `find` returns the best that any attempt found: the one with the shortest longest chain, then the fewest nodes, then the earliest. **That may still not be the best that exists.** Raising `candidates` or `attempts` never makes it worse, and `candidates` never changes whether an embedding is found.
+
+**Finding often takes three times as long as with `candidates: 1`, and at worst as long as all the attempts.** Giving up takes no longer.
+
+A host may be in several pieces, as it often is once nodes break. Each attempt puts the design's pieces where there's the most room. If that fails, it makes a second start with other pieces of the host, chosen at random, so giving up can take twice as long. An attempt counts as one candidate, whichever start succeeded. A piece of the design that fitted in one second start usually stays in the same piece of the host for the next.
 
 To try harder or give up sooner, pass an effort such as `embedding.Effort { attempts: 20 }`.
 
@@ -77,14 +81,16 @@ These times are from bench/main.stet, on one core with the default effort. Chime
 
 | Wanted | Host | Time | Longest chain |
 |-|-|-:|-:|
-| 32 nodes that all meet | Chimera 8 (512 nodes) | 0.8 s | 13 |
-| 60 nodes that all meet | Chimera 16 (2,048 nodes), 2% broken | 10 s | 32 |
-| A 16 by 16 grid | Chimera 16, 2% broken | 0.8 s | 4 |
-| A 28 by 28 grid | Chimera 32 (8,192 nodes), 2% broken | 7 s | 5 |
-| 20 nodes that all meet | Chimera 360 (a million nodes), 2% broken | 2 s | 8 |
+| 32 nodes that all meet | Chimera 8 (512 nodes) | 2 s | 13 |
+| 60 nodes that all meet | Chimera 16 (2,048 nodes), 2% broken | 26 s | 31 |
+| A 16 by 16 grid | Chimera 16, 2% broken | 2.5 s | 3 |
+| A 28 by 28 grid | Chimera 32 (8,192 nodes), 2% broken | 21 s | 5 |
+| 20 nodes that all meet | Chimera 360 (a million nodes), 2% broken | 3 s | 7 |
 | 36 nodes that all meet | Chimera 8, where they can't fit | 7 s | not found |
 
 **An attempt that fails takes time in proportion to the whole host,** however small the design is, since a chain that's blocked may search all of it. Giving up on five nodes that all meet takes 2 s in a 50 by 50 grid, and about 20 minutes in a 1,000 by 1,000 one. In a very large host, start with a small effort such as `Effort { attempts: 1, untangling_rounds: 30 }`, which gives up there within a second. Designs of thousands of nodes can take minutes too.
+
+A later attempt can be that slow even when the first has succeeded. Every second one begins by trying to avoid all overlaps, so its chains are often blocked. Four nodes that all meet take 34 s in the 1,000 by 1,000 grid, and half a second with `candidates: 1`.
 
 The search is weakest in flat hosts, where chains can't cross: it may miss a tree of 255 nodes in a 60 by 60 grid. It may also miss a design that needs nearly every node, or that suits only one of many small pieces of the host.
 
@@ -96,7 +102,9 @@ rules.stet defines a valid embedding. Every wanted node has a chain that's conne
 - When `find` says `:impossible`, or `find_shortage` returns a shortage, no valid embedding exists. `find` says so exactly when `find_shortage` does, whatever the effort.
 - `Problem.new` refuses just the input that's described above, and keeps the rest as it was given. The edge or node that it names really has that fault.
 - `find` returns each chain in ascending order, and the link for the wanted edge (u, v) starts in u's chain.
-- The search never trades the best embedding that it has kept for a worse one, judged by the longest chain and then the number of nodes. After each shortening round, the one that's kept is at least as good as that round's, unless that left no room for the wanted nodes that have no edges. That `find` then returns the one that was kept is only tested.
+- The search stops as soon as its attempts are used up, `candidates` of them have succeeded, or one has given every chain a single node, and no sooner.
+- `find` returns the chains of the best attempt, judged by the longest chain, then the number of nodes, then which came first. It only says `:not_found` if every attempt failed.
+- An attempt never trades the best embedding that it has kept for a worse one, judged by the longest chain and then the number of nodes. After each shortening round, the one that's kept is at least as good as that round's, unless that left no room for the wanted nodes that have no edges. That the attempt then hands in the one that it kept is only tested.
 - All five calls always end, though nothing bounds how long they take. For `find`, a panic would count as an end.
 - `Problem.new`, `check` and `link_chains` never panic, whatever they're given. Nor does `find_shortage`, short of a total that overflows 64 bits. Running out of memory isn't covered.
 
@@ -107,7 +115,9 @@ The compiler also checks that `find` can't reach the clock, the system's random 
 **Only tested:**
 - That the search finds embeddings, and doesn't panic. On small problems, the tests compare its answers with trying every possibility.
 - That smaller pieces of the host never cost a connected design the embedding that it would get in the largest, and that a design's pieces find host pieces that suit them.
-- That chains come out short. test/chip.stet bounds their lengths for three designs in a broken chip of 2,048 nodes.
+- That raising `candidates` or `attempts` never gives a worse embedding or loses one, and that `candidates` never decides whether one is found. The proofs above are about one call, and these compare two.
+- That chains come out short. With one candidate, test/chip.stet bounds their lengths for three designs in a broken chip of 2,048 nodes, and test/tuning.stet shows that two of the search's steps save nodes.
+- That an attempt stops refining once every chain is a single node.
 - That each part of the effort is spent, and that more refinements or shortening rounds give shorter chains over several runs. They may not in any one run.
 - That counting notices a shortage, which one it reports, and its numbers. These are compared with a plain model.
 - Which flaw is named when there are several, and the wording of the messages.
