@@ -4,16 +4,20 @@
 None.
 
 ## Rules that must always hold
+These hold for a repair too, apart from rule 8, which is about a search from nothing.
 1. Every node of my design gets a chain, and each chain is in one connected piece.
 2. No host node is in two chains, and no chain has a node that I said was unusable.
 3. Every edge that I wanted is served by an edge that the host really has, between the right two chains.
 4. The checker accepts every embedding that keeps rules 1 to 3, and nothing else, whoever made it.
 5. I'm told "impossible" only when no embedding exists. A search that gives up says just that.
-6. The same graphs, with their edges listed in the same order, and the same random numbers and effort give me the same answer, and the search always ends.
-7. When my input or my embedding is refused, the fault that I'm told of is really there, at the place that's named.
+6. The same graphs, with their edges listed in the same order, and the same random numbers and effort give me the same answer, and the search always ends. A repair also needs the same old chains and pins.
+7. When my input, my embedding or my pins are refused, the fault that I'm told of is really there, at the place that's named.
 8. If a design that's in one piece is found in the host's largest piece alone, it's also found with smaller pieces beside that, from the same random numbers.
-9. With the same problem and random numbers, raising `candidates` or `attempts` never gives me a worse embedding, and never loses one.
+9. With the same problem and random numbers, raising `candidates` or `attempts` never gives me a worse embedding, and never loses one. A repair is judged first by how many chains changed.
 10. `candidates` never changes whether I'm told found, impossible or not found.
+11. A pinned chain comes back with exactly the nodes that I gave it.
+12. Every chain that isn't listed as changed has exactly the nodes that I gave it, and every listed one differs.
+13. I'm told that my pins can't hold only when no embedding keeps them.
 
 ## Other rules that a user would notice
 - There's no fixed bound on how long a chain may be.
@@ -30,3 +34,7 @@ None.
 - Counting comes before the search, so it answers even with an effort of no attempts.
 - An attempt only makes a second start if its first fails. If the second succeeds, the next second start uses the same pieces of the host.
 - Refining stops early if a pass can't get rid of its overlaps, and the best embedding so far is returned.
+- A repair answers with the first of these that applies: bad input, impossible, the pins can't hold, found, not found.
+- Old chains that are already valid come back unchanged, even with no attempts. If changing one chain is enough, only one changes.
+- A repair returns the embedding with the fewest changed chains, then the shortest longest chain, then the fewest nodes, then the earliest.
+- With no pins, a repair finds an embedding whenever `find` would. With no old chains either, it's the same embedding.
