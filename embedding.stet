@@ -6,6 +6,7 @@ import random
 import ./checker
 import ./counting
 import ./flaws
+import ./given
 import ./problem as problems
 import ./rules
 import ./search/search
@@ -18,10 +19,24 @@ pub type Flaw = flaws.Flaw
 pub type Shortage = counting.Shortage
 pub type Resource = counting.Resource
 pub type Effort = search.Effort
+pub type InvalidRepair = given.InvalidRepair
 
 pub type Outcome =
   | found(Embedding)
   // Counting shows that no embedding exists.
+  | impossible(Shortage)
+  // The search gave up. More effort or other random numbers may still find one.
+  | not_found
+
+pub data Repair {
+  embedding: Embedding,
+  // The wanted nodes whose chains don't have the nodes that they had, in ascending order.
+  changed: List<Int>,
+}
+
+pub type RepairOutcome =
+  | found(Repair)
+  // Counting shows that no embedding exists, with or without pins.
   | impossible(Shortage)
   // The search gave up. More effort or other random numbers may still find one.
   | not_found
@@ -59,6 +74,50 @@ pub fn find(problem: Problem, edit rng: random.Rng, effort: Effort = Effort {}) 
   chains = search.find_chains(problem, edit rng, effort) else return :not_found
   embedding = link_chains(problem, chains) catch flaw { panic("the search made a mistake: {flaw}") }
   :found(embedding)
+}
+
+// Looks for an embedding that changes as few of the old chains as it can. They needn't be valid,
+// and one that's empty or missing from the end belongs to a new node. The embedding has the same
+// form as `find`'s, and the result depends only on the arguments.
+pub fn repair(
+  problem: Problem,
+  old_chains: [List<Int>],
+  edit rng: random.Rng,
+  effort: Effort = Effort {},
+) -> RepairOutcome fails InvalidRepair uses nothing {
+  claim terminates
+  claim succeeds == given.is_good_input(problem, old_chains, [])
+  claim if fails fault { given.is_fault_in(fault, problem, old_chains, []) }
+  claim if succeeds and result is :found(Repair { embedding, changed }) {
+    rules.is_valid(problem, embedding)
+      and rules.has_links_in_order(problem, embedding)
+      and rules.are_ascending(embedding.chains)
+      and given.are_changes(changed, old_chains, embedding.chains)
+  }
+
+  claim if succeeds and result is :impossible(_) {
+    every embedding: Embedding { not rules.is_valid(problem, embedding) }
+  }
+
+  claim if succeeds {
+    if result is :impossible(shortage) {
+      find_shortage(problem) == shortage
+    } else {
+      find_shortage(problem) is none
+    }
+  }
+
+  given.check(problem, old_chains, [])
+  if find_shortage(problem) is some(shortage) { return :impossible(shortage) }
+
+  before = given.in_order(problem, old_chains)
+  embedding = link_chains(problem, before) catch _ {
+    chains = search.find_chains(problem, edit rng, effort) else return :not_found
+    link_chains(problem, chains) catch flaw { panic("the search made a mistake: {flaw}") }
+  }
+
+  changed = given.changes(old_chains, embedding.chains)
+  :found(Repair { embedding, changed })
 }
 
 // Checks any embedding, and fails with the first flaw that it finds. A link's ends may be in either

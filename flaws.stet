@@ -77,6 +77,6 @@ spec fn holds(chains: [List<Int>], chain: Int, node: Int) -> Bool {
   0 <= chain < chains.size and chains[chain].has(node)
 }
 
-spec fn has_twice(nodes: [Int], node: Int) -> Bool {
+pub spec fn has_twice(nodes: [Int], node: Int) -> Bool {
   any at, other in nodes { other == node and nodes[..at].has(node) }
 }

@@ -110,6 +110,15 @@ fn largest_piece(graph: Graph, nodes: [Int]) -> Int {
   nodes.map(first => reached_from(graph, nodes, first).size).max() else 0
 }
 
+// The wanted nodes whose chains don't have the same set of nodes as before.
+pub fn changed(old_chains: [List<Int>], chains: [List<Int>]) -> List<Int> {
+  List
+    .filled_by(chains.size, owner => owner)
+    .filter(
+      owner => owner >= old_chains.size or old_chains[owner].sorted() != chains[owner].sorted()
+    )
+}
+
 // A problem that's small enough to solve by trying everything.
 pub data SmallProblem { wanted: Graph, host: Graph, unusable: List<Int> }
 
