@@ -58,6 +58,28 @@ pub fn link_chains(problem: Problem, chains: [List<Int>]) -> Embedding fails Fla
   Embedding { chains, links }
 }
 
+// Checks just the chosen chains, and the wanted edges between them. The others have to be empty.
+// Returns the chain that each used host node is in.
+pub fn check_some(problem: Problem, chains: [List<Int>], chosen: Set<Int>) -> Map<Int, Int>
+    fails Flaw {
+  check_nodes(problem, chains)
+  owners = owners_of(chains)
+  for chain, nodes in chains {
+    if not chosen.has(chain) { continue }
+    if nodes.is_empty() { fail :empty_chain(chain) }
+    if not is_one_piece(problem, nodes) { fail :disconnected_chain(chain) }
+  }
+
+  contacts = contacts_of(problem.host, owners)
+  for edge, (u, v) in problem.wanted.edges {
+    if chosen.has(u) and chosen.has(v) and not contacts.has((u, v)) {
+      fail :chains_do_not_touch(edge)
+    }
+  }
+
+  owners
+}
+
 // For each ordered pair of chains that touch, a host edge from the first to the second.
 fn contacts_of(host: Graph, owners: Map<Int, Int>) -> Map<(Int, Int), (Int, Int)> {
   claim every pair, link in result {

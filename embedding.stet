@@ -7,6 +7,7 @@ import ./checker
 import ./counting
 import ./flaws
 import ./given
+import ./pins
 import ./problem as problems
 import ./rules
 import ./search/search
@@ -20,6 +21,7 @@ pub type Shortage = counting.Shortage
 pub type Resource = counting.Resource
 pub type Effort = search.Effort
 pub type InvalidRepair = given.InvalidRepair
+pub type PinFault = pins.PinFault
 
 pub type Outcome =
   | found(Embedding)
@@ -38,6 +40,8 @@ pub type RepairOutcome =
   | found(Repair)
   // Counting shows that no embedding exists, with or without pins.
   | impossible(Shortage)
+  // No embedding keeps the pinned chains. One that moves them may exist.
+  | pins_cannot_hold(PinFault)
   // The search gave up. More effort or other random numbers may still find one.
   | not_found
 
@@ -76,23 +80,26 @@ pub fn find(problem: Problem, edit rng: random.Rng, effort: Effort = Effort {}) 
   :found(embedding)
 }
 
-// Looks for an embedding that changes as few of the old chains as it can. They needn't be valid,
-// and one that's empty or missing from the end belongs to a new node. The embedding has the same
-// form as `find`'s, and the result depends only on the arguments.
+// Looks for an embedding that changes as few of the old chains as it can, and none of those whose
+// wanted nodes are pinned. They needn't be valid, and one that's empty or missing from the end
+// belongs to a new node. The embedding has the same form as `find`'s, and the result depends only
+// on the arguments.
 pub fn repair(
   problem: Problem,
   old_chains: [List<Int>],
   edit rng: random.Rng,
   effort: Effort = Effort {},
+  pinned: [Int] = [],
 ) -> RepairOutcome fails InvalidRepair uses nothing {
   claim terminates
-  claim succeeds == given.is_good_input(problem, old_chains, [])
-  claim if fails fault { given.is_fault_in(fault, problem, old_chains, []) }
+  claim succeeds == given.is_good_input(problem, old_chains, pinned)
+  claim if fails fault { given.is_fault_in(fault, problem, old_chains, pinned) }
   claim if succeeds and result is :found(Repair { embedding, changed }) {
     rules.is_valid(problem, embedding)
       and rules.has_links_in_order(problem, embedding)
       and rules.are_ascending(embedding.chains)
       and given.are_changes(changed, old_chains, embedding.chains)
+      and every pin in pinned { given.is_kept(old_chains, embedding.chains, pin) }
   }
 
   claim if succeeds and result is :impossible(_) {
@@ -107,16 +114,21 @@ pub fn repair(
     }
   }
 
-  given.check(problem, old_chains, [])
+  given.check(problem, old_chains, pinned)
   if find_shortage(problem) is some(shortage) { return :impossible(shortage) }
 
   before = given.in_order(problem, old_chains)
+  pin_set = Set.of(pinned)
+  if pins.find_fault(problem, before, pin_set) is some(fault) { return :pins_cannot_hold(fault) }
+
   embedding = link_chains(problem, before) catch _ {
+    if not pinned.is_empty() { return :not_found }
     chains = search.find_chains(problem, edit rng, effort) else return :not_found
     link_chains(problem, chains) catch flaw { panic("the search made a mistake: {flaw}") }
   }
 
   changed = given.changes(old_chains, embedding.chains)
+  if changed.any(owner => pin_set.has(owner)) { panic("the search moved a pinned chain") }
   :found(Repair { embedding, changed })
 }
 

@@ -1,6 +1,6 @@
 // A slow, plain reading of the spec, which calls none of the package's code.
 
-import embedding { Embedding, Graph, Resource, Shortage }
+import embedding { Embedding, Graph, PinFault, Resource, Shortage }
 import random
 
 pub fn joins(graph: Graph, a: Int, b: Int) -> Bool {
@@ -117,6 +117,55 @@ pub fn changed(old_chains: [List<Int>], chains: [List<Int>]) -> List<Int> {
     .filter(
       owner => owner >= old_chains.size or old_chains[owner].sorted() != chains[owner].sorted()
     )
+}
+
+// Every reason that the ticket gives for pins not to hold. There's a chain for each wanted node.
+pub fn pin_faults(
+  wanted: Graph,
+  host: Graph,
+  unusable: [Int],
+  chains: [List<Int>],
+  pinned: [Int],
+) -> List<PinFault> {
+  var faults = List<PinFault>()
+  for pin in pinned {
+    chain = chains[pin]
+    if chain.is_empty() {
+      faults.push(:flaw(:empty_chain(pin)))
+    } else if not is_connected(host, chain) {
+      faults.push(:flaw(:disconnected_chain(pin)))
+    }
+
+    for node in chain {
+      if unusable.has(node) { faults.push(:flaw(:unusable_node(pin, node))) }
+      for other in pinned {
+        if other > pin and chains[other].has(node) {
+          faults.push(:flaw(:shared_node(pin, other, node)))
+        }
+      }
+    }
+
+    needed = List
+      .filled_by(wanted.node_count, other => other)
+      .count(other => joins(wanted, pin, other) and not pinned.has(other))
+    available = List.filled_by(host.node_count, node => node).count(node => {
+      not unusable.has(node)
+        and chain.any(member => joins(host, member, node))
+        and not pinned.any(other => chains[other].has(node))
+    })
+
+    if available < needed { faults.push(:walled_in(pin, needed, available)) }
+  }
+
+  for edge, (u, v) in wanted.edges {
+    if pinned.has(u)
+        and pinned.has(v)
+        and not chains[u].any(a => chains[v].any(b => joins(host, a, b))) {
+      faults.push(:flaw(:chains_do_not_touch(edge)))
+    }
+  }
+
+  faults
 }
 
 // A problem that's small enough to solve by trying everything.

@@ -1,12 +1,15 @@
-import embedding { Effort, Graph, Problem, Repair, RepairOutcome, find, repair }
+import embedding {
+  Effort, Graph, InvalidRepair, PinFault, Problem, Repair, RepairOutcome, find, repair,
+}
 import random
 import ./model
-import ./shapes { chimera, complete, grid, path, ring }
+import ./shapes { chimera, complete, grid, path, ring, star }
 
 // What a repair is given. Unless it says otherwise, the host is a 3 by 3 grid.
 data Job {
   wanted: Graph,
   old_chains: List<List<Int>>,
+  pinned: List<Int> = [],
   host: Graph = grid(3, 3),
   unusable: List<Int> = [],
   seed: u64 = 1,
@@ -15,7 +18,7 @@ data Job {
 
 fn Job.outcome(self) -> RepairOutcome {
   var rng = random.new(@seed)
-  repair(Problem.new(@wanted, @host, @unusable), @old_chains, edit rng, @effort)
+  repair(Problem.new(@wanted, @host, @unusable), @old_chains, edit rng, @effort, @pinned)
 }
 
 // Expects an embedding to be found, and to keep every rule that holds for any repair.
@@ -31,13 +34,15 @@ fn Job.expect_sound(self, found: Repair) {
   expect chains.all(chain => chain.is_sorted())
   for i, (u, _) in @wanted.edges { expect chains[u].has(found.embedding.links[i].0) }
   expect found.changed == model.changed(@old_chains, chains)
+  expect @pinned.all(pin => chains[pin] == @old_chains[pin].sorted())
 }
 
 const no_attempts = Effort { attempts: 0 }
 
 test "valid chains come back unchanged, with links, even with no attempts" {
   effort = each(Effort {}, no_attempts)
-  found = Job { wanted: ring(3), old_chains: [[4, 3], [1, 2], [0]], effort }.repaired()
+  pinned: List<Int> = each([], [0, 1, 2])
+  found = Job { wanted: ring(3), old_chains: [[4, 3], [1, 2], [0]], pinned, effort }.repaired()
   expect found.embedding.chains == [[3, 4], [1, 2], [0]] and found.changed == []
 }
 
@@ -47,6 +52,8 @@ test "bad input is refused, with its place" {
   expect Job { ..job, old_chains: [[0], [9]] }.outcome() fails :node_not_in_host(1, 9)
   expect Job { ..job, old_chains: [[-1]] }.outcome() fails :node_not_in_host(0, -1)
   expect Job { ..job, old_chains: [[0, 0]] }.outcome() fails :repeated_node(0, 0)
+  expect Job { ..job, pinned: [3] }.outcome() fails :pin_out_of_range(3)
+  expect Job { ..job, pinned: [0, -1] }.outcome() fails :pin_out_of_range(-1)
 }
 
 test "bad input comes before a shortage, which needs no attempts" {
@@ -70,4 +77,79 @@ test "with no old chains, it gives just the embedding that a search does" {
     find(Problem.new(complete(6), chimera(2)), edit rng, effort) else panic("none was found")
   expect Job { wanted: complete(6), old_chains, host: chimera(2), seed, effort }.repaired()
     == Repair { embedding, changed: [0, 1, 2, 3, 4, 5] }
+}
+
+test "a shortage comes before pins that can't hold" {
+  lone = Graph { node_count: 10, edges: [] }
+  expect Job { wanted: lone, old_chains: [[0], [0]], pinned: [0, 1] }.outcome() is :impossible(_)
+}
+
+fn Job.pin_fault(self) -> PinFault {
+  :pins_cannot_hold(fault) = @outcome() else panic("the pins weren't refused")
+  fault
+}
+
+test "pins can't hold on a chain that has a flaw, whatever the effort" {
+  job = Job { wanted: path(3), old_chains: [[0], [1], [2]], effort: each(Effort {}, no_attempts) }
+  expect Job { ..job, unusable: [1], pinned: [1] }.pin_fault() == :flaw(:unusable_node(1, 1))
+  expect Job { ..job, old_chains: [[0], [1]], pinned: [2] }.pin_fault() == :flaw(:empty_chain(2))
+  expect Job { ..job, old_chains: [[0, 2]], pinned: [0] }.pin_fault()
+    == :flaw(:disconnected_chain(0))
+  expect Job { ..job, old_chains: [[4], [], [4]], pinned: [2, 0] }.pin_fault()
+    == :flaw(:shared_node(0, 2, 4))
+  expect Job { ..job, wanted: ring(3), pinned: [0, 1, 2] }.pin_fault()
+    == :flaw(:chains_do_not_touch(2))
+}
+
+test "pins can't hold on a chain that's walled in, and a pin that's listed twice counts once" {
+  job = Job { wanted: star(3), old_chains: [[0]], pinned: each([0], [0, 0]) }
+  expect job.pin_fault() == :walled_in(0, 3, 2)
+}
+
+test "a refusal says what's wrong, and where" {
+  expect "{InvalidRepair.too_many_chains(3, 4)}" == "there are 4 old chains for 3 wanted nodes"
+  expect "{InvalidRepair.node_not_in_host(1, 9)}"
+    == "old chain 1 has node 9, which isn't in the host"
+  expect "{InvalidRepair.repeated_node(1, 0)}" == "old chain 1 has node 0 twice"
+  expect "{InvalidRepair.pin_out_of_range(3)}" == "pin 3 isn't a wanted node"
+  expect "{PinFault.flaw(:empty_chain(2))}" == "chain 2 is empty"
+  expect "{PinFault.walled_in(0, 3, 2)}"
+    == "chain 0 is walled in: it needs 3 nodes next to it, and has 2"
+}
+
+// A job that's small enough to solve by trying everything, and all of its problem's embeddings. The
+// old chains are usually one of those, with some damage.
+fn small_job(seed: u64) -> (Job, List<List<List<Int>>>) {
+  var rng = random.new(seed)
+  model.SmallProblem { wanted, host, unusable } = model.small_problem(edit rng)
+  embeddings = model.all_chains(wanted.node_count, host.node_count)
+    .filter(chains => model.chains_fit(wanted, host, unusable, chains))
+  var old_chains = rng.choice(embeddings) else List.filled(wanted.node_count, List<Int>())
+  nodes = List.filled_by(host.node_count, node => node)
+  for edit chain in old_chains {
+    if rng.chance(0.4) { chain = rng.sample(nodes, rng.below(min(nodes.size, 2) + 1)) }
+  }
+
+  pinned = List.filled_by(wanted.node_count, owner => owner).filter(_ => rng.chance(0.25))
+  (Job { wanted, old_chains, pinned, host, unusable, seed }, embeddings)
+}
+
+fn Job.keeps_pins(self, chains: [List<Int>]) -> Bool {
+  not model.changed(@old_chains, chains).any(owner => @pinned.has(owner))
+}
+
+test "on small problems, pins are refused just as the model says, and only if nothing keeps them" (
+  seed: u64,
+) {
+  (job, embeddings) = small_job(seed)
+  shortages = model.shortages(job.wanted, job.host, job.unusable)
+  faults = model.pin_faults(job.wanted, job.host, job.unusable, job.old_chains, job.pinned)
+  match Job { ..job, effort: no_attempts }.outcome() {
+    :impossible(shortage) => expect shortages.first() == shortage
+    :pins_cannot_hold(fault) => {
+      expect shortages.is_empty() and faults.has(fault)
+      expect not embeddings.any(chains => job.keeps_pins(chains))
+    }
+    :found(_) | :not_found => expect shortages.is_empty() and faults.is_empty()
+  }
 }
