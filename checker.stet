@@ -62,9 +62,33 @@ pub fn link_chains(problem: Problem, chains: [List<Int>]) -> Embedding fails Fla
 // Returns the chain that each used host node is in.
 pub fn check_some(problem: Problem, chains: [List<Int>], chosen: Set<Int>) -> Map<Int, Int>
     fails Flaw {
+  proved require chains.size == problem.wanted.node_count
+  claim if fails flaw { is_in_chains(flaw, problem, chains) }
+  claim if fails :empty_chain(chain) { chosen.has(chain) }
+  claim if fails :chains_do_not_touch(edge) {
+    chosen.has(problem.wanted.edges[edge].0) and chosen.has(problem.wanted.edges[edge].1)
+  }
+
+  claim if succeeds {
+    are_owners(result, chains)
+      and are_usable(problem, chains)
+      and (every chain, nodes in chains {
+        if chosen.has(chain) { nodes.size > 0 and is_connected(problem.host, nodes) }
+      })
+      and every edge in problem.wanted.edges {
+        if chosen.has(edge.0) and chosen.has(edge.1) {
+          touch(problem.host, chains[edge.0], chains[edge.1])
+        }
+      }
+  }
+
   check_nodes(problem, chains)
   owners = owners_of(chains)
   for chain, nodes in chains {
+    invariant every at, done in chains[..chain] {
+      if chosen.has(at) { done.size > 0 and is_connected(problem.host, done) }
+    }
+
     if not chosen.has(chain) { continue }
     if nodes.is_empty() { fail :empty_chain(chain) }
     if not is_one_piece(problem, nodes) { fail :disconnected_chain(chain) }
@@ -72,6 +96,12 @@ pub fn check_some(problem: Problem, chains: [List<Int>], chosen: Set<Int>) -> Ma
 
   contacts = contacts_of(problem.host, owners)
   for edge, (u, v) in problem.wanted.edges {
+    invariant every done in problem.wanted.edges[..edge] {
+      if chosen.has(done.0) and chosen.has(done.1) {
+        touch(problem.host, chains[done.0], chains[done.1])
+      }
+    }
+
     if chosen.has(u) and chosen.has(v) and not contacts.has((u, v)) {
       fail :chains_do_not_touch(edge)
     }
@@ -179,7 +209,7 @@ fn owners_of(chains: [List<Int>]) -> Map<Int, Int> fails Flaw {
   owners
 }
 
-spec fn are_owners(owners: Map<Int, Int>, chains: [List<Int>]) -> Bool {
+pub spec fn are_owners(owners: Map<Int, Int>, chains: [List<Int>]) -> Bool {
   (every node, owner in owners { 0 <= owner < chains.size and chains[owner].has(node) })
     and every chain, nodes in chains {
       every node in nodes { owners.get(node) == chain }

@@ -114,13 +114,21 @@ pub fn repair(
     }
   }
 
+  // Then the pins are refused if they have a fault, and only if no embedding keeps them.
+  claim if succeeds and result is :pins_cannot_hold(fault) {
+    pins.is_fault_in(fault, problem, old_chains, pinned)
+      and every embedding: Embedding { not pins.keeps_pins(problem, old_chains, pinned, embedding) }
+  }
+
+  claim if succeeds and result is :found(_) | :not_found {
+    every fault: PinFault { not pins.is_fault_in(fault, problem, old_chains, pinned) }
+  }
+
   given.check(problem, old_chains, pinned)
   if find_shortage(problem) is some(shortage) { return :impossible(shortage) }
+  if pins.find_fault(problem, old_chains, pinned) is some(fault) { return :pins_cannot_hold(fault) }
 
   before = given.in_order(problem, old_chains)
-  pin_set = Set.of(pinned)
-  if pins.find_fault(problem, before, pin_set) is some(fault) { return :pins_cannot_hold(fault) }
-
   embedding = link_chains(problem, before) catch _ {
     if not pinned.is_empty() { return :not_found }
     chains = search.find_chains(problem, edit rng, effort) else return :not_found
@@ -128,7 +136,7 @@ pub fn repair(
   }
 
   changed = given.changes(old_chains, embedding.chains)
-  if changed.any(owner => pin_set.has(owner)) { panic("the search moved a pinned chain") }
+  if Set.of(changed).has_any(Set.of(pinned)) { panic("the search moved a pinned chain") }
   :found(Repair { embedding, changed })
 }
 

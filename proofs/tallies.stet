@@ -122,11 +122,11 @@ proof fn subset_sum(some_nodes: [Int], all_nodes: [Int], amount: fn(Int) -> Int)
   }
 }
 
-spec fn owner_of(chains: [List<Int>], node: Int) -> Int {
+pub spec fn owner_of(chains: [List<Int>], node: Int) -> Int {
   chains.find_where(chain => chain.has(node)) else -1
 }
 
-proof fn neighbors_touch(problem: Problem, embedding: Embedding, v: Int, u: Int) {
+pub proof fn neighbors_touch(problem: Problem, embedding: Embedding, v: Int, u: Int) {
   require is_valid(problem, embedding), problem.wanted.joins(v, u)
   claim rules.touch(problem.host, embedding.chains[v], embedding.chains[u])
 }
