@@ -8,9 +8,17 @@ pub type Chain {
   members: Map<Int, Member>,
   // For each wanted neighbor that's linked, the member at this chain's end of the link.
   anchors: Map<Int, Int>,
+  // A fixed chain keeps just its nodes until it's torn out.
+  pub readonly is_fixed: Bool = false,
 }
 
 pub fn Chain.new() -> Chain { Chain { members: Map(), anchors: Map() } }
+
+// Its members aren't attached to each other, so none is a leaf that could be cut back.
+pub fn Chain.fixed(nodes: [Int]) -> Chain {
+  members = Map.of(nodes, node => (node, Member { adjacent_count: 0, adjacent_sum: 0 }))
+  Chain { members, anchors: Map(), is_fixed: true }
+}
 
 pub fn Chain.size(self) -> Size { @members.size }
 

@@ -32,6 +32,16 @@ pub fn Layout.add(edit self, owner: Int, node: Int, attached_to: Int?) {
   @occupy(owner, node)
 }
 
+// Gives an owner that has no chain a fixed one.
+pub fn Layout.fix(edit self, owner: Int, nodes: [Int]) {
+  require @chains[owner].size() == 0
+
+  @chains[owner] = Chain.fixed(nodes)
+  for node in nodes { @occupy(owner, node) }
+}
+
+pub fn Layout.is_fixed(self, owner: Int) -> Bool { @chains[owner].is_fixed }
+
 // Records that the host edge from `node` to `other_node` joins the two chains.
 pub fn Layout.link(edit self, owner: Int, node: Int, neighbor: Int, other_node: Int) {
   @chains[owner].set_anchor(neighbor, node)
@@ -60,6 +70,8 @@ pub fn Layout.trim(edit self, owner: Int, node: Int) {
 // A branch that only leads to one neighbor can belong to either chain. This hands its nodes over,
 // starting at the tip, for as long as that brings the two chains' sizes closer.
 pub fn Layout.even_out(edit self, owner: Int, neighbor: Int) {
+  if @is_fixed(neighbor) { return }
+
   while @chains[owner].size() > @chains[neighbor].size() + 1 {
     tip = @chains[owner].anchor(neighbor)
     if not @chains[owner].is_leaf(tip, anchor_count: 1) or @chains[neighbor].has(tip) { return }

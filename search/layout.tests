@@ -61,3 +61,18 @@ test "restoring undoes a tearing out" {
   layout.restore(saved)
   expect layout == three_in_a_row()
 }
+
+test "a fixed chain isn't cut back, and isn't handed any nodes" {
+  var layout = Layout.new(2, 8)
+  layout.lay(0, [0, 1, 2, 3, 4, 5])
+  layout.fix(1, [6, 7])
+  layout.link(0, 5, 1, 6)
+  layout.even_out(0, 1)
+  expect layout.nodes() == [[0, 1, 2, 3, 4, 5], [6, 7]]
+
+  layout.tear_out(0)
+  expect layout.nodes() == [[], [6, 7]] and layout.is_fixed(1)
+
+  layout.tear_out(1)
+  expect layout.total_size == 0 and not layout.is_fixed(1)
+}

@@ -16,7 +16,7 @@ const max_pressure = 1000.0
 const max_noise = 0.1
 
 pub type Prices {
-  // For each host node, its overlaps in all the rounds so far.
+  // For each host node, its overlaps in all the rounds so far, or infinity if it's closed.
   history: List<F64>,
   // How much each occupant adds to a node's price, as a share of what it costs when it's free.
   pressure: F64,
@@ -52,6 +52,11 @@ pub fn Prices.raise(edit self, layout: Layout, edit rng: random.Rng) {
   @pressure = min(@pressure * pressure_growth, max_pressure)
   @vary(edit rng)
 }
+
+// Puts the node beyond any finite budget.
+pub fn Prices.close(edit self, node: Int) { @history[node] = F64.infinity() }
+
+pub fn Prices.is_closed(self, node: Int) -> Bool { @history[node] == F64.infinity() }
 
 pub fn Prices.vary(edit self, edit rng: random.Rng) { @salt = rng.next() }
 

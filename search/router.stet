@@ -53,9 +53,23 @@ pub fn Router.grow(
   prices: Prices,
   budget: F64 = F64.infinity(),
 ) -> Bool {
+  @grow_where(edit layout, owner, neighbors, prices, budget, _ => true)
+}
+
+// The same, but the chain only starts from a node that may be its root.
+pub fn Router.grow_where(
+  edit self,
+  edit layout: Layout,
+  owner: Int,
+  neighbors: [Int],
+  prices: Prices,
+  budget: F64,
+  may_be_root: fn(Int) -> Bool,
+) -> Bool {
   require not neighbors.is_empty()
 
-  root = @find_root(layout, neighbors.first_items(max_guides), prices, budget) else return false
+  root = @find_root(layout, neighbors.first_items(max_guides), prices, budget, may_be_root)
+    else return false
   for neighbor in neighbors { @is_awaited[neighbor] = true }
   layout.add(owner, root, attached_to: none)
   is_linked = @spread(edit layout, owner, root, neighbors.size, prices, budget)
@@ -68,8 +82,15 @@ pub fn Router.grow(
 }
 
 // Searches outward from all the guides' chains at the same pace, and returns the first node that
-// they all arrive at.
-fn Router.find_root(edit self, layout: Layout, guides: [Int], prices: Prices, budget: F64) -> Int? {
+// they all arrive at, of those that may be the root.
+fn Router.find_root(
+  edit self,
+  layout: Layout,
+  guides: [Int],
+  prices: Prices,
+  budget: F64,
+  may_be_root: fn(Int) -> Bool,
+) -> Int? {
   @begin_search()
   for guide, neighbor in guides {
     for node in layout.chains[neighbor].nodes() {
@@ -81,7 +102,7 @@ fn Router.find_root(edit self, layout: Layout, guides: [Int], prices: Prices, bu
     decreases @guiding_left()
 
     @visits[step.node].arrivals += 1
-    if @visits[step.node].arrivals == guides.size { return step.node }
+    if @visits[step.node].arrivals == guides.size and may_be_root(step.node) { return step.node }
     @guide_onward(layout, step, prices, budget)
   }
 

@@ -64,3 +64,22 @@ test "a growth that fails partway leaves nothing behind for the next one" {
   expect not router.grow(edit layout, 0, nodes, Prices.new(10, edit rng))
   expect not router.is_awaited.has(true)
 }
+
+test "a chain goes around a closed node, and fails if it can't" (seed: u64) {
+  var rng = random.new(seed), layout = layout_with(6, [0, 2]), router = Router.new(two_ways, 3)
+  var prices = Prices.new(6, edit rng)
+  for node in [0, 1, 2] { prices.close(node) }
+  expect router.grow(edit layout, 0, [1, 2], prices, F64.max_value())
+  expect used_nodes(layout) == [0, 2, 3, 4, 5]
+
+  layout = layout_with(6, [0, 2])
+  prices.close(4)
+  expect not router.grow(edit layout, 0, [1, 2], prices, F64.max_value())
+}
+
+test "a chain starts from a node that may be its root" (seed: u64) {
+  var rng = random.new(seed), layout = layout_with(6, [0]), router = Router.new(two_ways, 2)
+  prices = Prices.new(6, edit rng)
+  expect router.grow_where(edit layout, 0, [1], prices, F64.max_value(), node => node == 3)
+  expect layout.chains[0].nodes() == [3]
+}
