@@ -217,7 +217,7 @@ pub spec fn are_owners(owners: Map<Int, Int>, chains: [List<Int>]) -> Bool {
 }
 
 // Walks outward from the chain's first node, and sees whether that reaches all the others.
-fn is_one_piece(problem: Problem, chain: [Int]) -> Bool {
+pub fn is_one_piece(problem: Problem, chain: [Int]) -> Bool {
   proved require chain.size > 0 and every node in chain { problem.is_usable(node) }
   claim result == is_connected(problem.host, chain)
 

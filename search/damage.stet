@@ -1,0 +1,86 @@
+// Works out which of a repair's old chains can stay as they are.
+
+import random
+import ../checker
+import ../problem { Problem }
+
+pub type Damage {
+  // Each wanted node's old chain, in ascending order.
+  pub readonly chains: [List<Int>],
+  pub readonly is_pinned: List<Bool>,
+  // Whether the chain would do by itself: it's usable, in one piece and not empty. Any other has to
+  // change.
+  pub readonly is_sound: List<Bool>,
+  // For each sound chain, its neighbors whose chains are sound but don't touch it.
+  pub readonly missed: List<List<Int>>,
+  // For each sound chain, how often it misses or overlaps another.
+  clashes: List<Int>,
+}
+
+pub fn Damage.new(problem: Problem, chains: [List<Int>], pinned: [Int]) -> Damage {
+  var is_pinned = List.filled(chains.size, false)
+  for pin in pinned { is_pinned[pin] = true }
+
+  is_sound = chains.map(chain => is_sound_chain(problem, chain))
+  var users = Map<Int, Int>()
+  for owner, chain in chains {
+    if not is_sound[owner] { continue }
+    for node in chain { users.increment(node) }
+  }
+
+  var missed = List.filled(chains.size, List<Int>()), clashes = List.filled(chains.size, 0)
+  for owner, chain in chains {
+    if not is_sound[owner] { continue }
+
+    missed[owner] = problem.wanted_neighbors[owner].keys()
+      .filter(neighbor => is_sound[neighbor] and not touch(problem, chain, chains[neighbor]))
+    clashes[owner] = missed[owner].size + chain.sum(node => users[node] - 1)
+  }
+
+  Damage { chains, is_pinned, is_sound, missed, clashes }
+}
+
+fn is_sound_chain(problem: Problem, chain: [Int]) -> Bool {
+  not chain.is_empty()
+    and chain.all(node => problem.is_usable(node))
+    and checker.is_one_piece(problem, chain)
+}
+
+// Both chains are in ascending order. This looks around the one with fewer edges, since the other
+// may be a hub that has very many neighbors to compare with.
+fn touch(problem: Problem, first: [Int], second: [Int]) -> Bool {
+  weight = (first.size, problem.host_neighbors[first[0]].size)
+  is_first_smaller = weight <= (second.size, problem.host_neighbors[second[0]].size)
+  (small, large) = if is_first_smaller { (first, second) } else { (second, first) }
+  small.any(member => problem.host_neighbors[member].any(node => {
+    large.get(large.partition_point(other => other < node)) == node
+  }))
+}
+
+// Returns one or two ways to keep chains that don't clash with each other, each of which says
+// whether each chain stays. The pinned ones always do.
+//
+// If changing one chain is enough, one of the ways keeps all the others. That chain is in every
+// clash, so it has more than any other and comes last. The exception is if it has just one rival.
+// Then the two tie, and each comes last in one of the ways.
+pub fn Damage.ways_to_keep(self, edit rng: random.Rng) -> List<List<Bool>> {
+  var order = List.filled_by(@chains.size, owner => owner).filter(owner => @is_sound[owner])
+  rng.shuffle(edit order)
+  var ways: List<List<Bool>> = [@keep_in_order(order)]
+  ways.push_unique(@keep_in_order(order.reversed()))
+  ways
+}
+
+// Keeps each chain that fits beside those before it. The given order only breaks ties.
+fn Damage.keep_in_order(self, order: [Int]) -> List<Bool> {
+  var stays = List.filled(@chains.size, false), taken = Set<Int>()
+  for owner in order.sorted_by(owner => (not @is_pinned[owner], @clashes[owner])) {
+    if @chains[owner].any(node => taken.has(node)) { continue }
+    if @missed[owner].any(neighbor => stays[neighbor]) { continue }
+
+    stays[owner] = true
+    taken.extend(@chains[owner])
+  }
+
+  stays
+}
