@@ -130,8 +130,7 @@ pub fn repair(
 
   before = given.in_order(problem, old_chains)
   embedding = link_chains(problem, before) catch _ {
-    if not pinned.is_empty() { return :not_found }
-    chains = search.find_chains(problem, edit rng, effort) else return :not_found
+    chains = search.repair_chains(problem, before, pinned, edit rng, effort) else return :not_found
     link_chains(problem, chains) catch flaw { panic("the search made a mistake: {flaw}") }
   }
 

@@ -84,3 +84,12 @@ fn Damage.keep_in_order(self, order: [Int]) -> List<Bool> {
 
   stays
 }
+
+// Whether nothing could be gained on these chains: each one that has changed is a single node, and
+// no fewer could have changed.
+pub fn Damage.is_perfect_repair(self, chains: [List<Int>]) -> Bool {
+  changed =
+    List.filled_by(chains.size, owner => owner).filter(owner => chains[owner] != @chains[owner])
+  changed.all(owner => chains[owner].size == 1)
+    and (changed.size == 1 or not changed.any(owner => @is_sound[owner]))
+}

@@ -10,6 +10,7 @@ pub type Ground {
   pub readonly inner_neighbors: List<List<Int>>,
   pub readonly groups: Parts,
   pub readonly regions: Parts,
+  pub readonly is_next_to_wall: List<Bool>,
   // For each group, the walls that its chains have to touch.
   walls_of: List<List<Int>>,
   // For each of those walls, the regions that it touches.
@@ -50,7 +51,8 @@ pub fn Ground.new(
     wanted[owner].filter(neighbor => not is_wall[owner] and not is_wall[neighbor])
   })
 
-  Ground { inner_neighbors, groups, regions, walls_of, borders }
+  is_next_to_wall = wanted.map(neighbors => neighbors.any(neighbor => is_wall[neighbor]))
+  Ground { inner_neighbors, groups, regions, is_next_to_wall, walls_of, borders }
 }
 
 // Whether the region touches all of the group's walls, and has a node for each of its members. For
@@ -58,6 +60,14 @@ pub fn Ground.new(
 pub fn Ground.suits(self, group: Int, region: Int) -> Bool {
   @regions.members[region].size >= @groups.members[group].size
     and @walls_of[group].all(wall => @borders[wall].has(region))
+}
+
+// Whether the owner's chain may be grown from the node. A group of one has no neighbors to keep it
+// in its home, so it may take any region that suits it.
+pub fn Ground.may_start_at(self, owner: Int, node: Int, home: Int) -> Bool {
+  @regions.part_of[node] is some(region)
+    and @groups.part_of[owner] is some(group)
+    and (region == home or (@groups.members[group].size == 1 and @suits(group, region)))
 }
 
 // Draws a home that suits the group, if any does. `rooms` has the nodes that each region has to

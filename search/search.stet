@@ -1,10 +1,15 @@
 // Looks for an embedding. Chains may overlap at first, and are torn out and grown again until they
 // don't. Nothing here is trusted: the checker has to accept the chains that it returns.
 
+part repair, mend
+
 import random
+import ../given
 import ../pieces { pieces_of }
 import ../problem { Problem }
 import ../rules { are_ascending }
+import ./damage { Damage }
+import ./ground { Ground }
 import ./layout { Layout }
 import ./plan { Stay }
 import ./prices { Prices, budget_for }
@@ -34,18 +39,24 @@ type Graphs {
   wanted: List<List<Int>>,
   host: List<List<Int>>,
   // These leave out nodes that have no edges.
-  wanted_pieces: List<List<Int>>,
-  host_pieces: List<List<Int>>,
+  wanted_pieces: List<List<Int>> = [],
+  host_pieces: List<List<Int>> = [],
   usable: List<Int>,
 }
 
 fn Graphs.new(problem: Problem) -> Graphs {
+  var graphs = Graphs.without_pieces(problem)
+  graphs.wanted_pieces = pieces_of(problem.wanted_neighbors).filter(piece => piece.size > 1)
+  graphs.host_pieces = pieces_of(problem.host_neighbors).filter(piece => piece.size > 1)
+  graphs
+}
+
+// A repair has no use for the pieces, since the chains that it keeps divide them further.
+fn Graphs.without_pieces(problem: Problem) -> Graphs {
   wanted = problem.wanted_neighbors.map(neighbors => neighbors.keys())
   host = problem.host_neighbors.map(neighbors => neighbors.keys())
-  wanted_pieces = pieces_of(problem.wanted_neighbors).filter(piece => piece.size > 1)
-  host_pieces = pieces_of(problem.host_neighbors).filter(piece => piece.size > 1)
   usable = List.filled_by(host.size, node => node).filter(node => problem.is_usable(node))
-  Graphs { wanted, host, wanted_pieces, host_pieces, usable }
+  Graphs { wanted, host, usable }
 }
 
 pub fn find_chains(problem: Problem, edit rng: random.Rng, effort: Effort) -> List<List<Int>>? {
@@ -319,23 +330,26 @@ fn Attempt.regrow(edit self, owner: Int, edit rng: random.Rng) {
 // Grows a chain to the neighbors that have one, overlapping others if it has to.
 fn Attempt.grow(edit self, owner: Int, edit rng: random.Rng) {
   neighbors = @placed_neighbors(owner, edit rng)
-  for neighbor in neighbors { @widen_if_cramped(neighbor, edit rng) }
+  for neighbor in neighbors {
+    @widen_if_cramped(neighbor, @graphs.wanted[neighbor].size, edit rng)
+  }
+
   if not @router.grow(edit @layout, owner, neighbors, @prices) {
     panic("a wanted piece's chains are all in one host piece, so there's always a path")
   }
 }
 
-// Adds a node to a chain that has fewer host nodes around it than it has neighbors. Without this,
+// Adds a node to a chain that has fewer host nodes around it than its neighbors need. Without this,
 // those neighbors would stay piled on each other, as none of them gains by moving farther off.
-fn Attempt.widen_if_cramped(edit self, owner: Int, edit rng: random.Rng) {
+fn Attempt.widen_if_cramped(edit self, owner: Int, needed: Size, edit rng: random.Rng) {
   chain = @layout.chains[owner]
   var border = Map<Int, Int>()  // Each node around the chain, and a member that it's next to.
   for member in chain.nodes() {
     for node in @graphs.host[member] {
-      if not chain.has(node) { border[node] = member }
+      if not chain.has(node) and not @prices.is_closed(node) { border[node] = member }
     }
 
-    if border.size >= @graphs.wanted[owner].size { return }
+    if border.size >= needed { return }
   }
 
   node = border.keys().min_by(each_node => @prices.at(@layout, each_node) * (1.0 + rng.float()))
@@ -353,15 +367,19 @@ fn Attempt.shorten(edit self, rounds: Size, edit rng: random.Rng) {
 
     if @is_perfect() { return }
 
-    @free_prices.vary(edit rng)
-    longest = @layout.longest_chain()
-    for owner in shuffled(@owners, edit rng) {
-      // Early on, a chain may sometimes take one node more, which gets it out of dead ends.
-      slack = Int(round < rounds / 2 and rng.below(3) == 0)
-      @regrow_if_shorter(owner, slack, longest, edit rng)
-    }
-
+    @shorten_each(@owners, is_early: round < rounds / 2, edit rng)
     @keep_if_best()
+  }
+}
+
+// Makes one round of shortening.
+fn Attempt.shorten_each(edit self, take owners: List<Int>, is_early: Bool, edit rng: random.Rng) {
+  @free_prices.vary(edit rng)
+  longest = @layout.longest_chain()
+  for owner in shuffled(owners, edit rng) {
+    // Early on, a chain may sometimes take one node more, which gets it out of dead ends.
+    slack = Int(is_early and rng.below(3) == 0)
+    @regrow_if_shorter(owner, slack, longest, edit rng)
   }
 }
 

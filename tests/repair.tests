@@ -39,6 +39,14 @@ fn Job.expect_sound(self, found: Repair) {
 
 const no_attempts = Effort { attempts: 0 }
 
+const least = Effort {
+  attempts: 1,
+  untangling_rounds: 0,
+  shortening_rounds: 0,
+  refinements: 0,
+  candidates: 0,
+}
+
 test "valid chains come back unchanged, with links, even with no attempts" {
   effort = each(Effort {}, no_attempts)
   pinned: List<Int> = each([], [0, 1, 2])
@@ -62,10 +70,49 @@ test "bad input comes before a shortage, which needs no attempts" {
   expect Job { ..job, old_chains: [[0, 0]] }.outcome() fails :repeated_node(0, 0)
 }
 
-test "damaged chains aren't mended with no attempts" {
+fn Job.chains_and_changes(self) -> (List<List<Int>>, List<Int>) {
+  found = @repaired()
+  (found.embedding.chains, found.changed)
+}
+
+test "one longer chain is better than moving two, but it takes an attempt" {
   job = Job { wanted: path(3), old_chains: [[0], [1], [2]], unusable: [1] }
-  expect job.repaired().changed.has(1)
+  expect job.chains_and_changes() == ([[0], [3, 4, 5], [2]], [1])
   expect Job { ..job, effort: no_attempts }.outcome() is :not_found
+}
+
+test "a chain that misses a neighbor, is new or is in pieces is grown to the pinned ones" {
+  old_chains: List<List<Int>> = each([[0], [1], [2]], [[0], [1]], [[0], [1], [1, 8]])
+  expect Job { wanted: ring(3), old_chains, pinned: [0, 1] }.chains_and_changes()
+    == ([[0], [1], [3, 4]], [2])
+}
+
+test "new leaves take the nodes around a pinned center" {
+  (chains, changed) = Job { wanted: star(3), old_chains: [[1]], pinned: [0] }.chains_and_changes()
+  expect chains[1..].sorted() == [[0], [2], [4]] and changed == [1, 2, 3]
+}
+
+test "a sound chain keeps its needless nodes while another is mended" {
+  job = Job { wanted: path(2), old_chains: [[0, 1, 3, 4, 6, 7, 5]] }
+  expect job.repaired().changed == [1]
+}
+
+test "a chain with many neighbors finds the one region that touches them all" (seed: u64) {
+  // Host nodes 20 to 29 each touch all but one of the leaves, and only the long way round from 30
+  // to 49 touches every one.
+  var edges = List<(Int, Int)>()
+  for leaf in 0..20 {
+    for decoy in 0..10 {
+      if decoy != leaf { edges.push((leaf, 20 + decoy)) }
+    }
+
+    edges.push((leaf, 30 + leaf))
+    if leaf > 0 { edges.push((29 + leaf, 30 + leaf)) }
+  }
+
+  old_chains: List<List<Int>> = [[]] + List.filled_by(20, leaf => [leaf])
+  host = Graph { node_count: 50, edges }
+  expect Job { wanted: star(20), old_chains, host, seed, effort: least }.repaired().changed == [0]
 }
 
 test "with no old chains, it gives just the embedding that a search does" {
@@ -151,5 +198,19 @@ test "on small problems, pins are refused just as the model says, and only if no
       expect not embeddings.any(chains => job.keeps_pins(chains))
     }
     :found(_) | :not_found => expect shortages.is_empty() and faults.is_empty()
+  }
+}
+
+test "on small problems, just one chain changes if that's enough, with the least effort" (
+  seed: u64,
+) {
+  (job, embeddings) = small_job(seed)
+  fewest = embeddings
+      .filter(chains => job.keeps_pins(chains))
+      .map(chains => model.changed(job.old_chains, chains).size)
+      .min()
+    else return
+  if fewest <= 1 {
+    expect Job { ..job, effort: least }.repaired().changed.size == fewest
   }
 }

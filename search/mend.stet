@@ -1,0 +1,164 @@
+// One start of a repair. The old chains that stay are fixed, and the others are *loose*. Those are
+// grown, untangled and shortened as in a search from nothing.
+
+part of search
+
+type Mend {
+  // It has the layout and the prices, and takes the steps that any search does.
+  work: Attempt,
+  damage: read Damage,
+  ground: Ground,
+  // The usable host nodes that are in no wall.
+  open_nodes: List<Int>,
+  best: Mended? = none,
+}
+
+fn Mend.new(graphs: Graphs, damage: Damage, is_wall: [Bool], edit rng: random.Rng) -> Mend {
+  var work = Attempt.new(graphs, edit rng)
+  for owner, chain in damage.chains {
+    if not is_wall[owner] { continue }
+
+    work.layout.fix(owner, chain)
+    for node in chain { work.prices.close(node) }
+  }
+
+  ground = Ground.new(graphs.wanted, graphs.host, graphs.usable, damage.chains, is_wall)
+  open_nodes = graphs.usable.filter(node => work.layout.is_free(node))
+  Mend { work, damage, ground, open_nodes }
+}
+
+fn Mend.run(edit self, effort: Effort, edit rng: random.Rng) {
+  if not @place(edit rng) { return }
+
+  for pass in 0..=effort.refinements {
+    if pass > 0 {
+      @work.prices.ease()
+      for owner in shuffled(@loose(), edit rng) { @regrow(owner, edit rng) }
+    }
+
+    if not @untangle(effort.untangling_rounds, edit rng) { return }
+    @shorten(effort.shortening_rounds, edit rng)
+    if @is_perfect() { return }
+  }
+}
+
+fn Mend.loose(self) -> List<Int> {
+  List
+    .filled_by(@damage.chains.size, owner => owner)
+    .filter(owner => not @work.layout.is_fixed(owner))
+}
+
+// Whether the wanted node has no edges, so that any host node will do for it.
+fn Mend.is_lone(self, owner: Int) -> Bool { @work.graphs.wanted[owner].is_empty() }
+
+fn Mend.is_perfect(self) -> Bool {
+  @best is some(best) and @damage.is_perfect_repair(best.chains)
+}
+
+// Grows each loose chain for the first time. Returns false if the walls rule that out.
+fn Mend.place(edit self, edit rng: random.Rng) -> Bool {
+  if @open_nodes.size < @ground.groups.members.sum(group => group.size) { return false }
+
+  var rooms = @ground.regions.members.map(region => region.size)
+  for group, members in copy @ground.groups.members {
+    if @is_lone(members[0]) { continue }
+
+    home = @ground.draw_home(group, rooms, is_even: false, edit rng) else return false
+    rooms[home] -= members.size
+    @place_group(members, home, edit rng)
+  }
+
+  for owner in @loose().filter(owner => @is_lone(owner)) { @regrow(owner, edit rng) }
+  true
+}
+
+fn Mend.place_group(edit self, members: [Int], home: Int, edit rng: random.Rng) {
+  first = shuffled(members, edit rng).first_where(owner => @ground.is_next_to_wall[owner])
+    else members[rng.below(members.size)]
+  if not @ground.is_next_to_wall[first] {
+    node = starting_node(@work.layout, @ground.regions.members[home], edit rng)
+    @work.layout.add(first, node, attached_to: none)
+  }
+
+  for owner in plan.growing_order(@ground.inner_neighbors, first, edit rng) {
+    if @work.layout.chains[owner].size() == 0 { @grow(owner, home, edit rng) }
+  }
+}
+
+// The region that a chain is in. It mustn't be a wall's.
+fn Mend.region_of(self, owner: Int) -> Int {
+  @ground.regions.part_of[@work.layout.chains[owner].nodes()[0]]
+    else panic("only a wall is in no region")
+}
+
+fn Mend.regrow(edit self, owner: Int, edit rng: random.Rng) {
+  if not @is_lone(owner) {
+    home = @region_of(owner)
+    @work.layout.tear_out(owner)
+    @grow(owner, home, edit rng)
+  } else if @work.layout.chains[owner].size() == 0 or @work.layout.has_overlap(owner) {
+    @work.layout.tear_out(owner)
+    @work.layout.add(owner, starting_node(@work.layout, @open_nodes, edit rng), attached_to: none)
+  }
+}
+
+// Grows a chain to the neighbors that have one, overlapping any but the walls if it has to.
+fn Mend.grow(edit self, owner: Int, home: Int, edit rng: random.Rng) {
+  neighbors = @work.placed_neighbors(owner, edit rng)
+  for neighbor in neighbors {
+    if not @work.layout.is_fixed(neighbor) {
+      @work.widen_if_cramped(neighbor, @ground.inner_neighbors[neighbor].size, edit rng)
+    }
+  }
+
+  is_grown = @work.router.grow_where(
+    edit @work.layout,
+    owner,
+    neighbors,
+    @work.prices,
+    F64.max_value(),
+    node => @ground.may_start_at(owner, node, home),
+  )
+  if not is_grown {
+    panic("a group's home touches all its walls, so there's always a path")
+  }
+}
+
+// Returns whether the overlaps were gone within that many rounds.
+fn Mend.untangle(edit self, rounds: Size, edit rng: random.Rng) -> Bool {
+  for _ in 0..rounds {
+    if @work.layout.overlaps == 0 { break }
+
+    @work.prices.raise(@work.layout, edit rng)
+    for owner in shuffled(@loose(), edit rng) {
+      @regrow(owner, edit rng)
+      if @work.layout.overlaps == 0 { break }
+    }
+  }
+
+  @work.layout.overlaps == 0
+}
+
+fn Mend.shorten(edit self, rounds: Size, edit rng: random.Rng) {
+  @keep_if_best()
+  for round in 0..rounds {
+    if @is_perfect() { return }
+
+    owners = @loose().filter(owner => not @is_lone(owner))
+    @work.shorten_each(owners, is_early: round < rounds / 2, edit rng)
+    @keep_if_best()
+  }
+}
+
+fn Mend.keep_if_best(edit self) {
+  require @work.layout.overlaps == 0
+
+  // The chains are only copied if they're better, since most of them may be fixed.
+  layout = @work.layout
+  changed_count =
+    @loose().count(owner => layout.chains[owner].nodes().sorted() != @damage.chains[owner])
+  size = (changed_count, Int(layout.longest_chain()), layout.total_size)
+  if @best is some(best) and best.size <= size { return }
+
+  @best = Mended.new(@damage.chains, layout.chains.map(chain => chain.nodes().sorted()))
+}

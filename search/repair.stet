@@ -1,0 +1,83 @@
+// Makes a repair's attempts, and keeps the best.
+
+part of search
+
+// Chains that don't overlap. The size is how many have changed, then the size of the longest, and
+// then that of them all. Less is better.
+type Mended { size: (Int, Int, Int), chains: List<List<Int>> }
+
+fn Mended.new(old_chains: [List<Int>], take chains: List<List<Int>>) -> Mended {
+  lengths = chains.map(chain => chain.size)
+  changed_count = given.changes(old_chains, chains).size
+  Mended { size: (changed_count, lengths.max() else 0, lengths.sum()), chains }
+}
+
+// The earlier wins a tie.
+fn better_of(take earlier: Mended?, take later: Mended?) -> Mended? {
+  if later is some(found) and not (earlier is some(kept) and kept.size <= found.size) {
+    later
+  } else {
+    earlier
+  }
+}
+
+// There's an old chain for each wanted node, in ascending order, and the pins have no fault.
+pub fn repair_chains(
+  problem: Problem,
+  old_chains: [List<Int>],
+  pinned: [Int],
+  edit rng: random.Rng,
+  effort: Effort,
+) -> List<List<Int>>? {
+  claim if result is some(chains) { are_ascending(chains) }
+
+  damage = Damage.new(problem, old_chains, pinned)
+  if not damage.is_sound.has(true) { return find_chains(problem, edit rng, effort) }
+
+  graphs = Graphs.without_pieces(problem)
+  var unspent = copy rng
+  seed = rng.next()
+  var best: Mended? = none, successes = 0
+  for number in 0..effort.attempts {
+    var stream = random.stream(seed, number)
+    found = try_mending(graphs, damage, effort, edit stream) else {
+      if number == 0 and pinned.is_empty() {
+        best = start_from_nothing(problem, old_chains, edit unspent, effort)
+      }
+
+      continue
+    }
+
+    successes += 1
+    is_perfect = damage.is_perfect_repair(found.chains)
+    best = better_of(best, found)
+    if is_perfect or successes >= effort.candidates { break }
+  }
+
+  (try best).chains
+}
+
+// Makes sure that a repair finds an embedding whenever `find` would.
+//
+// More effort mustn't take away a result, which might have changed fewer chains than what replaced
+// it. So only the first attempt's failure leads here, and this takes the first that it finds.
+fn start_from_nothing(
+  problem: Problem,
+  old_chains: [List<Int>],
+  edit rng: random.Rng,
+  effort: Effort,
+) -> Mended? {
+  Mended.new(old_chains, try find_chains(problem, edit rng, Effort { ..effort, candidates: 1 }))
+}
+
+// Makes one attempt, which mends the damaged chains with all the others as walls.
+fn try_mending(graphs: Graphs, damage: Damage, effort: Effort, edit rng: random.Rng) -> Mended? {
+  var best: Mended? = none
+  for stays in damage.ways_to_keep(edit rng) {
+    var mend = Mend.new(graphs, damage, stays, edit rng)
+    mend.run(effort, edit rng)
+    best = better_of(best, mend.best)
+  }
+
+  best
+}
