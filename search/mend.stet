@@ -3,33 +3,67 @@
 
 part of search
 
+// What a fixed chain's node costs beyond a free one, so about the longest way round that's taken to
+// avoid it. A higher toll moves hardly any fewer chains, and each blocked path searches farther.
+const toll = 30.0
+
+// Untangling has stalled after this many rounds with no new low in the overlaps.
+const patience = 10
+
+type Start =
+  // Every chain that stays is a wall.
+  | alone
+  // Only the pinned chains are walls. The others come loose if they're in the way.
+  | pushing
+
 type Mend {
   // It has the layout and the prices, and takes the steps that any search does.
   work: Attempt,
   damage: read Damage,
+  start: Start,
   ground: Ground,
   // The usable host nodes that are in no wall.
   open_nodes: List<Int>,
   best: Mended? = none,
 }
 
-fn Mend.new(graphs: Graphs, damage: Damage, is_wall: [Bool], edit rng: random.Rng) -> Mend {
+fn Mend.new(
+  graphs: Graphs,
+  damage: Damage,
+  stays: [Bool],
+  start: Start,
+  edit rng: random.Rng,
+) -> Mend {
+  is_wall = if start is :alone { stays } else { damage.is_pinned[..] }
+  ground = Ground.new(graphs.wanted, graphs.host, graphs.usable, damage.chains, is_wall)
   var work = Attempt.new(graphs, edit rng)
   for owner, chain in damage.chains {
-    if not is_wall[owner] { continue }
-
-    work.layout.fix(owner, chain)
-    for node in chain { work.prices.close(node) }
+    if stays[owner] { work.layout.fix(owner, chain) }
+    if is_wall[owner] {
+      for node in chain { work.prices.close(node) }
+    } else if stays[owner] {
+      work.prices.add_toll(chain, toll)
+    }
   }
 
-  ground = Ground.new(graphs.wanted, graphs.host, graphs.usable, damage.chains, is_wall)
-  open_nodes = graphs.usable.filter(node => work.layout.is_free(node))
-  Mend { work, damage, ground, open_nodes }
+  open_nodes = graphs.usable.filter(node => not work.prices.is_closed(node))
+  Mend { work, damage, start, ground, open_nodes }
 }
 
-fn Mend.run(edit self, effort: Effort, edit rng: random.Rng) {
-  if not @place(edit rng) { return }
+fn Mend.run(
+  graphs: Graphs,
+  damage: Damage,
+  stays: [Bool],
+  start: Start,
+  effort: Effort,
+  edit rng: random.Rng,
+) -> Mend {
+  var mend = Mend.new(graphs, damage, stays, start, edit rng)
+  if mend.place(edit rng) { mend.improve(effort, edit rng) }
+  mend
+}
 
+fn Mend.improve(edit self, effort: Effort, edit rng: random.Rng) {
   for pass in 0..=effort.refinements {
     if pass > 0 {
       @work.prices.ease()
@@ -59,12 +93,20 @@ fn Mend.is_perfect(self) -> Bool {
 fn Mend.place(edit self, edit rng: random.Rng) -> Bool {
   if @open_nodes.size < @ground.groups.members.sum(group => group.size) { return false }
 
-  var rooms = @ground.regions.members.map(region => region.size)
+  var rooms =
+    @ground.regions.members.map(region => region.count(node => @work.layout.is_free(node)))
   for group, members in copy @ground.groups.members {
-    if @is_lone(members[0]) { continue }
+    held = members.filter(owner => @work.layout.is_fixed(owner))
+    if held.size == members.size or @is_lone(members[0]) { continue }
 
-    home = @ground.draw_home(group, rooms, is_even: false, edit rng) else return false
-    rooms[home] -= members.size
+    home = @fullest_home(group, held)
+      else @ground.draw_home(group, rooms, is_even: false, edit rng)
+      else return false
+    for owner in held {
+      if @region_of(owner) != home { @tear_out(owner) }
+    }
+
+    rooms[home] -= members.count(owner => not @work.layout.is_fixed(owner))
     @place_group(members, home, edit rng)
   }
 
@@ -72,10 +114,19 @@ fn Mend.place(edit self, edit rng: random.Rng) -> Bool {
   true
 }
 
+// Of the regions that suit the group, the one that has the most of these chains, if any has one.
+fn Mend.fullest_home(self, group: Int, held: [Int]) -> Int? {
+  var counts = Map<Int, Int>()
+  for owner in held { counts.increment(@region_of(owner)) }
+  counts.keys().filter(region => @ground.suits(group, region)).max_by(region => counts[region])
+}
+
 fn Mend.place_group(edit self, members: [Int], home: Int, edit rng: random.Rng) {
-  first = shuffled(members, edit rng).first_where(owner => @ground.is_next_to_wall[owner])
-    else members[rng.below(members.size)]
-  if not @ground.is_next_to_wall[first] {
+  order = shuffled(members, edit rng)
+  first = order.first_where(owner => @work.layout.is_fixed(owner))
+    else order.first_where(owner => @ground.is_next_to_wall[owner])
+    else order[0]
+  if not @work.layout.is_fixed(first) and not @ground.is_next_to_wall[first] {
     node = starting_node(@work.layout, @ground.regions.members[home], edit rng)
     @work.layout.add(first, node, attached_to: none)
   }
@@ -91,13 +142,19 @@ fn Mend.region_of(self, owner: Int) -> Int {
     else panic("only a wall is in no region")
 }
 
+// A chain that was fixed is loose from then on.
+fn Mend.tear_out(edit self, owner: Int) {
+  if @work.layout.is_fixed(owner) { @work.prices.add_toll(@damage.chains[owner], -toll) }
+  @work.layout.tear_out(owner)
+}
+
 fn Mend.regrow(edit self, owner: Int, edit rng: random.Rng) {
   if not @is_lone(owner) {
     home = @region_of(owner)
-    @work.layout.tear_out(owner)
+    @tear_out(owner)
     @grow(owner, home, edit rng)
   } else if @work.layout.chains[owner].size() == 0 or @work.layout.has_overlap(owner) {
-    @work.layout.tear_out(owner)
+    @tear_out(owner)
     @work.layout.add(owner, starting_node(@work.layout, @open_nodes, edit rng), attached_to: none)
   }
 }
@@ -126,9 +183,22 @@ fn Mend.grow(edit self, owner: Int, home: Int, edit rng: random.Rng) {
 
 // Returns whether the overlaps were gone within that many rounds.
 fn Mend.untangle(edit self, rounds: Size, edit rng: random.Rng) -> Bool {
+  var fewest = @work.layout.overlaps, idle_rounds = 0
   for _ in 0..rounds {
     if @work.layout.overlaps == 0 { break }
 
+    if @work.layout.overlaps < fewest { idle_rounds = 0 } else { idle_rounds += 1 }
+    fewest = min(fewest, @work.layout.overlaps)
+    if @start is :alone {
+      // The next start can move what's in the way. But many loose chains take longer to settle.
+      if idle_rounds > patience + @loose().size { break }
+    } else if idle_rounds > patience {
+      @loosen_neighbors(edit rng)
+      fewest = @work.layout.overlaps
+      idle_rounds = 0
+    }
+
+    @loosen_crossed(edit rng)
     @work.prices.raise(@work.layout, edit rng)
     for owner in shuffled(@loose(), edit rng) {
       @regrow(owner, edit rng)
@@ -137,6 +207,23 @@ fn Mend.untangle(edit self, rounds: Size, edit rng: random.Rng) -> Bool {
   }
 
   @work.layout.overlaps == 0
+}
+
+// Regrows each fixed chain that a loose one has paid the toll to cross.
+fn Mend.loosen_crossed(edit self, edit rng: random.Rng) {
+  nodes = @loose().flat_map(owner => @work.layout.chains[owner].nodes())
+  for owner in nodes.flat_map(node => @work.layout.occupants[node]) {
+    if @work.layout.is_fixed(owner) { @regrow(owner, edit rng) }
+  }
+}
+
+// Regrows one fixed neighbor of each chain that overlaps. It may have too little room around it,
+// and then crossing other chains wouldn't help.
+fn Mend.loosen_neighbors(edit self, edit rng: random.Rng) {
+  for owner in @loose().filter(owner => @work.layout.has_overlap(owner)) {
+    held = @ground.inner_neighbors[owner].filter(neighbor => @work.layout.is_fixed(neighbor))
+    if rng.choice(held) is some(neighbor) { @regrow(neighbor, edit rng) }
+  }
 }
 
 fn Mend.shorten(edit self, rounds: Size, edit rng: random.Rng) {

@@ -16,7 +16,8 @@ const max_pressure = 1000.0
 const max_noise = 0.1
 
 pub type Prices {
-  // For each host node, its overlaps in all the rounds so far, or infinity if it's closed.
+  // For each host node, its overlaps in all the rounds so far, plus any toll. It's infinite if the
+  // node is closed.
   history: List<F64>,
   // How much each occupant adds to a node's price, as a share of what it costs when it's free.
   pressure: F64,
@@ -51,6 +52,11 @@ pub fn Prices.raise(edit self, layout: Layout, edit rng: random.Rng) {
 
   @pressure = min(@pressure * pressure_growth, max_pressure)
   @vary(edit rng)
+}
+
+// A negative toll takes an earlier one away.
+pub fn Prices.add_toll(edit self, nodes: [Int], toll: F64) {
+  for node in nodes { @history[node] += toll }
 }
 
 // Puts the node beyond any finite budget.

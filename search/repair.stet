@@ -70,14 +70,15 @@ fn start_from_nothing(
   Mended.new(old_chains, try find_chains(problem, edit rng, Effort { ..effort, candidates: 1 }))
 }
 
-// Makes one attempt, which mends the damaged chains with all the others as walls.
+// Makes one attempt. Each of its starts may change more chains than the one before, so it's only
+// made if that one fails.
 fn try_mending(graphs: Graphs, damage: Damage, effort: Effort, edit rng: random.Rng) -> Mended? {
+  ways = damage.ways_to_keep(edit rng)
   var best: Mended? = none
-  for stays in damage.ways_to_keep(edit rng) {
-    var mend = Mend.new(graphs, damage, stays, edit rng)
-    mend.run(effort, edit rng)
-    best = better_of(best, mend.best)
+  for stays in ways {
+    best = better_of(best, Mend.run(graphs, damage, stays, :alone, effort, edit rng).best)
   }
 
-  best
+  if best is not none { return best }
+  Mend.run(graphs, damage, ways[0], :pushing, effort, edit rng).best
 }

@@ -214,3 +214,29 @@ test "on small problems, just one chain changes if that's enough, with the least
     expect Job { ..job, effort: least }.repaired().changed.size == fewest
   }
 }
+
+test "a chain that's in the way is moved, unless it's pinned" {
+  wanted = Graph { ..path(3), node_count: 4 }
+  job = Job { wanted, old_chains: [[0], [], [4], [2]], pinned: [0, 2], host: path(6) }
+  expect job.chains_and_changes() == ([[0], [1, 2, 3], [4], [5]], [1, 3])
+  expect Job { ..job, pinned: [0, 2, 3] }.outcome() is :not_found
+}
+
+test "a chain with no room for its new neighbors is moved" (seed: u64) {
+  // The corner has two neighbors. The last node has no edges, and its pin rules out a new search.
+  wanted = Graph { ..star(3), node_count: 5 }
+  job = Job { wanted, old_chains: [[0], [], [], [], [8]], pinned: [4], seed }
+  expect job.repaired().changed == [0, 1, 2, 3]
+}
+
+test "a chain gives up needless nodes to make room for new ones that have no edges" (seed: u64) {
+  wanted = Graph { ..path(2), node_count: 4 }
+  job = Job { wanted, old_chains: [[0], [1, 2, 3]], pinned: [0], host: path(4), seed }
+  expect job.repaired().changed == [1, 2, 3]
+}
+
+test "chains that a break has cut off from the rest move back across it" (seed: u64) {
+  old_chains: List<List<Int>> = [[6], [7, 8, 9], [10], [11], [12], [13]]
+  job = Job { wanted: path(6), old_chains, host: path(16), unusable: [7], seed }
+  expect job.chains_and_changes() == ([[8], [9], [10], [11], [12], [13]], [0, 1])
+}
