@@ -226,15 +226,84 @@ fn Mend.loosen_neighbors(edit self, edit rng: random.Rng) {
   }
 }
 
+// Each round first puts back the chains that turn out not to have needed moving.
 fn Mend.shorten(edit self, rounds: Size, edit rng: random.Rng) {
   @keep_if_best()
   for round in 0..rounds {
     if @is_perfect() { return }
 
+    for owner in shuffled(@loose(), edit rng) {
+      if @can_go_back(owner) { @try_putting_back(owner, edit rng) }
+    }
+
     owners = @loose().filter(owner => not @is_lone(owner))
     @work.shorten_each(owners, is_early: round < rounds / 2, edit rng)
     @keep_if_best()
   }
+}
+
+// Whether the owner's old chain is sound, and clashes with none that's fixed.
+fn Mend.can_go_back(self, owner: Int) -> Bool {
+  layout = @work.layout
+  @damage.is_sound[owner]
+    and not @damage.missed[owner].any(neighbor => layout.is_fixed(neighbor))
+    and not @damage.chains[owner].any(
+      node => layout.occupants[node].any(other => layout.is_fixed(other))
+    )
+}
+
+// Fixes a loose chain where it used to be, and regrows the loose ones that it then overlaps or
+// misses. If they can't manage on free nodes, everything is left as it was.
+fn Mend.try_putting_back(edit self, owner: Int, edit rng: random.Rng) {
+  wanted = @work.graphs.wanted
+  old_chain = @damage.chains[owner]
+  var movers =
+    Set.of(old_chain.flat_map(node => @work.layout.occupants[node]).filter(other => other != owner))
+  neighbors = wanted[owner].filter(neighbor => not @work.layout.is_fixed(neighbor))
+  near = movers.keys() + neighbors + [owner]
+  saved = @work.layout.save(Set.of(near + near.flat_map(other => wanted[other])).keys())
+
+  @work.layout.tear_out(owner)
+  for mover in movers { @work.layout.tear_out(mover) }
+  @work.layout.fix(owner, old_chain)
+  for neighbor in neighbors {
+    if @contact(owner, neighbor) is some((node, other_node)) {
+      @work.layout.link(owner, node, neighbor, other_node)
+    } else {
+      @work.layout.tear_out(neighbor)
+      movers.add(neighbor)
+    }
+  }
+
+  for mover in shuffled(movers.keys(), edit rng) {
+    if not @grow_on_free_nodes(mover, edit rng) { return @work.layout.restore(saved) }
+  }
+
+  @work.prices.add_toll(old_chain, toll)
+}
+
+// A host edge from the owner's chain to the neighbor's, if they touch.
+fn Mend.contact(self, owner: Int, neighbor: Int) -> (Int, Int)? {
+  for node in @work.layout.chains[owner].nodes() {
+    if @work.graphs.host[node].first_where(other => @work.layout.chains[neighbor].has(other))
+        is some(other) {
+      return (node, other)
+    }
+  }
+
+  none
+}
+
+// Returns whether it could, with no path that costs more than crossing a fixed chain would.
+fn Mend.grow_on_free_nodes(edit self, owner: Int, edit rng: random.Rng) -> Bool {
+  if @is_lone(owner) {
+    @regrow(owner, edit rng)
+    return @work.layout.overlaps == 0
+  }
+
+  neighbors = @work.placed_neighbors(owner, edit rng)
+  not neighbors.is_empty()
+    and @work.router.grow(edit @work.layout, owner, neighbors, @work.free_prices, budget: toll)
 }
 
 fn Mend.keep_if_best(edit self) {

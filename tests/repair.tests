@@ -240,3 +240,11 @@ test "chains that a break has cut off from the rest move back across it" (seed: 
   job = Job { wanted: path(6), old_chains, host: path(16), unusable: [7], seed }
   expect job.chains_and_changes() == ([[8], [9], [10], [11], [12], [13]], [0, 1])
 }
+
+test "chains that were only moved to untangle others are put back" {
+  // A hub has to grow for its 22 new leaves. Without putting back, 7 or 8 of its 8 old leaves move.
+  host = grid(16, 16)
+  old_chains = Job { wanted: star(8), old_chains: [], host }.repaired().embedding.chains
+  found = Job { wanted: star(30), old_chains, host, seed: each(1, 2, 3) }.repaired()
+  expect found.changed.count(owner => 1 <= owner <= 8) <= 3
+}
