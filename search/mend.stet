@@ -15,6 +15,8 @@ type Start =
   | alone
   // Only the pinned chains are walls. The others come loose if they're in the way.
   | pushing
+  // The same, but whole groups are loose, and any home is as likely as another.
+  | afresh(is_careful: Bool)
 
 type Mend {
   // It has the layout and the prices, and takes the steps that any search does.
@@ -100,7 +102,7 @@ fn Mend.place(edit self, edit rng: random.Rng) -> Bool {
     if held.size == members.size or @is_lone(members[0]) { continue }
 
     home = @fullest_home(group, held)
-      else @ground.draw_home(group, rooms, is_even: false, edit rng)
+      else @ground.draw_home(group, rooms, is_even: @start is :afresh(_), edit rng)
       else return false
     for owner in held {
       if @region_of(owner) != home { @tear_out(owner) }
@@ -122,18 +124,30 @@ fn Mend.fullest_home(self, group: Int, held: [Int]) -> Int? {
 }
 
 fn Mend.place_group(edit self, members: [Int], home: Int, edit rng: random.Rng) {
-  order = shuffled(members, edit rng)
-  first = order.first_where(owner => @work.layout.is_fixed(owner))
-    else order.first_where(owner => @ground.is_next_to_wall[owner])
-    else order[0]
-  if not @work.layout.is_fixed(first) and not @ground.is_next_to_wall[first] {
-    node = starting_node(@work.layout, @ground.regions.members[home], edit rng)
-    @work.layout.add(first, node, attached_to: none)
+  first = @place_first(shuffled(members, edit rng), home, edit rng)
+  order = plan.growing_order(@ground.inner_neighbors, first, edit rng)
+  is_careful = @start is :afresh(true) and not members.any(owner => @work.layout.is_fixed(owner))
+  placed = if is_careful { @work.grow_apart(order, edit rng) } else { 1 }
+  for owner in order[placed..] {
+    if not @work.layout.is_fixed(owner) { @grow(owner, home, edit rng) }
+  }
+}
+
+// Returns a member that has a chain in the home, for the others to grow from.
+fn Mend.place_first(edit self, members: [Int], home: Int, edit rng: random.Rng) -> Int {
+  if members.first_where(owner => @work.layout.is_fixed(owner)) is some(owner) { return owner }
+  if members.first_where(owner => @ground.is_next_to_wall[owner]) is some(owner) {
+    @grow(owner, home, edit rng)
+    return owner
   }
 
-  for owner in plan.growing_order(@ground.inner_neighbors, first, edit rng) {
-    if @work.layout.chains[owner].size() == 0 { @grow(owner, home, edit rng) }
-  }
+  node = starting_node(@work.layout, @ground.regions.members[home], edit rng)
+  @work.layout.add(members[0], node, attached_to: none)
+  members[0]
+}
+
+fn Mend.tangled_groups(self) -> List<List<Int>> {
+  @ground.groups.members.filter(group => group.any(owner => @work.layout.has_overlap(owner)))
 }
 
 // The region that a chain is in. It mustn't be a wall's.

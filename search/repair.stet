@@ -40,7 +40,7 @@ pub fn repair_chains(
   var best: Mended? = none, successes = 0
   for number in 0..effort.attempts {
     var stream = random.stream(seed, number)
-    found = try_mending(graphs, damage, effort, edit stream) else {
+    found = try_mending(graphs, damage, number, effort, edit stream) else {
       if number == 0 and pinned.is_empty() {
         best = start_from_nothing(problem, old_chains, edit unspent, effort)
       }
@@ -72,7 +72,13 @@ fn start_from_nothing(
 
 // Makes one attempt. Each of its starts may change more chains than the one before, so it's only
 // made if that one fails.
-fn try_mending(graphs: Graphs, damage: Damage, effort: Effort, edit rng: random.Rng) -> Mended? {
+fn try_mending(
+  graphs: Graphs,
+  damage: Damage,
+  number: Int,
+  effort: Effort,
+  edit rng: random.Rng,
+) -> Mended? {
   ways = damage.ways_to_keep(edit rng)
   var best: Mended? = none
   for stays in ways {
@@ -80,5 +86,13 @@ fn try_mending(graphs: Graphs, damage: Damage, effort: Effort, edit rng: random.
   }
 
   if best is not none { return best }
-  Mend.run(graphs, damage, ways[0], :pushing, effort, edit rng).best
+
+  pushed = Mend.run(graphs, damage, ways[0], :pushing, effort, edit rng)
+  if pushed.best is not none { return pushed.best }
+
+  // A group that was left tangled may be knotted, or have a home of the wrong shape. Now and then
+  // the others start again too, since they may have the only home that would do for it.
+  var stays = if number % 3 == 2 { copy damage.is_pinned } else { copy ways[0] }
+  for owner in pushed.tangled_groups().flat_map(group => group) { stays[owner] = false }
+  Mend.run(graphs, damage, stays, :afresh(is_careful: number % 2 == 1), effort, edit rng).best
 }

@@ -3,7 +3,7 @@ import embedding {
 }
 import random
 import ./model
-import ./shapes { chimera, complete, grid, path, ring, star }
+import ./shapes { apart, chimera, complete, grid, path, ring, star }
 
 // What a repair is given. Unless it says otherwise, the host is a 3 by 3 grid.
 data Job {
@@ -247,4 +247,58 @@ test "chains that were only moved to untangle others are put back" {
   old_chains = Job { wanted: star(8), old_chains: [], host }.repaired().embedding.chains
   found = Job { wanted: star(30), old_chains, host, seed: each(1, 2, 3) }.repaired()
   expect found.changed.count(owner => 1 <= owner <= 8) <= 3
+}
+
+test "on small problems, it finds a repair just when an embedding keeps the pins" (seed: u64) {
+  (small, embeddings) = small_job(seed)
+  job = Job { ..small, effort: Effort { attempts: 30, untangling_rounds: 30 } }
+  if embeddings.any(chains => job.keeps_pins(chains)) {
+    _ = job.repaired()
+  } else {
+    expect job.outcome() is not :found(_)
+  }
+}
+
+test "a piece of the design moves to another piece of the host, and leaves the rest alone" (
+  seed: u64,
+) {
+  // The break leaves the triangle's piece with enough nodes, but no cycle.
+  job = Job {
+    wanted: apart([ring(3), path(3)]),
+    old_chains: [[0], [1], [2, 3, 4], [9], [10], [11]],
+    pinned: each([], [3]),
+    host: apart([ring(5), ring(4), path(3)]),
+    unusable: [3],
+    seed,
+    effort: Effort { attempts: 20, untangling_rounds: 30 },
+  }
+
+  expect job.repaired().changed == [0, 1, 2]
+}
+
+test "a piece that fits anywhere makes way for a new one that has only one home" (seed: u64) {
+  job = Job {
+    wanted: apart([path(1), path(4), complete(4)]),
+    old_chains: [[12], [0], [4], [1], [5]],
+    pinned: [0],
+    host: apart([chimera(1), path(4), path(1)]),
+    seed,
+    effort: Effort { attempts: 200, untangling_rounds: 25 },
+  }
+
+  _ = job.repaired()
+}
+
+test "a long path winds through a flat host from a pinned end" {
+  job = Job {
+    wanted: path(200),
+    old_chains: [[0]],
+    pinned: [0],
+    host: grid(22, 22),
+    unusable: [30, 150, 151, 300],
+    seed: each(1, 2, 3),
+    effort: Effort { untangling_rounds: 10 },
+  }
+
+  _ = job.repaired()
 }
