@@ -1,7 +1,7 @@
 import embedding { Effort, Embedding, Graph, Outcome, Problem, find }
 import random
 import ./model
-import ./shapes { apart, chimera, complete, grid, path, ring, star }
+import ./shapes { apart, chimera, complete, grid, path, random_piece, ring, star }
 
 fn outcome(
   wanted: Graph,
@@ -235,13 +235,6 @@ test "the scraps that broken nodes cut off don't stop a design that fits the res
   var rng = random.new(each(1, 2, 3))
   broken = rng.sample(List.filled_by(1600, node => node), 560)
   for seed in 1..=10 { _ = embedded(complete(4), grid(40, 40), broken, u64(seed)) }
-}
-
-// A graph in one piece: a tree, with some more edges.
-fn random_piece(size: Size, more_edges: Size, edit rng: random.Rng) -> Graph {
-  tree = List.filled_by(size - 1, i => (i + 1, rng.below(i + 1)))
-  more = List.filled_by(more_edges, _ => (rng.below(size), rng.below(size)))
-  Graph { node_count: size, edges: tree + more.filter(((a, b)) => a != b) }
 }
 
 test "what's found in the host's largest piece alone is found with smaller pieces beside it" (

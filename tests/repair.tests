@@ -3,7 +3,7 @@ import embedding {
 }
 import random
 import ./model
-import ./shapes { apart, chimera, complete, grid, path, ring, star }
+import ./shapes { apart, chimera, complete, grid, path, random_piece, ring, star }
 
 // What a repair is given. Unless it says otherwise, the host is a 3 by 3 grid.
 data Job {
@@ -301,4 +301,148 @@ test "a long path winds through a flat host from a pinned end" {
   }
 
   _ = job.repaired()
+}
+
+// A job whose graphs may be in pieces. Its old chains are an embedding if a short search finds one.
+// Then some host nodes break, some chains are spoiled, and the design may gain an edge.
+fn damaged_job(seed: u64, pin_share: F64) -> Job {
+  var rng = random.new(seed)
+  var wanted = apart(
+    List.filled_by(rng.between(1, 3), _ => random_piece(rng.between(1, 6), rng.below(6), edit rng))
+  )
+  host = apart(
+    List.filled_by(
+      rng.between(1, 3),
+      _ => random_piece(rng.between(8, 24), rng.below(30), edit rng),
+    )
+  )
+  hasty = Effort { attempts: 2, untangling_rounds: 20, shortening_rounds: 0, refinements: 0 }
+  var old_chains = match find(Problem.new(wanted, host), edit rng, hasty) {
+    :found(embedding) => embedding.chains
+    else => List.filled(wanted.node_count, List<Int>())
+  }
+
+  nodes = List.filled_by(host.node_count, node => node)
+  unusable = rng.sample(nodes, rng.below(4))
+  var pinned = List<Int>()
+  for owner in 0..wanted.node_count {
+    if old_chains[owner].is_empty() or rng.chance(0.15) {
+      old_chains[owner] = rng.sample(nodes, rng.below(3))
+    } else if rng.chance(pin_share) {
+      pinned.push(owner)
+    }
+  }
+
+  (a, b) = (rng.below(wanted.node_count), rng.below(wanted.node_count))
+  if a != b { wanted.edges.push((a, b)) }
+
+  // With so few rounds, attempts that succeed are mixed with ones that fail.
+  effort = Effort {
+    attempts: rng.between(1, 4),
+    untangling_rounds: rng.below(3) * rng.below(15),
+    shortening_rounds: rng.below(3),
+    refinements: rng.below(2),
+    candidates: rng.below(4),
+  }
+
+  Job { wanted, old_chains, pinned, host, unusable, seed, effort }
+}
+
+fn size_of(found: Repair) -> (Int, Int, Int) {
+  lengths = found.embedding.chains.map(chain => chain.size)
+  (found.changed.size, lengths.max() else 0, lengths.sum())
+}
+
+// Whether the later outcome is the earlier one, or else a repair that's strictly better.
+fn is_same_or_better(later: RepairOutcome, earlier: RepairOutcome) -> Bool {
+  later == earlier or match (later, earlier) {
+    (:found(new), :found(previous)) => size_of(new) < size_of(previous)
+    (:found(_), :not_found) => true
+    else => false
+  }
+}
+
+test "more attempts or candidates never do worse, and candidates never change the verdict" (
+  seed: u64,
+) {
+  job = damaged_job(seed, pin_share: F64(seed % 2) * 0.2)
+  outcomes = List.filled_by(5, attempts => List.filled_by(4, candidates => {
+    Job { ..job, effort: Effort { ..job.effort, attempts, candidates } }.outcome()
+  }))
+
+  for attempts, row in outcomes {
+    expect row[0] == row[1]
+    for candidates, later in row {
+      if later is :found(found) { job.expect_sound(found) }
+      expect (later is :found(_)) == (row[1] is :found(_))
+      if candidates > 0 { expect is_same_or_better(later, row[candidates - 1]) }
+      if attempts > 0 {
+        expect is_same_or_better(later, outcomes[attempts - 1][candidates])
+      }
+    }
+  }
+}
+
+test "with no pins, it finds an embedding whenever a search from nothing does" (seed: u64) {
+  for offset in 0..10 {
+    job = damaged_job(seed +% u64(offset), pin_share: 0.0)
+    var rng = random.new(job.seed)
+    if find(Problem.new(job.wanted, job.host, job.unusable), edit rng, job.effort) is :found(_) {
+      _ = job.repaired()
+    }
+  }
+}
+
+test "the order in which old nodes and pins are listed makes no difference" (seed: u64) {
+  job = damaged_job(seed, pin_share: 0.2)
+  old_chains = job.old_chains.map(chain => chain.reversed())
+  if job.outcome() is :found(found) {
+    expect Job { ..job, old_chains, pinned: job.pinned.reversed() + job.pinned }.repaired() == found
+  }
+}
+
+test "more candidates sometimes change fewer chains" {
+  host = chimera(5)
+  old_chains = Job { wanted: grid(6, 6), old_chains: [], host }.repaired().embedding.chains
+  unusable = List.filled_by(23, i => 9 * i)
+  totals = [1, 4].map(
+    candidates => List
+      .filled_by(4, seed => {
+        Job {
+          wanted: grid(6, 6),
+          old_chains,
+          host,
+          unusable,
+          seed: u64(seed),
+          effort: Effort { candidates },
+        }.repaired().changed.size
+      })
+      .sum()
+  )
+
+  expect totals[1] < totals[0]
+}
+
+test "a changed chain gets shorter with shortening rounds" {
+  host = chimera(5)
+  old_chains = Job { wanted: complete(10), old_chains: [], host }.repaired().embedding.chains
+  totals = [0, 30].map(
+    shortening_rounds => List
+      .filled_by(8, seed => {
+        effort = Effort { ..least, shortening_rounds }
+        size_of(
+          Job { wanted: complete(11), old_chains, host, seed: u64(seed), effort }.repaired()
+        ).2
+      })
+      .sum()
+  )
+
+  expect totals[1] < totals[0]
+}
+
+test "no more effort is spent once each chain that had to change is a single node" {
+  billion = 1_000_000_000
+  effort = Effort { attempts: billion, candidates: billion, refinements: billion }
+  expect Job { wanted: path(3), old_chains: [[], [1]], effort }.repaired().changed == [0, 2]
+  expect Job { wanted: path(2), old_chains: [[0], [8]], effort }.repaired().changed.size == 1
 }

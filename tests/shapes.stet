@@ -1,6 +1,7 @@
 // Well-known graphs, for the tests and the benchmark.
 
 import embedding { Graph }
+import random
 
 pub fn path(size: Size) -> Graph {
   Graph { node_count: size, edges: List.filled_by(max(size - 1, 0), i => (i, i + 1)) }
@@ -61,4 +62,11 @@ pub fn apart(graphs: [Graph]) -> Graph {
   }
 
   Graph { node_count, edges }
+}
+
+// A graph in one piece: a tree, with some more edges.
+pub fn random_piece(size: Size, more_edges: Size, edit rng: random.Rng) -> Graph {
+  tree = List.filled_by(size - 1, i => (i + 1, rng.below(i + 1)))
+  more = List.filled_by(more_edges, _ => (rng.below(size), rng.below(size)))
+  Graph { node_count: size, edges: tree + more.filter(((a, b)) => a != b) }
 }
