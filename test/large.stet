@@ -23,6 +23,18 @@ fn expect_found(
   }
 }
 
+// Embeds the design, breaks a node of its first chain, and expects just that chain to change.
+fn expect_mended(name: Str, wanted: Graph, host: Graph) {
+  var rng = random.new(1)
+  :found(first) = embedding.find(Problem.new(wanted, host), edit rng, Effort { candidates: 1 })
+    else panic("{name}: none was found")
+  problem = Problem.new(wanted, host, [first.chains[0][0]])
+  pinned = List.filled_by(wanted.node_count / 2, i => 2 * i + 1)
+  :found(found) = embedding.repair(problem, first.chains, edit rng, pinned: pinned)
+    else panic("{name}: no repair was found")
+  if found.changed != [0] { panic("{name}: {found.changed.size} chains changed") }
+}
+
 fn main() {
   expect_found("a tight fit", max_length: 14, complete(30), chimera(8), [17, 200, 333])
   expect_found("a large host", max_length: 5, complete(12), chimera(160))
@@ -33,6 +45,14 @@ fn main() {
     apart(List.filled(30_000, ring(3))),
   )
   expect_found("no edges", max_length: 1, Graph { node_count: 90_000, edges: [] }, grid(300, 300))
+
+  expect_mended("a large host", complete(12), chimera(160))
+  expect_mended(
+    "many pieces",
+    apart(List.filled(30_000, ring(3))),
+    apart(List.filled(30_000, complete(4))),
+  )
+  expect_mended("no edges", Graph { node_count: 89_999, edges: [] }, grid(300, 300))
 
   // The checker gets one very long chain, and then one chain with very many links.
   _ = embedding.link_chains(Problem.new(path(1), path(300_000)), [List.filled_by(300_000, i => i)])
