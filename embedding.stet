@@ -124,17 +124,46 @@ pub fn repair(
     every fault: PinFault { not pins.is_fault_in(fault, problem, old_chains, pinned) }
   }
 
+  // Chains that are already valid come back unchanged, whatever the effort.
+  claim every embedding: Embedding {
+    if succeeds and embedding.chains == old_chains and rules.is_valid(problem, embedding) {
+      result is :found(found) and found.changed.size == 0
+    }
+  }
+
+  // Otherwise the answer is the search's.
+  claim every search.repair_chains returned chains {
+    succeeds
+      and if result is :found(found) { chains == found.embedding.chains } else { chains is none }
+  }
+
+  claim not (succeeds and result is :not_found)
+    or search.repair_chains(effort: effort) returned none
+
   given.check(problem, old_chains, pinned)
   if find_shortage(problem) is some(shortage) { return :impossible(shortage) }
   if pins.find_fault(problem, old_chains, pinned) is some(fault) { return :pins_cannot_hold(fault) }
 
   before = given.in_order(problem, old_chains)
   embedding = link_chains(problem, before) catch _ {
+    prove every valid: Embedding {
+      not (valid.chains == old_chains and rules.is_valid(problem, valid))
+    } by {
+      if valid.chains == old_chains and rules.is_valid(problem, valid) {
+        given.order_does_not_matter(problem, valid, before)
+      }
+    }
+
     chains = search.repair_chains(problem, before, pinned, edit rng, effort) else return :not_found
     link_chains(problem, chains) catch flaw { panic("the search made a mistake: {flaw}") }
   }
 
   changed = given.changes(old_chains, embedding.chains)
+  prove if embedding.chains == before { changed.size == 0 } by {
+    prove every owner in 0..before.size { given.is_kept(old_chains, before, owner) }
+    prove changed.size == 0 or changed.has(changed[0])
+  }
+
   if Set.of(changed).has_any(Set.of(pinned)) { panic("the search moved a pinned chain") }
   :found(Repair { embedding, changed })
 }

@@ -1,7 +1,9 @@
 // What the caller gives a repair besides the problem: the old chains, and the pins.
 
+part proofs/reordered
+
 import ./flaws
-import ./problem { Problem }
+import ./problem { Graph, Problem }
 import ./rules
 
 // A `chain` or a `pin` is numbered by its wanted node, and a `node` is one of the host's.

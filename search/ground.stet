@@ -123,7 +123,12 @@ fn gather(graph: [List<Int>], first: Int, edit is_waiting: List<Bool>) -> List<I
   var part: List<Int> = [first], done = 0
   is_waiting[first] = false
   while done < part.size {
+    decreases is_waiting.count(waits => waits) + part.size - done
+
+    spec unfinished = is_waiting.count(waits => waits) + part.size
     for node in graph[part[done]] {
+      invariant is_waiting.count(waits => waits) + part.size == unfinished
+
       if is_waiting[node] {
         is_waiting[node] = false
         part.push(node)

@@ -28,6 +28,7 @@ type Mend {
   open_nodes: List<Int>,
   best: Mended? = none,
 }
+  claim is_counted(@best, @damage.chains)
 
 fn Mend.new(
   graphs: Graphs,
@@ -60,6 +61,8 @@ fn Mend.run(
   effort: Effort,
   edit rng: random.Rng,
 ) -> Mend {
+  claim is_counted(result.best, damage.chains)
+
   var mend = Mend.new(graphs, damage, stays, start, edit rng)
   if mend.place(edit rng) { mend.improve(effort, edit rng) }
   mend

@@ -5,8 +5,20 @@ part of search
 // Chains that don't overlap. The size is how many have changed, then the size of the longest, and
 // then that of them all. Less is better.
 type Mended { size: (Int, Int, Int), chains: List<List<Int>> }
+  claim are_ascending(@chains)
+  claim @size.1 == longest_of(lengths_of(@chains)) and @size.2 == lengths_of(@chains).sum()
+
+// Whether its count of changes, if there is one, was made against these old chains.
+spec fn is_counted(found: Mended?, old_chains: [List<Int>]) -> Bool {
+  if found is some(mended) {
+    mended.size.0 == given.changes(old_chains, mended.chains).size
+  }
+}
 
 fn Mended.new(old_chains: [List<Int>], take chains: List<List<Int>>) -> Mended {
+  proved require are_ascending(chains)
+  claim result.chains == old chains and is_counted(result, old_chains)
+
   lengths = chains.map(chain => chain.size)
   changed_count = given.changes(old_chains, chains).size
   Mended { size: (changed_count, lengths.max() else 0, lengths.sum()), chains }
@@ -31,6 +43,22 @@ pub fn repair_chains(
 ) -> List<List<Int>>? {
   claim if result is some(chains) { are_ascending(chains) }
 
+  // No attempt, and no search from nothing, found a better repair than the one that's returned.
+  claim every try_mending returned found {
+    if found is some(other) {
+      result is some(chains) and is_no_worse_repair(old_chains, chains, other.chains)
+    }
+  }
+
+  claim every start_from_nothing returned found {
+    if found is some(other) {
+      result is some(chains) and is_no_worse_repair(old_chains, chains, other.chains)
+    }
+  }
+
+  // With no pins, it only gives up once a search from nothing has.
+  claim result is not none or pinned.size > 0 or effort.attempts == 0 or find_chains returned none
+
   damage = Damage.new(problem, old_chains, pinned)
   if not damage.is_sound.has(true) { return find_chains(problem, edit rng, effort) }
 
@@ -39,6 +67,12 @@ pub fn repair_chains(
   seed = rng.next()
   var best: Mended? = none, successes = 0
   for number in 0..effort.attempts {
+    invariant is_counted(best, old_chains)
+    invariant every try_mending returned found { is_as_good(best, found, old_chains) }
+    invariant every start_from_nothing returned found { is_as_good(best, found, old_chains) }
+    invariant best is not none or pinned.size > 0 or number == 0 or find_chains returned none
+    invariant number > 0 or best is none
+
     var stream = random.stream(seed, number)
     found = try_mending(graphs, damage, number, effort, edit stream) else {
       if number == 0 and pinned.is_empty() {
@@ -55,6 +89,25 @@ pub fn repair_chains(
   }
 
   (try best).chains
+}
+
+spec fn is_as_good(best: Mended?, found: Mended?, old_chains: [List<Int>]) -> Bool {
+  if found is some(other) {
+    is_counted(found, old_chains) and best is some(kept) and kept.size <= other.size
+  }
+}
+
+// The number of changes decides, then the longest chain, and then the number of nodes.
+spec fn is_no_worse_repair(
+  old_chains: [List<Int>],
+  chains: [List<Int>],
+  others: [List<Int>],
+) -> Bool {
+  extra_changes = given.changes(old_chains, chains).size - given.changes(old_chains, others).size
+  extra_length = longest_of(lengths_of(chains)) - longest_of(lengths_of(others))
+  extra_nodes = lengths_of(chains).sum() - lengths_of(others).sum()
+  extra_changes < 0
+    or (extra_changes == 0 and (extra_length < 0 or (extra_length == 0 and extra_nodes <= 0)))
 }
 
 // Makes sure that a repair finds an embedding whenever `find` would.
@@ -79,9 +132,13 @@ fn try_mending(
   effort: Effort,
   edit rng: random.Rng,
 ) -> Mended? {
+  claim is_counted(result, damage.chains)
+
   ways = damage.ways_to_keep(edit rng)
   var best: Mended? = none
   for stays in ways {
+    invariant is_counted(best, damage.chains)
+
     best = better_of(best, Mend.run(graphs, damage, stays, :alone, effort, edit rng).best)
   }
 
