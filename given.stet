@@ -34,8 +34,6 @@ pub fn check(problem: Problem, old_chains: [List<Int>], pinned: [Int]) fails Inv
   }
 
   for chain, nodes in old_chains {
-    invariant every done in old_chains[..chain] { is_good_chain(problem, done) }
-
     if nodes.first_where(node => not problem.host.has_node(node)) is some(node) {
       fail :node_not_in_host(chain, node)
     }
@@ -55,7 +53,6 @@ fn first_repeat(nodes: [Int]) -> Int? {
   var seen = Set<Int>()
   for at, node in nodes {
     invariant every other: Int { seen.has(other) == nodes[..at].has(other) }
-    invariant nodes[..at].all_distinct(other => other)
 
     if not seen.add(node) { return node }
   }

@@ -94,10 +94,12 @@ proof fn room_is_counted(
 
   claim room.size == room_of(problem, old_chains, pinned, chain)
 
+  // The code's set has only nodes that count as room,
   prove every node in room {
     0 <= node < problem.host.node_count and is_room(problem, old_chains, pinned, chain, node)
   }
 
+  // and it has all of them.
   prove every node: Int {
     if is_room(problem, old_chains, pinned, chain, node) { room.has(node) }
   }

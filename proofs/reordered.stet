@@ -29,6 +29,7 @@ proof fn same_nodes_are_connected(host: Graph, first: [Int], second: [Int]) {
   require rules.is_connected(host, first), every node: Int { first.has(node) == second.has(node) }
   claim rules.is_connected(host, second)
 
+  // Whether a division cuts a chain depends only on which nodes the chain has.
   prove every part: List<Int> {
     rules.is_cut_off(host, first, part) == rules.is_cut_off(host, second, part)
   }

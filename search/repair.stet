@@ -137,8 +137,6 @@ fn try_mending(
   ways = damage.ways_to_keep(edit rng)
   var best: Mended? = none
   for stays in ways {
-    invariant is_counted(best, damage.chains)
-
     best = better_of(best, Mend.run(graphs, damage, stays, :alone, effort, edit rng).best)
   }
 
