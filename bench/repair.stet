@@ -1,0 +1,68 @@
+// Compares repairs with new searches: how long they take, how many chains they change, and how long
+// the chains come out.
+
+import embedding { Graph, Problem }
+import random
+import ../tests/shapes { chimera, complete, grid }
+
+fn search(problem: Problem) -> List<List<Int>> {
+  var rng = random.new(1)
+  :found(found) = embedding.find(problem, edit rng) else panic("no embedding was found")
+  found.chains
+}
+
+fn longest(chains: [List<Int>]) -> Int { chains.map(chain => chain.size).max() else 0 }
+
+fn span(numbers: [Int]) -> Text { "{numbers.min() else 0} to {numbers.max() else 0}" }
+
+// Repairs the old chains for each problem, and searches from nothing for the first.
+fn measure(name: Str, old_chains: [List<Int>], problems: [Problem]) {
+  var changes = List<Int>(), lengths = List<Int>()
+  started = Clock.monotonic()
+  for problem in problems {
+    var rng = random.new(1)
+    :found(found) = embedding.repair(problem, old_chains, edit rng) else panic("{name}: not found")
+    changes.push(found.changed.size)
+    lengths.push(longest(found.embedding.chains))
+  }
+
+  repaired = Clock.monotonic()
+  chains = search(problems[0])
+  search_time = Clock.monotonic() - repaired
+  moved = List
+    .filled_by(chains.size, owner => owner)
+    .count(owner => owner >= old_chains.size or old_chains[owner] != chains[owner])
+  Console.print(name)
+  Console.print(
+    "  repair: {(repaired - started) / problems.size}, {span(changes)} changed, longest {span(lengths)}"
+  )
+  Console.print("  search: {search_time}, {moved} changed, longest {longest(chains)}")
+  _ = Stdout.flush()
+}
+
+// Breaks the lowest node of each of the first few chains in turn.
+fn measure_breaks(name: Str, wanted: Graph, host: Graph, runs: Size) {
+  old_chains = search(Problem.new(wanted, host))
+  problems = List.filled_by(runs, owner => Problem.new(wanted, host, [old_chains[owner][0]]))
+  measure("{name}, one node broken", old_chains, problems)
+}
+
+fn main() {
+  measure_breaks("grid 16 in chimera 16", grid(16, 16), chimera(16), runs: 20)
+  measure_breaks("complete 32 in chimera 16", complete(32), chimera(16), runs: 20)
+  measure_breaks("complete 20 in chimera 360", complete(20), chimera(360), runs: 1)
+
+  old_chains = search(Problem.new(grid(16, 16), chimera(12)))
+  broken = List.filled_by(1152, node => node).filter(node => node % 37 == 0)
+  measure("grid 16 in chimera 12, every 37th node broken", old_chains, [
+    Problem.new(grid(16, 16), chimera(12), broken),
+  ])
+  measure("grid 16 in chimera 12, two more rows", old_chains, [
+    Problem.new(grid(16, 18), chimera(12)),
+  ])
+  measure(
+    "complete 24 in chimera 8, four more nodes",
+    search(Problem.new(complete(24), chimera(8))),
+    [Problem.new(complete(28), chimera(8))],
+  )
+}
