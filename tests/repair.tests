@@ -383,6 +383,17 @@ test "more attempts or candidates never do worse, and candidates never change th
   }
 }
 
+test "more candidates don't trade a search from nothing for a shorter one that changes more" {
+  // These are rare jobs that can't be mended, and whose later searches move more chains.
+  job = damaged_job(each(60, 91, 1025, 1286), pin_share: 0.0)
+  sizes = [1, 3].map(
+    candidates => size_of(
+      Job { ..job, effort: Effort { ..job.effort, attempts: 4, candidates } }.repaired()
+    )
+  )
+  expect sizes[1] <= sizes[0]
+}
+
 test "with no pins, it finds an embedding whenever a search from nothing does" (seed: u64) {
   for offset in 0..10 {
     job = damaged_job(seed +% u64(offset), pin_share: 0.0)
