@@ -38,3 +38,9 @@ These hold for a repair too, apart from rule 8, which is about a search from not
 - Old chains that are already valid come back unchanged, even with no attempts. If changing one chain is enough, only one changes.
 - A repair returns the embedding with the fewest changed chains, then the shortest longest chain, then the fewest nodes, then the earliest.
 - With no pins, a repair finds an embedding whenever `find` would. With no old chains either, it's the same embedding.
+- If the pins have several faults, a flaw in or between the pinned chains is named before a chain that's walled in.
+- If two sound chains overlap or miss each other and neither is pinned, either may be the one that changes.
+- If no old chain could stay as it is, a repair is just `find`.
+- If a repair's first attempt fails and nothing is pinned, it also makes a search from nothing, with one candidate. That doesn't count as one of the repair's candidates.
+- A repair stops early once every changed chain is a single node, and no fewer could have changed.
+- Moved chains are put back during the shortening rounds, so with none of those a repair may change more.

@@ -45,6 +45,7 @@ It prints `chains [[3, 4], [1], [0]], links [(4, 1), (1, 0), (0, 3)]`. `chains[v
 |-|-|
 | `Problem.new(wanted, host, unusable)` | Takes two undirected graphs, whose nodes are numbered from 0. It fails if a node number is out of range, or a wanted edge joins a node to itself. |
 | `find(problem, edit rng, effort)` | Returns `:found`, `:impossible` or `:not_found`. The effort is optional. |
+| `repair(problem, old_chains, edit rng, effort, pinned)` | Mends an embedding that you already have, and changes as few chains as it can. The effort and the pins are optional. |
 | `check(problem, embedding)` | Checks any embedding, and fails with the first `Flaw` that it finds. |
 | `link_chains(problem, chains)` | Checks chains that came without links, and finds the links. |
 | `find_shortage(problem)` | Does just the counting, with no search. |
@@ -94,6 +95,64 @@ A later attempt can be that slow even when the first has succeeded. Every second
 
 The search is weakest in flat hosts, where chains can't cross: it may miss a tree of 255 nodes in a 60 by 60 grid. It may also miss a design that needs nearly every node, or that suits only one of many small pieces of the host.
 
+## Repairing an embedding
+When nodes break or the design grows, give `repair` the new problem and your old chains, in the order of your wanted nodes. They may hold unusable nodes, be in pieces, overlap or miss a neighbor. One that's empty, or missing from the end, belongs to a new node. The chain of a wanted node that's *pinned* never changes.
+
+```stet
+import local/embedding { Graph, Problem }
+import random
+
+fn main() {
+  path = Graph { node_count: 3, edges: [(0, 1), (1, 2)] }
+
+  // 0 1 2    The path lay along the top row, until node 1 broke.
+  // 3 4 5
+  grid = Graph { node_count: 6, edges: [(0, 1), (1, 2), (3, 4), (4, 5), (0, 3), (1, 4), (2, 5)] }
+  problem = Problem.new(path, grid, unusable: [1])
+
+  var rng = random.new(1)
+  match embedding.repair(problem, [[0], [1], [2]], edit rng, pinned: [0]) {
+    :found(found) => Console.print("chains {found.embedding.chains}, changed {found.changed}")
+    :impossible(shortage) => Console.print("none exists: {shortage}")
+    :pins_cannot_hold(fault) => Console.print("none keeps the pins: {fault}")
+    :not_found => Console.print("none was found, but one may exist")
+  }
+}
+```
+
+It prints `chains [[0], [3, 4, 5], [2]], changed [1]`. The answer is the first of these that applies.
+
+| Answer | When |
+|-|-|
+| It fails with an `InvalidRepair` | There are more chains than wanted nodes, a chain lists a node twice or one that the host doesn't have, or a pin isn't a wanted node. |
+| `:impossible` | Counting shows that no embedding exists, with or without pins. |
+| `:pins_cannot_hold(:flaw(…))` | A pinned chain is empty, is in pieces, has an unusable node or shares one with another pinned chain. Or a wanted edge joins two pinned nodes whose chains don't touch. |
+| `:pins_cannot_hold(:walled_in(chain, needed, available))` | A pinned chain has fewer usable nodes next to it, outside all pinned chains, than it has unpinned neighbors. |
+| `:found` | It has the `embedding`, and the wanted nodes whose chains `changed`, in ascending order. |
+| `:not_found` | The search gave up. Pins can rule out every embedding in ways that aren't listed above, and those end here too. |
+
+Of the embeddings that it finds, `repair` returns the one with the fewest changed chains, then the shortest longest chain, then the fewest nodes, then the earliest. Valid chains come back unchanged, needless nodes and all. If changing one chain is enough, only one changes, given any attempt at all. Otherwise it may change more than the fewest possible, and raising `candidates` and `attempts` can help.
+
+**A mended chain can be much longer than a new search would give,** since fewer changes come first, and it has to go around the chains that stay. These figures are from bench/repair.stet, on one core with the default effort. The ranges are over 20 different broken nodes, and there the new search is for the first of them.
+
+| Design and host | What happened | Chains changed by a repair / a new search | Longest chain | Time |
+|-|-|-:|-:|-:|
+| A 16 by 16 grid in Chimera 16 | One node broke | 1 / 255 | 3 to 9 / 3 | 0.005 s / 2.4 s |
+| 32 that all meet in Chimera 16 | One node broke | 1 / 32 | 12 to 27 / 13 | 0.07 s / 6.7 s |
+| 20 that all meet in Chimera 360 | One node broke | 1 / 20 | 11 / 7 | 0.7 s / 2.5 s |
+| A 16 by 16 grid in Chimera 12 | Every 37th node broke, in 17 chains | 19 / 256 | 34 / 4 | 0.5 s / 2.5 s |
+| A 16 by 16 grid in Chimera 12 | It gained 32 nodes | 35 / 288 | 10 / 4 | 0.5 s / 3.3 s |
+| 24 that all meet in Chimera 8 | It gained 4 nodes | 7 / 28 | 45 / 10 | 2.5 s / 2.6 s |
+
+Each attempt makes up to three kinds of start, and stops at the first that succeeds.
+1. It regrows just the damaged chains, around all the others.
+2. It lets them push unpinned chains out of their way. As it shortens, it puts back those that turn out not to have needed moving.
+3. It starts again on each part of the design that was left tangled, perhaps in another piece of the host.
+
+If the first attempt fails and nothing is pinned, a search from nothing is made too. So a repair with no pins finds an embedding whenever `find` would, and with no old chains either it gives the same one.
+
+**Giving up can take four times as long as `find` does.** Even the smallest repair reads the whole host, which is most of the time in Chimera 360. A repair is weakest in flat hosts, where one broken node under an 8 by 8 grid can move over half of its chains. If nearly all the old chains are useless, `find` may be far faster.
+
 ## What's proved
 rules.stet defines a valid embedding. Every wanted node has a chain that's connected and not empty, no host node is used twice, none is unusable, and each wanted edge has a host edge between its two chains.
 - `check` accepts every valid embedding, and nothing else.
@@ -105,17 +164,25 @@ rules.stet defines a valid embedding. Every wanted node has a chain that's conne
 - The search stops as soon as its attempts are used up, `candidates` of them have succeeded, or one has given every chain a single node, and no sooner.
 - `find` returns the chains of the best attempt, judged by the longest chain, then the number of nodes, then which came first. It only says `:not_found` if every attempt failed.
 - An attempt never trades the best embedding that it has kept for a worse one, judged by the longest chain and then the number of nodes. After each shortening round, the one that's kept is at least as good as that round's, unless that left no room for the wanted nodes that have no edges. That the attempt then hands in the one that it kept is only tested.
-- All five calls always end, though nothing bounds how long they take. For `find`, a panic would count as an end.
+- `repair` refuses just the bad input that's described above, and the fault that it names is really there. On any other input, it says `:impossible` exactly when `find_shortage` does.
+- Otherwise it says that the pins can't hold exactly when they have one of the faults above. The one that it names is really there, with the right numbers, and no valid embedding keeps those pins.
+- A repair's `changed` lists just the chains whose nodes aren't those that were given, in ascending order. Its chains and links are in the same order as `find`'s.
+- Old chains that are already a valid embedding come back with nothing changed, whatever the effort.
+- No attempt of a repair handed in a better embedding than the one that's returned, judged by the changed chains, then the longest chain, then the number of nodes. That an attempt hands in the best that it came across isn't proved.
+- All six calls always end, though nothing bounds how long they take. For `find` and `repair`, a panic would count as an end.
 - `Problem.new`, `check` and `link_chains` never panic, whatever they're given. Nor does `find_shortage`, short of a total that overflows 64 bits. Running out of memory isn't covered.
 
-The compiler also checks that `find` can't reach the clock, the system's random numbers or anything else outside its arguments, so the same arguments give the same answer.
+The compiler also checks that `find` and `repair` can't reach the clock, the system's random numbers or anything else outside their arguments, so the same arguments give the same answer.
 
-**Checked on every call:** an embedding that `find` returns is valid. The search's chains go through the proved checker, so a mistake would be a panic and not a wrong answer. The proof that the search ends also leans on one such check, that a path is never longer than the host.
+**Checked on every call:** an embedding that `find` or `repair` returns is valid, and a pinned chain has exactly the nodes that it was given. The search's chains go through the proved checker and the proved list of changes, so a mistake would be a panic and not a wrong answer. The proof that the search ends also leans on one such check, that a path is never longer than the host.
 
 **Only tested:**
 - That the search finds embeddings, and doesn't panic. On small problems, the tests compare its answers with trying every possibility.
 - That smaller pieces of the host never cost a connected design the embedding that it would get in the largest, and that a design's pieces find host pieces that suit them.
 - That raising `candidates` or `attempts` never gives a worse embedding or loses one, and that `candidates` never decides whether one is found. The proofs above are about one call, and these compare two.
+- That `repair` finds embeddings and doesn't panic, and that it changes only one chain if that's enough. On small problems, the tests compare these with trying every possibility.
+- That a repair with no pins finds an embedding whenever `find` does, and the same one if it has no old chains. Also that the rules on raising `candidates` and `attempts` hold for it, and that the earliest wins a tie.
+- That a repair changes few chains, shortens them, and is quick. test/repair.stet bounds the changes and the time at a real chip's size.
 - That chains come out short. With one candidate, test/chip.stet bounds their lengths for three designs in a broken chip of 2,048 nodes, and test/tuning.stet shows that two of the search's steps save nodes.
 - That an attempt stops refining once every chain is a single node.
 - That each part of the effort is spent, and that more refinements or shortening rounds give shorter chains over several runs. They may not in any one run.

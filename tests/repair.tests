@@ -457,3 +457,9 @@ test "no more effort is spent once each chain that had to change is a single nod
   expect Job { wanted: path(3), old_chains: [[], [1]], effort }.repaired().changed == [0, 2]
   expect Job { wanted: path(2), old_chains: [[0], [8]], effort }.repaired().changed.size == 1
 }
+
+test "the README's example" {
+  host = Graph { node_count: 6, edges: [(0, 1), (1, 2), (3, 4), (4, 5), (0, 3), (1, 4), (2, 5)] }
+  job = Job { wanted: path(3), old_chains: [[0], [1], [2]], pinned: [0], host, unusable: [1] }
+  expect job.chains_and_changes() == ([[0], [3, 4, 5], [2]], [1])
+}
