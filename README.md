@@ -151,7 +151,7 @@ Each attempt makes up to three kinds of start, and stops at the first that succe
 
 If the first attempt fails and nothing is pinned, a search from nothing is made too. So a repair with no pins finds an embedding whenever `find` would, and with no old chains either it gives the same one.
 
-**Giving up can take four times as long as `find` does.** Even the smallest repair reads the whole host, which is most of the time in Chimera 360. A repair is weakest in flat hosts, where one broken node under an 8 by 8 grid can move over half of its chains. If nearly all the old chains are useless, `find` may be far faster.
+**Giving up can take four times as long as `find` does.** Even the smallest repair reads the whole host, which is most of the time in Chimera 360. A repair is weakest in flat hosts, where chains can't cross: with every 37th node of a 30 by 30 grid broken, one damaged chain of an 8 by 8 grid moved about 38 of its 64. If nearly all the old chains are useless, `find` may be far faster.
 
 ## What's proved
 rules.stet defines a valid embedding. Every wanted node has a chain that's connected and not empty, no host node is used twice, none is unusable, and each wanted edge has a host edge between its two chains.
