@@ -1,16 +1,16 @@
 # Notes
 
 ## Open questions about the spec
-None.
+- What should a repair say when a pinned chain is longer than the limit? The ticket has every such old chain regrown, but rule 11 keeps it, and rule 14 forbids returning it. For now the answer is not found, at once. It isn't "the pins can't hold", since an embedding with longer chains may keep them (rule 13).
 
 ## Rules that must always hold
-These hold for a repair too, apart from rule 8, which is about a search from nothing.
+These hold with or without a limit. They hold for a repair too, apart from rule 8, which is about a search from nothing.
 1. Every node of my design gets a chain, and each chain is in one connected piece.
 2. No host node is in two chains, and no chain has a node that I said was unusable.
 3. Every edge that I wanted is served by an edge that the host really has, between the right two chains.
 4. The checker accepts every embedding that keeps rules 1 to 3, and nothing else, whoever made it.
 5. I'm told "impossible" only when no embedding exists. A search that gives up says just that.
-6. The same graphs, with their edges listed in the same order, and the same random numbers and effort give me the same answer, and the search always ends. A repair also needs the same old chains and pins.
+6. The same graphs, with their edges listed in the same order, and the same random numbers, effort and limit give me the same answer, and the search always ends. A repair also needs the same old chains and pins.
 7. When my input, my embedding or my pins are refused, the fault that I'm told of is really there, at the place that's named.
 8. If a design that's in one piece is found in the host's largest piece alone, it's also found with smaller pieces beside that, from the same random numbers.
 9. With the same problem and random numbers, raising `candidates` or `attempts` never gives me a worse embedding, and never loses one. A repair is judged first by how many chains changed.
@@ -18,9 +18,13 @@ These hold for a repair too, apart from rule 8, which is about a search from not
 11. A pinned chain comes back with exactly the nodes that I gave it.
 12. Every chain that isn't listed as changed has exactly the nodes that I gave it, and every listed one differs.
 13. I'm told that my pins can't hold only when no embedding keeps them.
+14. When I give a limit, no chain that comes back is longer than it.
 
 ## Other rules that a user would notice
-- There's no fixed bound on how long a chain may be.
+- A chain may be of any length unless I give a limit. One of exactly that many nodes is within it, and a limit of 0 fits only a design with no nodes.
+- An attempt only succeeds, and counts as a candidate, if every chain is within the limit.
+- If the same call with no limit gives an embedding that's within the limit, I still get one.
+- A limit never makes the answer "impossible" or "the pins can't hold", however small it is. The checker and the counting take none.
 - A wanted edge that's listed twice is one connection. Both listings get a link, and the links may be the same host edge.
 - A wanted edge from a node to itself is refused as invalid input.
 - Only nodes can be marked unusable. A broken host edge is left out of the host graph.
@@ -35,9 +39,11 @@ These hold for a repair too, apart from rule 8, which is about a search from not
 - An attempt only makes a second start if its first fails. If the second succeeds, the next second start uses the same pieces of the host.
 - Refining stops early if a pass can't get rid of its overlaps, and the best embedding so far is returned.
 - A repair answers with the first of these that applies: bad input, impossible, the pins can't hold, found, not found.
-- Old chains that are already valid come back unchanged, even with no attempts. If changing one chain is enough, only one changes.
+- Old chains that are already valid and within the limit come back unchanged, even with no attempts. With no limit, if changing one chain is enough, only one changes.
+- An unpinned old chain that's over the limit is regrown and listed as changed, even if nothing else is wrong with it.
+- Where the chains that stay leave no way that's short enough, a repair moves others, as few as it can manage. That may be several where one would have done.
 - A repair returns the embedding with the fewest changed chains, then the shortest longest chain, then the fewest nodes, then the earliest.
-- With no pins, a repair finds an embedding whenever `find` would. With no old chains either, it's the same embedding.
+- With no pins, a repair finds an embedding whenever `find` would with the same limit. With no old chains either, it's the same embedding.
 - If the pins have several faults, a flaw in or between the pinned chains is named before a chain that's walled in.
 - If two sound chains overlap or miss each other and neither is pinned, either may be the one that changes.
 - If no old chain could stay as it is, a repair is just `find`.
