@@ -27,7 +27,7 @@ pub type Outcome =
   | found(Embedding)
   // Counting shows that no embedding exists.
   | impossible(Shortage)
-  // The search gave up. More effort or other random numbers may still find one.
+  // The search gave up. More effort, other random numbers or a higher limit may still find one.
   | not_found
 
 pub data Repair {
@@ -47,15 +47,20 @@ pub type RepairOutcome =
 
 // Looks for an embedding, and returns the best that its attempts found. The result depends only on
 // the arguments. Each chain is in ascending order, and the link for the wanted edge (u, v) starts
-// in u's chain.
-pub fn find(problem: Problem, edit rng: random.Rng, effort: Effort = Effort {}) -> Outcome
-    uses nothing {
+// in u's chain. The limit is the most host nodes that a chain may have.
+pub fn find(
+  problem: Problem,
+  edit rng: random.Rng,
+  effort: Effort = Effort {},
+  limit: Size? = none,
+) -> Outcome uses nothing {
   claim terminates
   claim if result is :found(embedding) {
     rules.is_valid(problem, embedding) and rules.has_links_in_order(problem, embedding)
   }
 
   claim if result is :found(embedding) { rules.are_ascending(embedding.chains) }
+  claim if result is :found(embedding) { rules.are_within(embedding.chains, limit) }
   claim if result is :impossible(_) {
     every embedding: Embedding { not rules.is_valid(problem, embedding) }
   }
@@ -69,13 +74,14 @@ pub fn find(problem: Problem, edit rng: random.Rng, effort: Effort = Effort {}) 
 
   // Otherwise the answer is the search's.
   claim match result {
-    :found(embedding) => search.find_chains(effort: effort) returned some(embedding.chains)
-    :not_found => search.find_chains(effort: effort) returned none
+    :found(embedding) =>
+      search.find_chains(effort: effort, limit: limit) returned some(embedding.chains)
+    :not_found => search.find_chains(effort: effort, limit: limit) returned none
     :impossible(_) => true
   }
 
   if find_shortage(problem) is some(shortage) { return :impossible(shortage) }
-  chains = search.find_chains(problem, edit rng, effort) else return :not_found
+  chains = search.find_chains(problem, edit rng, effort, limit) else return :not_found
   embedding = link_chains(problem, chains) catch flaw { panic("the search made a mistake: {flaw}") }
   :found(embedding)
 }

@@ -89,3 +89,10 @@ pub spec fn are_ascending(chains: [List<Int>]) -> Bool {
     every i in 1..chain.size { chain[i - 1] <= chain[i] }
   }
 }
+
+// Whether no chain has more nodes than the limit, if there is one. That's no part of being valid.
+pub spec fn are_within(chains: [List<Int>], limit: Size?) -> Bool {
+  if limit is some(most) {
+    every chain in chains { chain.size <= most }
+  }
+}

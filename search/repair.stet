@@ -60,7 +60,7 @@ pub fn repair_chains(
   claim result is not none or pinned.size > 0 or effort.attempts == 0 or find_chains returned none
 
   damage = Damage.new(problem, old_chains, pinned)
-  if not damage.is_sound.has(true) { return find_chains(problem, edit rng, effort) }
+  if not damage.is_sound.has(true) { return find_chains(problem, edit rng, effort, limit: none) }
 
   graphs = Graphs.without_pieces(problem)
   var unspent = copy rng
@@ -120,7 +120,10 @@ fn start_from_nothing(
   edit rng: random.Rng,
   effort: Effort,
 ) -> Mended? {
-  Mended.new(old_chains, try find_chains(problem, edit rng, Effort { ..effort, candidates: 1 }))
+  Mended.new(
+    old_chains,
+    try find_chains(problem, edit rng, Effort { ..effort, candidates: 1 }, limit: none),
+  )
 }
 
 // Makes one attempt. Each of its starts may change more chains than the one before, so it's only

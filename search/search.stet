@@ -7,10 +7,11 @@ import random
 import ../given
 import ../pieces { pieces_of }
 import ../problem { Problem }
-import ../rules { are_ascending }
+import ../rules { are_ascending, are_within }
 import ./damage { Damage }
 import ./ground { Ground }
 import ./layout { Layout }
+import ./length { is_within }
 import ./plan { Stay }
 import ./prices { Prices, budget_for }
 import ./router { Router }
@@ -59,45 +60,58 @@ fn Graphs.without_pieces(problem: Problem) -> Graphs {
   Graphs { wanted, host, usable }
 }
 
-pub fn find_chains(problem: Problem, edit rng: random.Rng, effort: Effort) -> List<List<Int>>? {
-  claim if result is some(chains) { are_ascending(chains) }
-  claim result == earliest_best(candidates_so_far())?.chains
+pub fn find_chains(
+  problem: Problem,
+  edit rng: random.Rng,
+  effort: Effort,
+  limit: Size?,
+) -> List<List<Int>>? {
+  claim if result is some(chains) { are_ascending(chains) and are_within(chains, limit) }
+  claim result == earliest_best(candidates_so_far(limit))?.chains
 
   // It stops as soon as it has tried enough, and no sooner.
-  claim before Search.attempt(_) { not has_tried_enough(effort) }
-  claim has_tried_enough(effort)
+  claim before Search.attempt(_) { not has_tried_enough(effort, limit) }
+  claim has_tried_enough(effort, limit)
 
   graphs = Graphs.new(problem)
   seed = rng.next()
   var search = Search.new(graphs, seed)
-  var best: Best? = none, successes = 0
+  var best: Best? = none, successes = 0, untangled = 0
   for number in 0..effort.attempts {
-    invariant Search.attempt.calls.size == number and candidates_so_far().size == successes
-    invariant best == earliest_best(candidates_so_far())
-    invariant number == effort.attempts or not has_tried_enough(effort)
+    invariant Search.attempt.calls.size == number and candidates_so_far(limit).size == successes
+    invariant best == earliest_best(candidates_so_far(limit))
+    invariant number == effort.attempts or not has_tried_enough(effort, limit)
 
     found = search.attempt(is_careful: number % 2 == 1, effort, edit rng) else continue
-    successes += 1
-    is_perfect = found.size.0 <= 1
-    if not (best is some(kept) and kept.size <= found.size) { best = found }
-    if is_perfect or successes >= effort.candidates { break }
+    if is_within(found.size.0, limit) {
+      successes += 1
+      is_perfect = found.size.0 <= 1
+      if not (best is some(kept) and kept.size <= found.size) { best = found }
+      if is_perfect or successes >= effort.candidates { break }
+    }
 
     // What comes next mustn't depend on how many numbers this attempt spent on refining, or more
-    // refinements could give a worse result.
-    rng = random.stream(seed, 2 * successes)
-    search.second_rng = random.stream(seed, 2 * successes + 1)
+    // refinements could give a worse result. Nor on the limit, or it could cost an embedding that's
+    // within it.
+    untangled += 1
+    rng = random.stream(seed, 2 * untangled)
+    search.second_rng = random.stream(seed, 2 * untangled + 1)
   }
 
   (try best).chains
 }
 
 // What each attempt that succeeded found, in order.
-spec fn candidates_so_far() -> [Best] { Search.attempt.calls.filter_map(call => try call.result) }
+spec fn candidates_so_far(limit: Size?) -> [Best] {
+  Search.attempt.calls
+    .filter_map(call => try call.result)
+    .filter(found => are_within(found.chains, limit))
+}
 
-spec fn has_tried_enough(effort: Effort) -> Bool {
+spec fn has_tried_enough(effort: Effort, limit: Size?) -> Bool {
   Search.attempt.calls.size >= effort.attempts
-    or candidates_so_far().size >= max(effort.candidates, 1)
-    or candidates_so_far().any(found => found.chains.all(chain => chain.size <= 1))
+    or candidates_so_far(limit).size >= max(effort.candidates, 1)
+    or candidates_so_far(limit).any(found => found.chains.all(chain => chain.size <= 1))
 }
 
 spec fn earliest_best(candidates: [Best]) -> Best? {

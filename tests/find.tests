@@ -1,4 +1,4 @@
-import embedding { Effort, Embedding, Graph, Outcome, Problem, find }
+import embedding { Effort, Embedding, Graph, Outcome, Problem, Shortage, find }
 import random
 import ./model
 import ./shapes { apart, chimera, complete, grid, path, random_piece, ring, star }
@@ -9,9 +9,10 @@ fn outcome(
   unusable: [Int] = [],
   seed: u64 = 1,
   effort: Effort = Effort {},
+  limit: Size? = none,
 ) -> Outcome {
   var rng = random.new(seed)
-  find(Problem.new(wanted, host, unusable), edit rng, effort)
+  find(Problem.new(wanted, host, unusable), edit rng, effort, limit)
 }
 
 // Expects an embedding to be found, the model to accept it, and its chains and links to be in
@@ -22,8 +23,11 @@ fn embedded(
   unusable: [Int] = [],
   seed: u64 = 1,
   effort: Effort = Effort {},
+  limit: Size? = none,
 ) -> Embedding {
-  :found(embedding) = outcome(wanted, host, unusable, seed, effort) else panic("none was found")
+  :found(embedding) =
+    outcome(wanted, host, unusable, seed, effort, limit) else panic("none was found")
+  expect model.are_within(embedding.chains, limit)
   expect model.is_valid(wanted, host, unusable, embedding)
   expect embedding.chains.all(chain => chain.is_sorted())
   for i, (u, _) in wanted.edges { expect embedding.chains[u].has(embedding.links[i].0) }
@@ -430,5 +434,80 @@ test "any small effort gives a valid embedding or none, in a broken chip" (
     :found(embedding) => expect model.is_valid(wanted, host, unusable, embedding)
     :impossible(shortage) => panic("{shortage}")
     :not_found => {}
+  }
+}
+
+test "a triangle in a grid needs a limit of 2" {
+  found = embedded(ring(3), grid(3, 3), limit: 2)
+  expect found.chains.map(chain => chain.size).sorted() == [1, 1, 2]
+  expect outcome(ring(3), grid(3, 3), limit: each(1, 0)) is :not_found
+}
+
+test "a limit of 0 fits only a design with no nodes" {
+  expect embedded(path(0), grid(3, 3), limit: 0) == Embedding { chains: [], links: [] }
+  expect outcome(path(1), grid(3, 3), limit: 0) is :not_found
+}
+
+test "a limit makes no difference to the counting" {
+  expect outcome(Graph { node_count: 10, edges: [] }, grid(3, 3), limit: each(1, 0))
+    == :impossible(Shortage { resource: :nodes, needed: 10, available: 9 })
+}
+
+test "an attempt that's over the limit isn't a candidate" {
+  // From this seed, the first attempt's longest chain has 19 nodes.
+  effort = Effort { candidates: 1 }
+  expect size_of(embedded(grid(10, 10), grid(40, 40), [], 4, effort, limit: 19)).0 == 19
+  _ = embedded(grid(10, 10), grid(40, 40), [], 4, effort, limit: 18)
+}
+
+// Graphs that may be in pieces, and so few rounds that attempts differ a good deal.
+fn hasty_case(seed: u64) -> (Graph, Graph, Effort) {
+  var rng = random.new(seed)
+  wanted = apart(List.filled_by(rng.between(1, 2), _ => {
+    random_piece(rng.between(1, 7), rng.below(10), edit rng)
+  }))
+
+  host = apart(List.filled_by(rng.between(1, 3), _ => {
+    random_piece(rng.between(6, 24), rng.below(30), edit rng)
+  }))
+
+  effort = Effort {
+    attempts: rng.between(1, 6),
+    untangling_rounds: rng.below(20),
+    shortening_rounds: rng.below(2),
+    refinements: rng.below(2),
+    candidates: rng.below(7),
+  }
+
+  (wanted, host, effort)
+}
+
+test "a limit never costs an embedding that's within it, and a loose one changes nothing" (
+  seed: u64,
+) {
+  (wanted, host, effort) = hasty_case(seed)
+  unlimited = outcome(wanted, host, [], seed, effort)
+  expect outcome(wanted, host, [], seed, effort, limit: host.node_count) == unlimited
+  if unlimited is :found(found) {
+    _ = embedded(wanted, host, [], seed, Effort { ..effort, candidates: 1 }, size_of(found).0)
+  }
+}
+
+test "under a limit too, more effort never does worse, and candidates never change the verdict" (
+  seed: u64,
+) {
+  (wanted, host, hasty) = hasty_case(seed)
+  limit = 1 + Int(seed % 3)
+  outcomes = List.filled_by(5, attempts => List.filled_by(3, candidates => {
+    outcome(wanted, host, [], seed, Effort { ..hasty, attempts, candidates: candidates + 1 }, limit)
+  }))
+
+  for attempts, row in outcomes {
+    for at, later in row {
+      if later is :found(found) { expect model.are_within(found.chains, limit) }
+      expect (later is :found(_)) == (row[0] is :found(_))
+      if at > 0 { expect is_same_or_better(later, row[at - 1]) }
+      if attempts > 0 { expect is_same_or_better(later, outcomes[attempts - 1][at]) }
+    }
   }
 }

@@ -67,6 +67,12 @@ pub fn has_embedding(wanted: Graph, host: Graph, unusable: [Int]) -> Bool {
     .any(chains => chains_fit(wanted, host, unusable, chains))
 }
 
+// With no limit, any chains will do.
+pub fn are_within(chains: [List<Int>], limit: Size?) -> Bool {
+  most = limit else return true
+  not chains.any(chain => chain.size > most)
+}
+
 // Every resource that the host is short of, as the README's table counts them, and in its order.
 pub fn shortages(wanted: Graph, host: Graph, unusable: [Int]) -> List<Shortage> {
   wanted_nodes = List.filled_by(wanted.node_count, node => node)
