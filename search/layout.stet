@@ -3,6 +3,7 @@
 // Throughout the search, `node` is a host node, and `owner` and `neighbor` are wanted nodes.
 
 import ./chain { Chain }
+import ./length { is_within }
 
 pub type Layout {
   pub readonly chains: List<Chain>,
@@ -25,6 +26,11 @@ pub fn Layout.is_free(self, node: Int) -> Bool { @occupants[node].is_empty() }
 
 pub fn Layout.has_overlap(self, owner: Int) -> Bool {
   @chains[owner].nodes().any(node => @occupants[node].size > 1)
+}
+
+// Whether the chain won't do as it is, because it overlaps another or is over the limit.
+pub fn Layout.is_tangled(self, owner: Int, limit: Size?) -> Bool {
+  @has_overlap(owner) or not is_within(@chains[owner].size(), limit)
 }
 
 pub fn Layout.add(edit self, owner: Int, node: Int, attached_to: Int?) {

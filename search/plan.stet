@@ -13,7 +13,8 @@ fn has_more_room(a: Vacancy, b: Vacancy) -> Bool { (a.room, b.home) > (b.room, a
 // A wanted piece, and the home that it would like if it has a choice.
 type Wish { piece: Int, home: Int? = none }
 
-// Where a wanted piece was in a start that failed, and whether its chains were left overlapping.
+// Where a wanted piece was in a start that failed, and whether its chains were left overlapping or
+// too long.
 pub data Stay { home: Int, is_tangled: Bool }
 
 // Gives each wanted piece the host piece with the most room left, which is usually the best.

@@ -67,51 +67,40 @@ pub fn find_chains(
   limit: Size?,
 ) -> List<List<Int>>? {
   claim if result is some(chains) { are_ascending(chains) and are_within(chains, limit) }
-  claim result == earliest_best(candidates_so_far(limit))?.chains
+  claim result == earliest_best(candidates_so_far())?.chains
 
   // It stops as soon as it has tried enough, and no sooner.
-  claim before Search.attempt(_) { not has_tried_enough(effort, limit) }
-  claim has_tried_enough(effort, limit)
+  claim before Searches.attempt(_) { not has_tried_enough(effort) }
+  claim has_tried_enough(effort)
 
   graphs = Graphs.new(problem)
-  seed = rng.next()
-  var search = Search.new(graphs, seed)
-  var best: Best? = none, successes = 0, untangled = 0
+  var searches = Searches { limit, plain: Search.new(graphs, rng.next()) }
+  var best: Best? = none, successes = 0
   for number in 0..effort.attempts {
-    invariant Search.attempt.calls.size == number and candidates_so_far(limit).size == successes
-    invariant best == earliest_best(candidates_so_far(limit))
-    invariant number == effort.attempts or not has_tried_enough(effort, limit)
+    invariant Searches.attempt.calls.size == number and candidates_so_far().size == successes
+    invariant best == earliest_best(candidates_so_far())
+    invariant number == effort.attempts or not has_tried_enough(effort)
 
-    found = search.attempt(is_careful: number % 2 == 1, effort, edit rng) else continue
-    if is_within(found.size.0, limit) {
+    if searches.attempt(is_careful: number % 2 == 1, effort, edit rng) is some(found) {
       successes += 1
       is_perfect = found.size.0 <= 1
       if not (best is some(kept) and kept.size <= found.size) { best = found }
       if is_perfect or successes >= effort.candidates { break }
     }
 
-    // What comes next mustn't depend on how many numbers this attempt spent on refining, or more
-    // refinements could give a worse result. Nor on the limit, or it could cost an embedding that's
-    // within it.
-    untangled += 1
-    rng = random.stream(seed, 2 * untangled)
-    search.second_rng = random.stream(seed, 2 * untangled + 1)
+    searches.plain.renew_numbers(edit rng)
   }
 
   (try best).chains
 }
 
 // What each attempt that succeeded found, in order.
-spec fn candidates_so_far(limit: Size?) -> [Best] {
-  Search.attempt.calls
-    .filter_map(call => try call.result)
-    .filter(found => are_within(found.chains, limit))
-}
+spec fn candidates_so_far() -> [Best] { Searches.attempt.calls.filter_map(call => try call.result) }
 
-spec fn has_tried_enough(effort: Effort, limit: Size?) -> Bool {
-  Search.attempt.calls.size >= effort.attempts
-    or candidates_so_far(limit).size >= max(effort.candidates, 1)
-    or candidates_so_far(limit).any(found => found.chains.all(chain => chain.size <= 1))
+spec fn has_tried_enough(effort: Effort) -> Bool {
+  Searches.attempt.calls.size >= effort.attempts
+    or candidates_so_far().size >= max(effort.candidates, 1)
+    or candidates_so_far().any(found => found.chains.all(chain => chain.size <= 1))
 }
 
 spec fn earliest_best(candidates: [Best]) -> Best? {
@@ -123,10 +112,36 @@ spec fn earliest_best(candidates: [Best]) -> Best? {
   if is_no_worse(earlier, lengths_of(latest.chains)) { earlier } else { latest }
 }
 
+// The plain search knows nothing of the limit, so a limit can't cost an embedding that's within it.
+// But that search is content with any pieces of the host that the design fits in, however long the
+// chains are there. Once it has come out over the limit, a strict one tries other pieces beside it.
+type Searches { limit: Size?, plain: Search, strict: (Search, random.Rng)? = none }
+
+fn Searches.attempt(edit self, is_careful: Bool, effort: Effort, edit rng: random.Rng) -> Best? {
+  claim if result is some(found) { are_within(found.chains, @limit) }
+
+  // The strict search begins by making this attempt again, so that its first starts are those that
+  // the roomiest pieces would get with no others beside them.
+  fork = (Search { ..@plain, limit: @limit }, copy rng)
+  if @plain.attempt(is_careful, effort, edit rng) is some(found) {
+    if is_within(found.size.0, @limit) { return found }
+    if @strict is none and @plain.graphs.host_pieces.size > 1 { @strict = fork }
+  }
+
+  edit strict = @strict else return none
+  strict.0.renew_numbers(edit strict.1)
+  strict.0.attempt(is_careful, effort, edit strict.1)
+}
+
 // What's carried from one attempt to the next.
 type Search {
   graphs: read Graphs,
+  // A start only succeeds if its chains are within this.
+  limit: Size? = none,
   roomiest: List<Int>?,
+  seed: u64,
+  renewals: Int = 0,
+  has_refined: Bool = false,
   // Second starts draw their own numbers, so that they can't change what the first starts find.
   second_rng: random.Rng,
   // How the homes that were last drawn turned out.
@@ -137,7 +152,18 @@ type Search {
 
 fn Search.new(graphs: Graphs, seed: u64) -> Search {
   roomiest = plan.roomiest_homes(graphs.wanted_pieces, graphs.host_pieces)
-  Search { graphs, roomiest, second_rng: random.new(seed) }
+  Search { graphs, roomiest, seed, second_rng: random.new(seed) }
+}
+
+// What comes next mustn't depend on how many numbers the last attempt spent on refining, or more
+// refinements could give a worse result.
+fn Search.renew_numbers(edit self, edit rng: random.Rng) {
+  if not @has_refined { return }
+
+  @has_refined = false
+  @renewals += 1
+  rng = random.stream(@seed, 2 * @renewals)
+  @second_rng = random.stream(@seed, 2 * @renewals + 1)
 }
 
 // Makes a start in the roomiest pieces of the host, and if that fails, a second one in others.
@@ -145,8 +171,9 @@ fn Search.attempt(edit self, is_careful: Bool, effort: Effort, edit rng: random.
   var first_stays = List<Stay>()
   if @roomiest is some(homes) {
     attempt = Attempt.run(@graphs, homes, is_careful, effort, edit rng)
-    if attempt.best is some(best) { return best }
-    first_stays = attempt.stays_in(homes)
+    @has_refined = attempt.best is not none
+    if attempt.best is some(best) and is_within(best.size.0, @limit) { return best }
+    first_stays = attempt.stays_in(homes, @limit)
   }
 
   // The host pieces with the most room may have the wrong shape, so others get a second start.
@@ -156,12 +183,13 @@ fn Search.attempt(edit self, is_careful: Bool, effort: Effort, edit rng: random.
     first_stays  // These homes have just been tried.
   } else {
     attempt = Attempt.run(@graphs, homes, is_careful, effort, edit @second_rng)
-    if attempt.best is some(best) {
+    if attempt.best is some(best) and is_within(best.size.0, @limit) {
+      @has_refined = true
       @good_homes = homes
       return best
     }
 
-    attempt.stays_in(homes)
+    attempt.stays_in(homes, @limit)
   }
 
   none
@@ -234,10 +262,10 @@ fn Attempt.run(
 }
 
 // How each wanted piece fared in its home.
-fn Attempt.stays_in(self, homes: [Int]) -> List<Stay> {
+fn Attempt.stays_in(self, homes: [Int], limit: Size?) -> List<Stay> {
   List.filled_by(homes.size, index => Stay {
     home: homes[index],
-    is_tangled: @graphs.wanted_pieces[index].any(owner => @layout.has_overlap(owner)),
+    is_tangled: @graphs.wanted_pieces[index].any(owner => @layout.is_tangled(owner, limit)),
   })
 }
 

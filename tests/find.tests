@@ -511,3 +511,36 @@ test "under a limit too, more effort never does worse, and candidates never chan
     }
   }
 }
+
+test "a design moves to a smaller piece of the host if its chains are too long in the largest" (
+  seed: u64,
+) {
+  effort = Effort { attempts: 30, shortening_rounds: 1 }
+  host = apart([ring(12), ring(9), ring(3)])
+  expect size_of(embedded(ring(3), host, [], seed, effort, limit: 1)) == (1, 3)
+}
+
+test "under a limit, smaller pieces of the host never cost what the largest alone would give" {
+  // Now and then a second start fits the ring in the grid, with a chain that's too long. What would
+  // have been tried next in the chip still has to be.
+  host = apart([chimera(2), grid(4, 5)])
+  smaller = List.filled_by(20, i => 32 + i)
+  effort = Effort { attempts: 4, untangling_rounds: 0, shortening_rounds: 0, refinements: 0 }
+  for seed in 0..300 {
+    if outcome(ring(8), host, smaller, u64(seed), effort, limit: 1) is :found(_) {
+      _ = embedded(ring(8), host, [], u64(seed), effort, limit: 1)
+    }
+  }
+}
+
+test "on small problems, it keeps to a limit just when trying everything does" (seed: u64) {
+  var rng = random.new(seed)
+  model.SmallProblem { wanted, host, unusable } = model.small_problem(edit rng)
+  limit = rng.below(3)
+  effort = Effort { attempts: 60, untangling_rounds: 30 }
+  if model.has_embedding(wanted, host, unusable, limit) {
+    _ = embedded(wanted, host, unusable, seed, effort, limit)
+  } else {
+    expect outcome(wanted, host, unusable, seed, effort, limit) is not :found(_)
+  }
+}

@@ -62,9 +62,9 @@ pub fn all_chains(chain_count: Size, host_size: Size) -> List<List<List<Int>>> {
   })
 }
 
-pub fn has_embedding(wanted: Graph, host: Graph, unusable: [Int]) -> Bool {
+pub fn has_embedding(wanted: Graph, host: Graph, unusable: [Int], limit: Size? = none) -> Bool {
   all_chains(wanted.node_count, host.node_count)
-    .any(chains => chains_fit(wanted, host, unusable, chains))
+    .any(chains => are_within(chains, limit) and chains_fit(wanted, host, unusable, chains))
 }
 
 // With no limit, any chains will do.
