@@ -10,6 +10,7 @@ import ./given
 import ./pins
 import ./problem as problems
 import ./rules
+import ./search/length { is_within }
 import ./search/search
 
 pub type Graph = problems.Graph
@@ -42,7 +43,7 @@ pub type RepairOutcome =
   | impossible(Shortage)
   // No embedding keeps the pinned chains. One that moves them may exist.
   | pins_cannot_hold(PinFault)
-  // The search gave up. More effort or other random numbers may still find one.
+  // The search gave up. More effort, other random numbers or a higher limit may still find one.
   | not_found
 
 // Looks for an embedding, and returns the best that its attempts found. The result depends only on
@@ -88,14 +89,15 @@ pub fn find(
 
 // Looks for an embedding that changes as few of the old chains as it can, and none of those whose
 // wanted nodes are pinned. They needn't be valid, and one that's empty or missing from the end
-// belongs to a new node. The embedding has the same form as `find`'s, and the result depends only
-// on the arguments.
+// belongs to a new node. One that's over the limit has to change, so if it's pinned, nothing is
+// found. The embedding has the same form as `find`'s, and the result depends only on the arguments.
 pub fn repair(
   problem: Problem,
   old_chains: [List<Int>],
   edit rng: random.Rng,
   effort: Effort = Effort {},
   pinned: [Int] = [],
+  limit: Size? = none,
 ) -> RepairOutcome fails InvalidRepair uses nothing {
   claim terminates
   claim succeeds == given.is_good_input(problem, old_chains, pinned)
@@ -106,6 +108,12 @@ pub fn repair(
       and rules.are_ascending(embedding.chains)
       and given.are_changes(changed, old_chains, embedding.chains)
       and every pin in pinned { given.is_kept(old_chains, embedding.chains, pin) }
+  }
+
+  // No chain is over the limit, so each old one that was is listed as changed.
+  claim if succeeds and result is :found(Repair { embedding, changed }) and limit is some(most) {
+    (every chain in embedding.chains { chain.size <= most })
+      and every owner, chain in old_chains { chain.size <= most or changed.has(owner) }
   }
 
   claim if succeeds and result is :impossible(_) {
@@ -130,10 +138,10 @@ pub fn repair(
     every fault: PinFault { not pins.is_fault_in(fault, problem, old_chains, pinned) }
   }
 
-  // Chains that are already valid come back unchanged, whatever the effort.
+  // Chains that are already valid and within the limit come back unchanged, whatever the effort.
   claim every embedding: Embedding {
     if succeeds and embedding.chains == old_chains and rules.is_valid(problem, embedding) {
-      result is :found(found) and found.changed.size == 0
+      not rules.are_within(old_chains, limit) or result is :found(found) and found.changed.size == 0
     }
   }
 
@@ -144,14 +152,14 @@ pub fn repair(
   }
 
   claim not (succeeds and result is :not_found)
-    or search.repair_chains(effort: effort) returned none
+    or search.repair_chains(effort: effort, limit: limit) returned none
 
   given.check(problem, old_chains, pinned)
   if find_shortage(problem) is some(shortage) { return :impossible(shortage) }
   if pins.find_fault(problem, old_chains, pinned) is some(fault) { return :pins_cannot_hold(fault) }
 
   before = given.in_order(problem, old_chains)
-  embedding = link_chains(problem, before) catch _ {
+  unchanged: Embedding? = link_chains(problem, before) catch _ {
     prove every valid: Embedding {
       not (valid.chains == old_chains and rules.is_valid(problem, valid))
     } by {
@@ -160,7 +168,14 @@ pub fn repair(
       }
     }
 
-    chains = search.repair_chains(problem, before, pinned, edit rng, effort) else return :not_found
+    none
+  }
+
+  embedding = if unchanged is some(valid) and before.all(chain => is_within(chain.size, limit)) {
+    valid
+  } else {
+    chains =
+      search.repair_chains(problem, before, pinned, edit rng, effort, limit) else return :not_found
     link_chains(problem, chains) catch flaw { panic("the search made a mistake: {flaw}") }
   }
 

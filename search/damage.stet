@@ -3,13 +3,15 @@
 import random
 import ../checker
 import ../problem { Problem }
+import ./length { is_within }
 
 pub type Damage {
   // Each wanted node's old chain, in ascending order.
   pub readonly chains: [List<Int>],
   pub readonly is_pinned: List<Bool>,
-  // Whether the chain would do by itself: it's usable, in one piece and not empty. Any other has to
-  // change.
+  pub readonly limit: Size?,
+  // Whether the chain would do by itself: it's usable, in one piece, within the limit and not
+  // empty. Any other has to change.
   pub readonly is_sound: List<Bool>,
   // For each sound chain, its neighbors whose chains are sound but don't touch it.
   pub readonly missed: List<List<Int>>,
@@ -17,11 +19,16 @@ pub type Damage {
   clashes: List<Int>,
 }
 
-pub fn Damage.new(problem: Problem, chains: [List<Int>], pinned: [Int]) -> Damage {
+pub fn Damage.new(
+  problem: Problem,
+  chains: [List<Int>],
+  pinned: [Int],
+  limit: Size? = none,
+) -> Damage {
   var is_pinned = List.filled(chains.size, false)
   for pin in pinned { is_pinned[pin] = true }
 
-  is_sound = chains.map(chain => is_sound_chain(problem, chain))
+  is_sound = chains.map(chain => is_within(chain.size, limit) and is_sound_chain(problem, chain))
   var users = Map<Int, Int>()
   for owner, chain in chains {
     if not is_sound[owner] { continue }
@@ -37,7 +44,7 @@ pub fn Damage.new(problem: Problem, chains: [List<Int>], pinned: [Int]) -> Damag
     clashes[owner] = missed[owner].size + chain.sum(node => users[node] - 1)
   }
 
-  Damage { chains, is_pinned, is_sound, missed, clashes }
+  Damage { chains, is_pinned, limit, is_sound, missed, clashes }
 }
 
 fn is_sound_chain(problem: Problem, chain: [Int]) -> Bool {

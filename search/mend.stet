@@ -331,6 +331,7 @@ fn Mend.keep_if_best(edit self) {
   changed_count =
     @loose().count(owner => layout.chains[owner].nodes().sorted() != @damage.chains[owner])
   size = (changed_count, Int(layout.longest_chain()), layout.total_size)
+  if not is_within(size.1, @damage.limit) { return }
   if @best is some(best) and best.size <= size { return }
 
   @best = Mended.new(@damage.chains, layout.chains.map(chain => chain.nodes().sorted()))

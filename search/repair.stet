@@ -40,11 +40,12 @@ pub fn repair_chains(
   pinned: [Int],
   edit rng: random.Rng,
   effort: Effort,
+  limit: Size?,
 ) -> List<List<Int>>? {
-  claim if result is some(chains) { are_ascending(chains) }
+  claim if result is some(chains) { are_ascending(chains) and are_within(chains, limit) }
 
   // No attempt, and no search from nothing, found a better repair than the one that's returned.
-  claim every try_mending returned found {
+  claim every make_attempt returned found {
     if found is some(other) {
       result is some(chains) and is_no_worse_repair(old_chains, chains, other.chains)
     }
@@ -57,26 +58,35 @@ pub fn repair_chains(
   }
 
   // With no pins, it only gives up once a search from nothing has.
-  claim result is not none or pinned.size > 0 or effort.attempts == 0 or find_chains returned none
+  claim result is not none
+    or pinned.size > 0
+    or effort.attempts == 0
+    or find_chains(limit: limit) returned none
 
-  damage = Damage.new(problem, old_chains, pinned)
-  if not damage.is_sound.has(true) { return find_chains(problem, edit rng, effort, limit: none) }
+  if pinned.any(pin => not is_within(old_chains[pin].size, limit)) { return none }
 
+  plain = Damage.new(problem, old_chains, pinned)
+  if not plain.is_sound.has(true) { return find_chains(problem, edit rng, effort, limit) }
+
+  damage = if limit is none { plain } else { Damage.new(problem, old_chains, pinned, limit) }
   graphs = Graphs.without_pieces(problem)
   var unspent = copy rng
   seed = rng.next()
   var best: Mended? = none, successes = 0
   for number in 0..effort.attempts {
     invariant is_counted(best, old_chains)
-    invariant every try_mending returned found { is_as_good(best, found, old_chains) }
+    invariant every make_attempt returned found { is_as_good(best, found, old_chains) }
     invariant every start_from_nothing returned found { is_as_good(best, found, old_chains) }
-    invariant best is not none or pinned.size > 0 or number == 0 or find_chains returned none
+    invariant best is not none
+      or pinned.size > 0
+      or number == 0
+      or find_chains(limit: limit) returned none
     invariant number > 0 or best is none
 
     var stream = random.stream(seed, number)
-    found = try_mending(graphs, damage, number, effort, edit stream) else {
+    found = make_attempt(graphs, plain, damage, number, effort, edit stream) else {
       if number == 0 and pinned.is_empty() {
-        best = start_from_nothing(problem, old_chains, edit unspent, effort)
+        best = start_from_nothing(problem, old_chains, edit unspent, effort, limit)
       }
 
       continue
@@ -119,15 +129,32 @@ fn start_from_nothing(
   old_chains: [List<Int>],
   edit rng: random.Rng,
   effort: Effort,
+  limit: Size?,
 ) -> Mended? {
   Mended.new(
     old_chains,
-    try find_chains(problem, edit rng, Effort { ..effort, candidates: 1 }, limit: none),
+    try find_chains(problem, edit rng, Effort { ..effort, candidates: 1 }, limit),
   )
 }
 
-// Makes one attempt. Each of its starts may change more chains than the one before, so it's only
-// made if that one fails.
+// An attempt first goes just as it would with no limit, so that a limit can't cost a repair that's
+// within it. `plain` is the damage as that sees it.
+fn make_attempt(
+  graphs: Graphs,
+  plain: Damage,
+  damage: Damage,
+  number: Int,
+  effort: Effort,
+  edit rng: random.Rng,
+) -> Mended? {
+  found = try try_mending(graphs, plain, number, effort, edit rng)
+  if is_within(found.size.1, damage.limit) { return found }
+
+  try_mending(graphs, damage, number, effort, edit rng)
+}
+
+// Each of these starts may change more chains than the one before, so it's only made if that one
+// fails.
 fn try_mending(
   graphs: Graphs,
   damage: Damage,

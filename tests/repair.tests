@@ -14,11 +14,12 @@ data Job {
   unusable: List<Int> = [],
   seed: u64 = 1,
   effort: Effort = Effort {},
+  limit: Size? = none,
 }
 
 fn Job.outcome(self) -> RepairOutcome {
   var rng = random.new(@seed)
-  repair(Problem.new(@wanted, @host, @unusable), @old_chains, edit rng, @effort, @pinned)
+  repair(Problem.new(@wanted, @host, @unusable), @old_chains, edit rng, @effort, @pinned, @limit)
 }
 
 // Expects an embedding to be found, and to keep every rule that holds for any repair.
@@ -32,6 +33,7 @@ fn Job.expect_sound(self, found: Repair) {
   chains = found.embedding.chains
   expect model.is_valid(@wanted, @host, @unusable, found.embedding)
   expect chains.all(chain => chain.is_sorted())
+  expect model.are_within(chains, @limit)
   for i, (u, _) in @wanted.edges { expect chains[u].has(found.embedding.links[i].0) }
   expect found.changed == model.changed(@old_chains, chains)
   expect @pinned.all(pin => chains[pin] == @old_chains[pin].sorted())
@@ -395,12 +397,12 @@ test "more candidates don't trade a search from nothing for a shorter one that c
 }
 
 test "with no pins, it finds an embedding whenever a search from nothing does" (seed: u64) {
+  limit: Size? = each(none, 1 + Int(seed % 3))
   for offset in 0..10 {
-    job = damaged_job(seed +% u64(offset), pin_share: 0.0)
+    job = Job { ..damaged_job(seed +% u64(offset), pin_share: 0.0), limit }
+    problem = Problem.new(job.wanted, job.host, job.unusable)
     var rng = random.new(job.seed)
-    if find(Problem.new(job.wanted, job.host, job.unusable), edit rng, job.effort) is :found(_) {
-      _ = job.repaired()
-    }
+    if find(problem, edit rng, job.effort, limit) is :found(_) { _ = job.repaired() }
   }
 }
 
@@ -462,4 +464,82 @@ test "the README's example" {
   host = Graph { node_count: 6, edges: [(0, 1), (1, 2), (3, 4), (4, 5), (0, 3), (1, 4), (2, 5)] }
   job = Job { wanted: path(3), old_chains: [[0], [1], [2]], pinned: [0], host, unusable: [1] }
   expect job.chains_and_changes() == ([[0], [3, 4, 5], [2]], [1])
+}
+
+test "a mended chain may have exactly as many nodes as the limit" {
+  job = Job { wanted: path(3), old_chains: [[0], [1], [2]], unusable: [1], limit: 3 }
+  expect job.chains_and_changes() == ([[0], [3, 4, 5], [2]], [1])
+}
+
+test "an old chain that's over the limit is regrown, though nothing else is wrong with it" {
+  job = Job { wanted: path(3), old_chains: [[0, 3, 6], [1], [2]] }
+  expect Job { ..job, limit: 3, effort: each(Effort {}, no_attempts) }.chains_and_changes()
+    == (job.old_chains, [])
+
+  (chains, changed) = Job { ..job, limit: 2 }.chains_and_changes()
+  expect changed == [0] and (chains[0] == [0] or chains[0] == [4])
+  expect Job { ..job, limit: 2, effort: no_attempts }.outcome() is :not_found
+}
+
+test "nothing is found if a pinned chain is over the limit, and no effort is spent" {
+  job = Job { wanted: path(3), old_chains: [[0, 3, 6], [1], [2]], pinned: [0] }
+  expect Job { ..job, limit: 3 }.repaired().changed == []
+  expect Job { ..job, limit: 2, effort: Effort { attempts: 1_000_000_000 } }.outcome() is :not_found
+}
+
+test "a limit of 0 is only met by a design with no nodes, and hides no other answer" {
+  job = Job { wanted: path(2), old_chains: [[0], [1]], limit: 0 }
+  expect job.outcome() is :not_found
+  expect Job { ..job, wanted: path(0), old_chains: [] }.chains_and_changes() == ([], [])
+  expect Job { ..job, pinned: [2] }.outcome() fails :pin_out_of_range(2)
+  expect Job { ..job, wanted: path(10) }.outcome() is :impossible(_)
+  expect Job { ..job, unusable: [0], pinned: [0] }.pin_fault() == :flaw(:unusable_node(0, 0))
+}
+
+test "a limit never costs a repair that's within it, and a loose one changes nothing" (seed: u64) {
+  for offset in 0..5 {
+    hasty = damaged_job(seed +% u64(offset), pin_share: F64(seed % 2) * 0.2)
+    job = Job { ..hasty, effort: Effort { ..hasty.effort, candidates: 4 } }
+    unlimited = job.outcome()
+    expect Job { ..job, limit: job.host.node_count }.outcome() == unlimited
+    if unlimited is :found(found) { _ = Job { ..hasty, limit: size_of(found).1 }.repaired() }
+  }
+}
+
+// One more attempt may let the search from nothing succeed. That's made before the repair's later
+// attempts, so it wins a tie with them.
+fn Job.is_tie_won_by_search(self, later: RepairOutcome, earlier: RepairOutcome) -> Bool {
+  (:found(new), :found(previous)) = (later, earlier) else return false
+  var rng = random.new(@seed)
+  problem = Problem.new(@wanted, @host, @unusable)
+  size_of(new) == size_of(previous)
+    and find(problem, edit rng, Effort { ..@effort, candidates: 1 }, @limit)
+      == :found(new.embedding)
+}
+
+fn expect_effort_never_harms(job: Job) {
+  jobs = List.filled_by(5, attempts => List.filled_by(3, at => {
+    Job { ..job, effort: Effort { ..job.effort, attempts, candidates: at + 1 } }
+  }))
+
+  outcomes = jobs.map(row => row.map(one => one.outcome()))
+  for attempts, row in outcomes {
+    for at, later in row {
+      if later is :found(found) { job.expect_sound(found) }
+      expect (later is :found(_)) == (row[0] is :found(_))
+      if at > 0 { expect is_same_or_better(later, row[at - 1]) }
+      if attempts > 0 {
+        earlier = outcomes[attempts - 1][at]
+        expect is_same_or_better(later, earlier)
+          or jobs[attempts][at].is_tie_won_by_search(later, earlier)
+      }
+    }
+  }
+}
+
+test "under a limit too, more effort never does worse, and candidates never change the verdict" (
+  seed: u64,
+) {
+  job = damaged_job(seed, pin_share: F64(seed % 2) * 0.2)
+  expect_effort_never_harms(Job { ..job, limit: 1 + Int(seed / 2 % 3) })
 }
