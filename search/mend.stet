@@ -7,8 +7,13 @@ part of search
 // avoid it. A higher toll moves hardly any fewer chains, and each blocked path searches farther.
 const toll = 30.0
 
-// Untangling has stalled after this many rounds with no new low in the overlaps.
+// Untangling has stalled after this many rounds with no new low in the faults.
 const patience = 10
+
+// A surcharge has to rise faster than the price of sharing, or it would never catch up. It has a
+// ceiling since only a closed node may cost infinitely much.
+const surcharge_growth = 1.5
+const max_surcharge = 1_000_000.0
 
 type Start =
   // Every chain that stays is a wall.
@@ -26,6 +31,8 @@ type Mend {
   ground: Ground,
   // The usable host nodes that are in no wall.
   open_nodes: List<Int>,
+  // For each chain that has been over the limit in this pass, what it pays on top for each node.
+  surcharges: Map<Int, F64> = Map(),
   best: Mended? = none,
 }
   claim is_counted(@best, @damage.chains)
@@ -72,6 +79,7 @@ fn Mend.improve(edit self, effort: Effort, edit rng: random.Rng) {
   for pass in 0..=effort.refinements {
     if pass > 0 {
       @work.prices.ease()
+      @surcharges.clear()
       for owner in shuffled(@loose(), edit rng) { @regrow(owner, edit rng) }
     }
 
@@ -150,7 +158,19 @@ fn Mend.place_first(edit self, members: [Int], home: Int, edit rng: random.Rng) 
 }
 
 fn Mend.tangled_groups(self) -> List<List<Int>> {
-  @ground.groups.members.filter(group => group.any(owner => @work.layout.has_overlap(owner)))
+  @ground.groups.members.filter(group => group.any(owner => @is_tangled(owner)))
+}
+
+fn Mend.is_tangled(self, owner: Int) -> Bool { @work.layout.is_tangled(owner, @damage.limit) }
+
+fn Mend.is_too_long(self, owner: Int) -> Bool {
+  not is_within(@work.layout.chains[owner].size(), @damage.limit)
+}
+
+// Counts the overlaps, and the nodes that chains have beyond the limit.
+fn Mend.faults(self) -> Int {
+  most = @damage.limit else return @work.layout.overlaps
+  @work.layout.overlaps + @work.layout.chains.sum(chain => max(chain.size() - most, 0))
 }
 
 // The region that a chain is in. It mustn't be a wall's.
@@ -185,6 +205,7 @@ fn Mend.grow(edit self, owner: Int, home: Int, edit rng: random.Rng) {
     }
   }
 
+  @work.prices.surcharge = @surcharge_of(owner)
   is_grown = @work.router.grow_where(
     edit @work.layout,
     owner,
@@ -193,28 +214,31 @@ fn Mend.grow(edit self, owner: Int, home: Int, edit rng: random.Rng) {
     F64.max_value(),
     node => @ground.may_start_at(owner, node, home),
   )
+  @work.prices.surcharge = 0.0
   if not is_grown {
     panic("a group's home touches all its walls, so there's always a path")
   }
 }
 
-// Returns whether the overlaps were gone within that many rounds.
+// Returns whether the faults were gone within that many rounds.
 fn Mend.untangle(edit self, rounds: Size, edit rng: random.Rng) -> Bool {
-  var fewest = @work.layout.overlaps, idle_rounds = 0
+  var fewest = @faults(), idle_rounds = 0
   for _ in 0..rounds {
-    if @work.layout.overlaps == 0 { break }
+    faults = @faults()
+    if faults == 0 { break }
 
-    if @work.layout.overlaps < fewest { idle_rounds = 0 } else { idle_rounds += 1 }
-    fewest = min(fewest, @work.layout.overlaps)
+    if faults < fewest { idle_rounds = 0 } else { idle_rounds += 1 }
+    fewest = min(fewest, faults)
     if @start is :alone {
       // The next start can move what's in the way. But many loose chains take longer to settle.
       if idle_rounds > patience + @loose().size { break }
     } else if idle_rounds > patience {
       @loosen_neighbors(edit rng)
-      fewest = @work.layout.overlaps
+      fewest = @faults()
       idle_rounds = 0
     }
 
+    @press_long_chains(edit rng)
     @loosen_crossed(edit rng)
     @work.prices.raise(@work.layout, edit rng)
     for owner in shuffled(@loose(), edit rng) {
@@ -223,8 +247,21 @@ fn Mend.untangle(edit self, rounds: Size, edit rng: random.Rng) -> Bool {
     }
   }
 
-  @work.layout.overlaps == 0
+  @faults() == 0
 }
+
+// Regrows each chain that's over the limit, and charges it more for its length. In the end it would
+// rather cross other chains than go around them, and then they move.
+fn Mend.press_long_chains(edit self, edit rng: random.Rng) {
+  if @damage.limit is none { return }
+
+  for owner in @loose().filter(owner => @is_too_long(owner)) {
+    @surcharges[owner] = min(@surcharge_of(owner) * surcharge_growth + 1.0, max_surcharge)
+    @regrow(owner, edit rng)
+  }
+}
+
+fn Mend.surcharge_of(self, owner: Int) -> F64 { @surcharges.get(owner) else 0.0 }
 
 // Regrows each fixed chain that a loose one has paid the toll to cross.
 fn Mend.loosen_crossed(edit self, edit rng: random.Rng) {
@@ -234,10 +271,10 @@ fn Mend.loosen_crossed(edit self, edit rng: random.Rng) {
   }
 }
 
-// Regrows one fixed neighbor of each chain that overlaps. It may have too little room around it,
-// and then crossing other chains wouldn't help.
+// Regrows one fixed neighbor of each chain that overlaps or is too long. It may have too little
+// room around it, or be too far off, and then crossing other chains wouldn't help.
 fn Mend.loosen_neighbors(edit self, edit rng: random.Rng) {
-  for owner in @loose().filter(owner => @work.layout.has_overlap(owner)) {
+  for owner in @loose().filter(owner => @is_tangled(owner)) {
     held = @ground.inner_neighbors[owner].filter(neighbor => @work.layout.is_fixed(neighbor))
     if rng.choice(held) is some(neighbor) { @regrow(neighbor, edit rng) }
   }
@@ -270,7 +307,7 @@ fn Mend.can_go_back(self, owner: Int) -> Bool {
 }
 
 // Fixes a loose chain where it used to be, and regrows the loose ones that it then overlaps or
-// misses. If they can't manage on free nodes, everything is left as it was.
+// misses. If they can't manage on free nodes and within the limit, everything is left as it was.
 fn Mend.try_putting_back(edit self, owner: Int, edit rng: random.Rng) {
   wanted = @work.graphs.wanted
   old_chain = @damage.chains[owner]
@@ -278,7 +315,8 @@ fn Mend.try_putting_back(edit self, owner: Int, edit rng: random.Rng) {
     Set.of(old_chain.flat_map(node => @work.layout.occupants[node]).filter(other => other != owner))
   neighbors = wanted[owner].filter(neighbor => not @work.layout.is_fixed(neighbor))
   near = movers.keys() + neighbors + [owner]
-  saved = @work.layout.save(Set.of(near + near.flat_map(other => wanted[other])).keys())
+  affected = Set.of(near + near.flat_map(other => wanted[other])).keys()
+  saved = @work.layout.save(affected)
 
   @work.layout.tear_out(owner)
   for mover in movers { @work.layout.tear_out(mover) }
@@ -296,6 +334,7 @@ fn Mend.try_putting_back(edit self, owner: Int, edit rng: random.Rng) {
     if not @grow_on_free_nodes(mover, edit rng) { return @work.layout.restore(saved) }
   }
 
+  if affected.any(other => @is_too_long(other)) { return @work.layout.restore(saved) }
   @work.prices.add_toll(old_chain, toll)
 }
 

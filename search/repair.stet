@@ -68,7 +68,8 @@ pub fn repair_chains(
   plain = Damage.new(problem, old_chains, pinned)
   if not plain.is_sound.has(true) { return find_chains(problem, edit rng, effort, limit) }
 
-  damage = if limit is none { plain } else { Damage.new(problem, old_chains, pinned, limit) }
+  limited = limit.map(_ => Damage.new(problem, old_chains, pinned, limit))
+  damage: read Damage = if limited is some(stricter) { stricter } else { plain }
   graphs = Graphs.without_pieces(problem)
   var unspent = copy rng
   seed = rng.next()

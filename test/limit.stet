@@ -2,7 +2,7 @@
 
 import embedding { Problem }
 import random
-import ../tests/shapes { chimera, complete }
+import ../tests/shapes { chimera, complete, grid }
 
 fn longest(chains: [List<Int>]) -> Int { chains.map(chain => chain.size).max() else 0 }
 
@@ -18,4 +18,33 @@ fn expect_search_keeps_limit() {
   }
 }
 
-fn main() { expect_search_keeps_limit() }
+// With no limit, mending these 17 damaged chains gives one of 34 nodes.
+fn expect_few_changes(limit: Size, max_mean: Int) {
+  var rng = random.new(1)
+  :found(first) =
+    embedding.find(Problem.new(grid(16, 16), chimera(12)), edit rng) else panic("none was found")
+  unusable = List.filled_by(1152, node => node).filter(node => node % 37 == 0)
+  problem = Problem.new(grid(16, 16), chimera(12), unusable)
+  var counts = List<Int>()
+  for seed in 1..=5 {
+    rng = random.new(seed)
+    :found(found) = embedding.repair(problem, first.chains, edit rng, limit: limit)
+      else panic("no repair was found")
+    embedding.check(problem, found.embedding)
+    if longest(found.embedding.chains) > limit { panic("a chain is over the limit") }
+    counts.push(found.changed.size)
+  }
+
+  Log.line("with a limit of {limit}, the repairs changed {counts}")
+
+  // The first bound is the owner's. The second is nearer to what it manages.
+  if counts.any(count => count > 80) or counts.sum() > 5 * max_mean {
+    panic("too many chains changed")
+  }
+}
+
+fn main() {
+  expect_search_keeps_limit()
+  expect_few_changes(limit: 8, max_mean: 28)
+  expect_few_changes(limit: 5, max_mean: 35)
+}

@@ -543,3 +543,59 @@ test "under a limit too, more effort never does worse, and candidates never chan
   job = damaged_job(seed, pin_share: F64(seed % 2) * 0.2)
   expect_effort_never_harms(Job { ..job, limit: 1 + Int(seed / 2 % 3) })
 }
+
+test "a neighbor moves if a mended chain can't reach it within the limit" (seed: u64) {
+  job = Job {
+    wanted: path(3),
+    old_chains: [[0], [1], [2]],
+    unusable: [1],
+    limit: 2,
+    seed: each(1, seed),
+  }
+
+  changed = job.repaired().changed
+  expect changed == [0, 1] or changed == [1, 2]
+
+  (chains, moved) = Job { ..job, pinned: [0], limit: 1 }.chains_and_changes()
+  expect (chains == [[0], [3], [4]] or chains == [[0], [3], [6]]) and moved == [1, 2]
+}
+
+test "a chain that's in the way of the only short path is moved, and no other" (seed: u64) {
+  // Two pinned chains need a new one between them, where a node with no edges now is.
+  wanted = Graph { ..path(3), node_count: 5 }
+  job = Job { wanted, old_chains: [[0], [], [2], [1], [8]], pinned: [0, 2], seed }
+  expect job.repaired().changed == [1]
+  expect Job { ..job, limit: 2 }.repaired().changed == [1, 3]
+}
+
+test "a limit that the pins rule out gives not found, however long it tries" {
+  effort = Effort { attempts: 1, untangling_rounds: 3000 }
+  job = Job { wanted: path(3), old_chains: [[0], [], [8]], pinned: [0, 2], effort }
+  expect Job { ..job, limit: 2 }.outcome() is :not_found
+  _ = Job { ..job, limit: 3 }.repaired()
+}
+
+test "a piece whose chains are too long moves to another piece of the host" (seed: u64) {
+  job = Job {
+    wanted: apart([ring(3), path(2)]),
+    old_chains: [[0], [1], [2, 3, 4, 5], [9], [10]],
+    pinned: [3],
+    host: apart([ring(6), ring(3), path(2)]),
+    seed,
+    effort: Effort { attempts: 20, untangling_rounds: 30 },
+    limit: 1,
+  }
+
+  expect job.repaired().changed == [0, 1, 2]
+}
+
+test "on small problems, it repairs within a limit just when trying everything does" (seed: u64) {
+  (small, embeddings) = small_job(seed)
+  limit: Size = each(1, 2)
+  job = Job { ..small, effort: Effort { attempts: 30, untangling_rounds: 30 }, limit }
+  if embeddings.any(chains => job.keeps_pins(chains) and model.are_within(chains, limit)) {
+    _ = job.repaired()
+  } else {
+    expect job.outcome() is not :found(_)
+  }
+}
