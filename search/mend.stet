@@ -238,27 +238,28 @@ fn Mend.untangle(edit self, rounds: Size, edit rng: random.Rng) -> Bool {
       idle_rounds = 0
     }
 
-    @press_long_chains(edit rng)
+    long = @long_chains()
+    for owner in long { @press(owner, edit rng) }
     @loosen_crossed(edit rng)
     @work.prices.raise(@work.layout, edit rng)
     for owner in shuffled(@loose(), edit rng) {
       @regrow(owner, edit rng)
-      if @work.layout.overlaps == 0 { break }
+      if @work.layout.overlaps == 0 and not long.any(other => @is_too_long(other)) { break }
     }
   }
 
   @faults() == 0
 }
 
-// Regrows each chain that's over the limit, and charges it more for its length. In the end it would
-// rather cross other chains than go around them, and then they move.
-fn Mend.press_long_chains(edit self, edit rng: random.Rng) {
-  if @damage.limit is none { return }
+fn Mend.long_chains(self) -> List<Int> {
+  if @damage.limit is none { [] } else { @loose().filter(owner => @is_too_long(owner)) }
+}
 
-  for owner in @loose().filter(owner => @is_too_long(owner)) {
-    @surcharges[owner] = min(@surcharge_of(owner) * surcharge_growth + 1.0, max_surcharge)
-    @regrow(owner, edit rng)
-  }
+// Regrows a chain that's over the limit, and charges it more for its length. In the end it would
+// rather cross other chains than go around them, and then they move.
+fn Mend.press(edit self, owner: Int, edit rng: random.Rng) {
+  @surcharges[owner] = min(@surcharge_of(owner) * surcharge_growth + 1.0, max_surcharge)
+  @regrow(owner, edit rng)
 }
 
 fn Mend.surcharge_of(self, owner: Int) -> F64 { @surcharges.get(owner) else 0.0 }

@@ -599,3 +599,14 @@ test "on small problems, it repairs within a limit just when trying everything d
     expect job.outcome() is not :found(_)
   }
 }
+
+test "a ring of single nodes is mended without moving most of it" {
+  set_time_limit(120s)
+
+  // It moves about 30 of the 200. If a round ended once nothing overlapped, it would often be all.
+  host = chimera(8)
+  old_chains = Job { wanted: ring(200), old_chains: [], host }.repaired().embedding.chains
+  unusable = List.filled_by(14, i => 37 * i)
+  job = Job { wanted: ring(200), old_chains, host, unusable, seed: each(1, 2), limit: 1 }
+  expect job.repaired().changed.size <= 80
+}
