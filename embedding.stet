@@ -141,7 +141,7 @@ pub fn repair(
   // Chains that are already valid and within the limit come back unchanged, whatever the effort.
   claim every embedding: Embedding {
     if succeeds and embedding.chains == old_chains and rules.is_valid(problem, embedding) {
-      not rules.are_within(old_chains, limit) or result is :found(found) and found.changed.size == 0
+      if rules.are_within(old_chains, limit) { result is :found(found) and found.changed.size == 0 }
     }
   }
 
@@ -183,6 +183,14 @@ pub fn repair(
   prove if embedding.chains == before { changed.size == 0 } by {
     prove every owner in 0..before.size { given.is_kept(old_chains, before, owner) }
     prove changed.size == 0 or changed.has(changed[0])
+  }
+
+  prove every owner, chain in old_chains {
+    changed.has(owner) or chain.size <= embedding.chains[owner].size
+  } by {
+    if not changed.has(owner) {
+      given.kept_chain_is_no_shorter(old_chains, embedding.chains, owner)
+    }
   }
 
   if Set.of(changed).has_any(Set.of(pinned)) { panic("the search moved a pinned chain") }

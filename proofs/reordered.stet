@@ -1,4 +1,4 @@
-// Why chains that are valid stay so when their nodes are put in order.
+// Why chains that are valid stay so when their nodes are put in order, and why they get no shorter.
 
 part of given
 
@@ -33,4 +33,11 @@ proof fn same_nodes_are_connected(host: Graph, first: [Int], second: [Int]) {
   prove every part: List<Int> {
     rules.is_cut_off(host, first, part) == rules.is_cut_off(host, second, part)
   }
+}
+
+pub proof fn kept_chain_is_no_shorter(old_chains: [List<Int>], chains: [List<Int>], owner: Int) {
+  require chain_of(old_chains, owner).all_distinct(node => node), is_kept(old_chains, chains, owner)
+  claim chain_of(old_chains, owner).size <= chain_of(chains, owner).size
+
+  pigeonhole(chain_of(old_chains, owner), node => node, chain_of(chains, owner))
 }

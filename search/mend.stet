@@ -35,7 +35,7 @@ type Mend {
   surcharges: Map<Int, F64> = Map(),
   best: Mended? = none,
 }
-  claim is_counted(@best, @damage.chains)
+  claim is_counted(@best, @damage.chains) and keeps_limit(@best, @damage.limit)
 
 fn Mend.new(
   graphs: Graphs,
@@ -68,7 +68,7 @@ fn Mend.run(
   effort: Effort,
   edit rng: random.Rng,
 ) -> Mend {
-  claim is_counted(result.best, damage.chains)
+  claim is_counted(result.best, damage.chains) and keeps_limit(result.best, damage.limit)
 
   var mend = Mend.new(graphs, damage, stays, start, edit rng)
   if mend.place(edit rng) { mend.improve(effort, edit rng) }

@@ -15,6 +15,10 @@ spec fn is_counted(found: Mended?, old_chains: [List<Int>]) -> Bool {
   }
 }
 
+spec fn keeps_limit(found: Mended?, limit: Size?) -> Bool {
+  if found is some(mended) { are_within(mended.chains, limit) }
+}
+
 fn Mended.new(old_chains: [List<Int>], take chains: List<List<Int>>) -> Mended {
   proved require are_ascending(chains)
   claim result.chains == old chains and is_counted(result, old_chains)
@@ -75,7 +79,7 @@ pub fn repair_chains(
   seed = rng.next()
   var best: Mended? = none, successes = 0
   for number in 0..effort.attempts {
-    invariant is_counted(best, old_chains)
+    invariant is_counted(best, old_chains) and keeps_limit(best, limit)
     invariant every make_attempt returned found { is_as_good(best, found, old_chains) }
     invariant every start_from_nothing returned found { is_as_good(best, found, old_chains) }
     invariant best is not none
@@ -148,6 +152,14 @@ fn make_attempt(
   effort: Effort,
   edit rng: random.Rng,
 ) -> Mended? {
+  proved require plain.chains == damage.chains
+  claim is_counted(result, damage.chains) and keeps_limit(result, damage.limit)
+
+  // Whatever is found within the limit is passed on.
+  claim every try_mending returned outcome {
+    if outcome is some(mended) and are_within(mended.chains, damage.limit) { result == mended }
+  }
+
   found = try try_mending(graphs, plain, number, effort, edit rng)
   if is_within(found.size.1, damage.limit) { return found }
 
@@ -163,7 +175,7 @@ fn try_mending(
   effort: Effort,
   edit rng: random.Rng,
 ) -> Mended? {
-  claim is_counted(result, damage.chains)
+  claim is_counted(result, damage.chains) and keeps_limit(result, damage.limit)
 
   ways = damage.ways_to_keep(edit rng)
   var best: Mended? = none

@@ -79,6 +79,7 @@ pub fn find_chains(
   for number in 0..effort.attempts {
     invariant Searches.attempt.calls.size == number and candidates_so_far().size == successes
     invariant best == earliest_best(candidates_so_far())
+    invariant searches.limit == limit and if best is some(kept) { are_within(kept.chains, limit) }
     invariant number == effort.attempts or not has_tried_enough(effort)
 
     if searches.attempt(is_careful: number % 2 == 1, effort, edit rng) is some(found) {
@@ -116,9 +117,16 @@ spec fn earliest_best(candidates: [Best]) -> Best? {
 // But that search is content with any pieces of the host that the design fits in, however long the
 // chains are there. Once it has come out over the limit, a strict one tries other pieces beside it.
 type Searches { limit: Size?, plain: Search, strict: (Search, random.Rng)? = none }
+  claim if @strict is some((search, _)) { search.limit == @limit }
 
 fn Searches.attempt(edit self, is_careful: Bool, effort: Effort, edit rng: random.Rng) -> Best? {
   claim if result is some(found) { are_within(found.chains, @limit) }
+  claim @limit == old @limit
+
+  // Whatever either search finds within the limit is passed on.
+  claim every Search.attempt returned outcome {
+    if outcome is some(found) and are_within(found.chains, @limit) { result == found }
+  }
 
   // The strict search begins by making this attempt again, so that its first starts are those that
   // the roomiest pieces would get with no others beside them.
@@ -168,6 +176,9 @@ fn Search.renew_numbers(edit self, edit rng: random.Rng) {
 
 // Makes a start in the roomiest pieces of the host, and if that fails, a second one in others.
 fn Search.attempt(edit self, is_careful: Bool, effort: Effort, edit rng: random.Rng) -> Best? {
+  claim if result is some(found) { are_within(found.chains, @limit) }
+  claim @limit == old @limit
+
   var first_stays = List<Stay>()
   if @roomiest is some(homes) {
     attempt = Attempt.run(@graphs, homes, is_careful, effort, edit rng)
