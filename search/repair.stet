@@ -69,8 +69,11 @@ pub fn repair_chains(
 
   if pinned.any(pin => not is_within(old_chains[pin].size, limit)) { return none }
 
+  // Under a limit of 0, no chain could stay however the others were mended.
   plain = Damage.new(problem, old_chains, pinned)
-  if not plain.is_sound.has(true) { return find_chains(problem, edit rng, effort, limit) }
+  if limit == 0 or not plain.is_sound.has(true) {
+    return find_chains(problem, edit rng, effort, limit)
+  }
 
   limited = limit.map(_ => Damage.new(problem, old_chains, pinned, limit))
   damage: read Damage = if limited is some(stricter) { stricter } else { plain }

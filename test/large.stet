@@ -35,6 +35,17 @@ fn expect_mended(name: Str, wanted: Graph, host: Graph) {
   if found.changed != [0] { panic("{name}: {found.changed.size} chains changed") }
 }
 
+// Every old chain has two nodes or more, and needs only one.
+fn expect_shrunk(name: Str, problem: Problem, old_chains: [List<Int>]) {
+  var rng = random.new(1)
+  :found(found) = embedding.repair(problem, old_chains, edit rng, limit: 1)
+    else panic("{name}: no repair was found")
+  if found.embedding.chains.any(chain => chain.size > 1) { panic("{name}: a chain is too long") }
+  if embedding.repair(problem, old_chains, edit rng, limit: 0) is not :not_found {
+    panic("{name}: the repair should have given up")
+  }
+}
+
 fn main() {
   expect_found("a tight fit", max_length: 14, complete(30), chimera(8), [17, 200, 333])
   expect_found("a large host", max_length: 5, complete(12), chimera(160))
@@ -53,6 +64,21 @@ fn main() {
     apart(List.filled(30_000, complete(4))),
   )
   expect_mended("no edges", Graph { node_count: 89_999, edges: [] }, grid(300, 300))
+
+  pairs: List<List<Int>> = List.filled_by(45_000, i => [2 * i, 2 * i + 1])
+  expect_shrunk(
+    "no edges",
+    Problem.new(Graph { node_count: 45_000, edges: [] }, grid(300, 300)),
+    pairs,
+  )
+  expect_shrunk(
+    "many pieces",
+    Problem.new(apart(List.filled(15_000, ring(3))), apart(List.filled(15_000, complete(6)))),
+    pairs,
+  )
+  expect_shrunk("one long chain", Problem.new(path(1), path(300_000)), [
+    List.filled_by(300_000, i => i),
+  ])
 
   // The checker gets one very long chain, and then one chain with very many links.
   _ = embedding.link_chains(Problem.new(path(1), path(300_000)), [List.filled_by(300_000, i => i)])
