@@ -36,7 +36,7 @@ These hold with or without a limit. They hold for a repair too, apart from rule 
 - When two chains share a node, the lower-numbered chain is named first.
 - If the host is short of several things, the first of nodes, branches, edges and connected nodes is reported.
 - Counting comes before the search, so it answers even with an effort of no attempts.
-- An attempt only makes a second start if its first fails. If the second succeeds, the next second start uses the same pieces of the host.
+- An attempt only makes a second start if its first fails or is over the limit. If the second succeeds, the next second start uses the same pieces of the host.
 - Refining stops early if a pass can't get rid of its overlaps, and the best embedding so far is returned.
 - A repair answers with the first of these that applies: bad input, impossible, the pins can't hold, found, not found.
 - Old chains that are already valid and within the limit come back unchanged, even with no attempts. With no limit, if changing one chain is enough, only one changes.
@@ -46,7 +46,7 @@ These hold with or without a limit. They hold for a repair too, apart from rule 
 - With no pins, a repair finds an embedding whenever `find` would with the same limit. With no old chains either, it's the same embedding.
 - If the pins have several faults, a flaw in or between the pinned chains is named before a chain that's walled in.
 - If two sound chains overlap or miss each other and neither is pinned, either may be the one that changes.
-- If no old chain could stay as it is, a repair is just `find`.
-- If a repair's first attempt fails and nothing is pinned, it also makes a search from nothing, with one candidate. That doesn't count as one of the repair's candidates.
+- If no old chain could stay as it is, even with no limit, a repair is just `find`.
+- If a repair's first attempt fails and nothing is pinned, it also makes a search from nothing, with one candidate. That doesn't count as one of the repair's candidates, and it wins a tie with the later attempts.
 - A repair stops early once every changed chain is a single node, and no fewer could have changed.
 - Moved chains are put back during the shortening rounds, so with none of those a repair may change more.

@@ -44,8 +44,8 @@ It prints `chains [[3, 4], [1], [0]], links [(4, 1), (1, 0), (0, 3)]`. `chains[v
 | Call | What it does |
 |-|-|
 | `Problem.new(wanted, host, unusable)` | Takes two undirected graphs, whose nodes are numbered from 0. It fails if a node number is out of range, or a wanted edge joins a node to itself. |
-| `find(problem, edit rng, effort)` | Returns `:found`, `:impossible` or `:not_found`. The effort is optional. |
-| `repair(problem, old_chains, edit rng, effort, pinned)` | Mends an embedding that you already have, and changes as few chains as it can. The effort and the pins are optional. |
+| `find(problem, edit rng, effort, limit)` | Returns `:found`, `:impossible` or `:not_found`. The effort and the [limit](#limiting-the-chains-length) are optional. |
+| `repair(problem, old_chains, edit rng, effort, pinned, limit)` | Mends an embedding that you already have, and changes as few chains as it can. The effort, the pins and the limit are optional. |
 | `check(problem, embedding)` | Checks any embedding, and fails with the first `Flaw` that it finds. |
 | `link_chains(problem, chains)` | Checks chains that came without links, and finds the links. |
 | `find_shortage(problem)` | Does just the counting, with no search. |
@@ -131,9 +131,9 @@ It prints `chains [[0], [3, 4, 5], [2]], changed [1]`. The answer is the first o
 | `:found` | It has the `embedding`, and the wanted nodes whose chains `changed`, in ascending order. |
 | `:not_found` | The search gave up. Pins can rule out every embedding in ways that aren't listed above, and those end here too. |
 
-Of the embeddings that it finds, `repair` returns the one with the fewest changed chains, then the shortest longest chain, then the fewest nodes, then the earliest. Valid chains come back unchanged, needless nodes and all. If changing one chain is enough, only one changes, given any attempt at all. Otherwise it may change more than the fewest possible, and raising `candidates` and `attempts` can help.
+Of the embeddings that it finds, `repair` returns the one with the fewest changed chains, then the shortest longest chain, then the fewest nodes, then the earliest. With no limit, valid chains come back unchanged, needless nodes and all, and if changing one chain is enough, only one changes, given any attempt at all. Otherwise it may change more than the fewest possible, and raising `candidates` and `attempts` can help.
 
-**A mended chain can be much longer than a new search would give,** since fewer changes come first, and it has to go around the chains that stay. These figures are from bench/repair.stet, on one core with the default effort. The ranges are over 20 different broken nodes, and there the new search is for the first of them.
+**A mended chain can be much longer than a new search would give,** since fewer changes come first, and it has to go around the chains that stay. A [limit](#limiting-the-chains-length) prevents that. These figures are from bench/repair.stet, on one core with the default effort. The ranges are over 20 different broken nodes, and there the new search is for the first of them.
 
 | Design and host | What happened | Chains changed by a repair / a new search | Longest chain | Time |
 |-|-|-:|-:|-:|
@@ -153,21 +153,58 @@ If the first attempt fails and nothing is pinned, a search from nothing is made 
 
 **Giving up can take four times as long as `find` does.** Even the smallest repair reads the whole host, which is most of the time in Chimera 360. A repair is weakest in flat hosts, where chains can't cross: with every 37th node of a 30 by 30 grid broken, one damaged chain of an 8 by 8 grid moved about 38 of its 64. If nearly all the old chains are useless, `find` may be far faster.
 
+## Limiting the chains' length
+Give `find` or `repair` a `limit`, and no chain that comes back has more host nodes than that. In the example above,
+
+```stet
+embedding.repair(problem, [[0], [1], [2]], edit rng, pinned: [0], limit: 2)
+```
+
+gives `chains [[0], [3], [4]], changed [1, 2]`.
+
+- An attempt only succeeds if every chain is within the limit, and the best of those is chosen as usual. If the same call with no limit gives an embedding that's within it, you still get one.
+- A limit that can't be met gives `:not_found`, and never `:impossible` or `:pins_cannot_hold`. A limit of 0 fits only a design with no nodes. `check`, `link_chains` and `find_shortage` take no limit.
+- A repair regrows every old chain that's over the limit, and lists it as changed. **If that chain is pinned, the answer is `:not_found`.**
+- Where the chains that stay leave no way that's short enough, a repair moves others, as few as it can manage. It may change several where one would have done.
+
+`find` passes over the attempts that come out too long, and tries other pieces of the host if there are any. It doesn't shorten any harder, so raise `attempts` or `refinements` for a tight limit. Each attempt of a repair first goes as it would with no limit. If a chain comes out too long, it starts again, and charges such chains more and more for their length, until they push others out of the way.
+
+These figures are from bench/limit.stet, on one core with the default effort. The machine was slower than for the tables above, so compare each row with the one that has no limit. The repairs are from seeds 1 to 5, with their mean time.
+
+| Call | Limit | Chains changed | Longest chain | Time |
+|-|-:|-:|-:|-:|
+| Repair a 16 by 16 grid in Chimera 12, after every 37th node broke | none | 19 to 20 | 34 to 47 | 0.8 s |
+| | 16 | 21 to 22 | 8 to 16 | 1.5 s |
+| | 8 | 22 to 24 | 8 | 1.6 s |
+| | 4 | 35 to 42 | 4 | 4 s |
+| | 2 | | not found | 35 s |
+| Repair 24 that all meet in Chimera 8, after they gained 4 | none | 7 | 34 to 45 | 3.6 s |
+| | 24 | 10 to 12 | 18 to 24 | 12 s |
+| | 16 | 12 to 18 | 15 to 16 | 18 s |
+| Repair 32 that all meet in Chimera 16, after two chains broke | none | 2 | 22 | 0.2 s |
+| | 16 | 7 to 12 | 14 to 16 | 80 s |
+| Find 32 that all meet in Chimera 8 | none | | 13 | 4.9 s |
+| | 13 | | 13 | 4.9 s |
+| | 7 | | not found | 9 s |
+
+**A repair under a tight limit can take ten times as long as a new search,** which takes about 4 s for that grid and 10 s for the 32 in Chimera 16. That happens when it gives up, and in a dense design, where moving one chain tends to move them all before most are put back. Keep several `candidates` there: with one, and no refinements, four of those five repairs changed all 32 chains.
+
 ## What's proved
 rules.stet defines a valid embedding. Every wanted node has a chain that's connected and not empty, no host node is used twice, none is unusable, and each wanted edge has a host edge between its two chains.
 - `check` accepts every valid embedding, and nothing else.
 - `link_chains` succeeds exactly when the chains can be made into a valid embedding, and returns one with those chains.
 - The flaw that either of them names is really there, at the chain, node or edge that it names. flaws.stet says what each flaw means.
-- When `find` says `:impossible`, or `find_shortage` returns a shortage, no valid embedding exists. `find` says so exactly when `find_shortage` does, whatever the effort.
+- When `find` says `:impossible`, or `find_shortage` returns a shortage, no valid embedding exists. `find` says so exactly when `find_shortage` does, whatever the effort and the limit.
 - `Problem.new` refuses just the input that's described above, and keeps the rest as it was given. The edge or node that it names really has that fault.
 - `find` returns each chain in ascending order, and the link for the wanted edge (u, v) starts in u's chain.
-- The search stops as soon as its attempts are used up, `candidates` of them have succeeded, or one has given every chain a single node, and no sooner.
+- No chain that `find` or `repair` returns is longer than the limit, and a repair lists every old chain that was longer as changed.
+- The search stops as soon as its attempts are used up, `candidates` of them have succeeded, or one that succeeded has given every chain a single node, and no sooner.
 - `find` returns the chains of the best attempt, judged by the longest chain, then the number of nodes, then which came first. It only says `:not_found` if every attempt failed.
 - An attempt never trades the best embedding that it has kept for a worse one, judged by the longest chain and then the number of nodes. After each shortening round, the one that's kept is at least as good as that round's, unless that left no room for the wanted nodes that have no edges. That the attempt then hands in the one that it kept is only tested.
 - `repair` refuses just the bad input that's described above, and the fault that it names is really there. On any other input, it says `:impossible` exactly when `find_shortage` does.
 - Otherwise it says that the pins can't hold exactly when they have one of the faults above. The one that it names is really there, with the right numbers, and no valid embedding keeps those pins.
 - A repair's `changed` lists just the chains whose nodes aren't those that were given, in ascending order. Its chains and links are in the same order as `find`'s.
-- Old chains that are already a valid embedding come back with nothing changed, whatever the effort.
+- Old chains that are already a valid embedding, and within any limit, come back with nothing changed, whatever the effort.
 - No attempt of a repair handed in a better embedding than the one that's returned, judged by the changed chains, then the longest chain, then the number of nodes. That an attempt hands in the best that it came across isn't proved.
 - All six calls always end, though nothing bounds how long they take. For `find` and `repair`, a panic would count as an end.
 - `Problem.new`, `check` and `link_chains` never panic, whatever they're given. Nor does `find_shortage`, short of a total that overflows 64 bits. Running out of memory isn't covered.
@@ -180,9 +217,11 @@ The compiler also checks that `find` and `repair` can't reach the clock, the sys
 - That the search finds embeddings, and doesn't panic. On small problems, the tests compare its answers with trying every possibility.
 - That smaller pieces of the host never cost a connected design the embedding that it would get in the largest, and that a design's pieces find host pieces that suit them.
 - That raising `candidates` or `attempts` never gives a worse embedding or loses one, and that `candidates` never decides whether one is found. The proofs above are about one call, and these compare two.
-- That `repair` finds embeddings and doesn't panic, and that it changes only one chain if that's enough. On small problems, the tests compare these with trying every possibility.
+- That `repair` finds embeddings and doesn't panic, and that with no limit it changes only one chain if that's enough. On small problems, the tests compare these with trying every possibility.
 - That a repair with no pins finds an embedding whenever `find` does, and the same one if it has no old chains. Also that the rules on raising `candidates` and `attempts` hold for it, and that the earliest wins a tie.
 - That a repair changes few chains, shortens them, and is quick. test/repair.stet bounds the changes and the time at a real chip's size.
+- That a limit never costs an embedding that's within it, that one no chain could exceed changes nothing, and that the rules above on smaller pieces, on more effort and on finding what `find` does hold under one.
+- That embeddings are found under a limit, which the tests compare with trying every possibility on small problems, and that a repair then changes few chains. test/limit.stet bounds those at a real chip's size.
 - That chains come out short. With one candidate, test/chip.stet bounds their lengths for three designs in a broken chip of 2,048 nodes, and test/tuning.stet shows that two of the search's steps save nodes.
 - That an attempt stops refining once every chain is a single node.
 - That each part of the effort is spent, and that more refinements or shortening rounds give shorter chains over several runs. They may not in any one run.

@@ -464,6 +464,7 @@ test "the README's example" {
   host = Graph { node_count: 6, edges: [(0, 1), (1, 2), (3, 4), (4, 5), (0, 3), (1, 4), (2, 5)] }
   job = Job { wanted: path(3), old_chains: [[0], [1], [2]], pinned: [0], host, unusable: [1] }
   expect job.chains_and_changes() == ([[0], [3, 4, 5], [2]], [1])
+  expect Job { ..job, limit: 2 }.chains_and_changes() == ([[0], [3], [4]], [1, 2])
 }
 
 test "a mended chain may have exactly as many nodes as the limit" {
