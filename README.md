@@ -191,21 +191,33 @@ These figures are from bench/limit.stet, on one core with the default effort. Th
 
 ## What's proved
 rules.stet defines a valid embedding. Every wanted node has a chain that's connected and not empty, no host node is used twice, none is unusable, and each wanted edge has a host edge between its two chains.
+
+**Checking and counting**
+- `Problem.new` refuses just the input that's described above, and keeps the rest as it was given. The edge or node that it names really has that fault.
 - `check` accepts every valid embedding, and nothing else.
 - `link_chains` succeeds exactly when the chains can be made into a valid embedding, and returns one with those chains.
-- The flaw that either of them names is really there, at the chain, node or edge that it names. flaws.stet says what each flaw means.
-- When `find` says `:impossible`, or `find_shortage` returns a shortage, no valid embedding exists. `find` says so exactly when `find_shortage` does, whatever the effort and the limit.
-- `Problem.new` refuses just the input that's described above, and keeps the rest as it was given. The edge or node that it names really has that fault.
-- `find` returns each chain in ascending order, and the link for the wanted edge (u, v) starts in u's chain.
-- No chain that `find` or `repair` returns is longer than the limit, and a repair lists every old chain that was longer as changed.
-- The search stops as soon as its attempts are used up, `candidates` of them have succeeded, or one that succeeded has given every chain a single node, and no sooner.
-- `find` returns the chains of the best attempt, judged by the longest chain, then the number of nodes, then which came first. It only says `:not_found` if every attempt failed.
-- An attempt never trades the best embedding that it has kept for a worse one, judged by the longest chain and then the number of nodes. After each shortening round, the one that's kept is at least as good as that round's, unless that left no room for the wanted nodes that have no edges. That the attempt then hands in the one that it kept is only tested.
-- `repair` refuses just the bad input that's described above, and the fault that it names is really there. On any other input, it says `:impossible` exactly when `find_shortage` does.
-- Otherwise it says that the pins can't hold exactly when they have one of the faults above. The one that it names is really there, with the right numbers, and no valid embedding keeps those pins.
-- A repair's `changed` lists just the chains whose nodes aren't those that were given, in ascending order. Its chains and links are in the same order as `find`'s.
+- The flaw that `check` or `link_chains` names is really there, at the chain, node or edge that it names. flaws.stet says what each flaw means.
+- When `find_shortage` returns a shortage, no valid embedding exists. Given good input, `find` and `repair` say `:impossible` exactly then, whatever the effort and the limit.
+
+**What `find` and `repair` return**
+- Each chain is in ascending order, and the link for the wanted edge (u, v) starts in u's chain.
+- No chain is longer than the limit.
+
+**Repairs**
+- `repair` refuses just the bad input that's described above, and the fault that it names is really there.
+- Unless the input is bad or the problem impossible, it says that the pins can't hold exactly when they have one of the faults above. The one that it names is really there, with the right numbers, and no valid embedding keeps those pins.
+- `changed` lists just the chains whose nodes aren't those that were given, in ascending order. That includes every old chain that was over the limit.
 - Old chains that are already a valid embedding, and within any limit, come back with nothing changed, whatever the effort.
-- No attempt of a repair handed in a better embedding than the one that's returned, judged by the changed chains, then the longest chain, then the number of nodes. That an attempt hands in the best that it came across isn't proved.
+
+**Choosing the best**
+- `find` stops as soon as its attempts are used up, `candidates` of them have succeeded, or one that succeeded has given every chain a single node, and no sooner. When `repair` stops isn't proved.
+- `find` returns the result of its best attempt, judged by the longest chain, then the number of nodes, then which came first. It only says `:not_found` if every attempt failed.
+- While an attempt of `find` shortens its chains, it keeps the best embedding that any round has ended with. It passes over one that leaves no room for the wanted nodes that have no edges.
+- `repair` returns an embedding that's at least as good as each of its attempts' results, judged by the changed chains, then the longest chain, then the number of nodes.
+
+For both calls, it isn't proved that an attempt's result is the best that the attempt came across, or that any attempt succeeds. So `:not_found` can come back even when an embedding is easy to see.
+
+**Ending**
 - All six calls always end, though nothing bounds how long they take. For `find` and `repair`, a panic would count as an end.
 - `Problem.new`, `check` and `link_chains` never panic, whatever they're given. Nor does `find_shortage`, short of a total that overflows 64 bits. Running out of memory isn't covered.
 
@@ -221,7 +233,7 @@ The compiler also checks that `find` and `repair` can't reach the clock, the sys
 - That a repair with no pins finds an embedding whenever `find` does, and the same one if it has no old chains. Also that the rules on raising `candidates` and `attempts` hold for it, and that the earliest wins a tie.
 - That a repair changes few chains, shortens them, and is quick. test/repair.stet bounds the changes and the time at a real chip's size.
 - That a limit never costs an embedding that's within it, that one no chain could exceed changes nothing, and that the rules above on smaller pieces, on more effort and on finding what `find` does hold under one.
-- That embeddings are found under a limit, which the tests compare with trying every possibility on small problems, and that a repair then changes few chains. test/limit.stet bounds those at a real chip's size.
+- That embeddings are found under a limit, and that a repair then changes few chains. test/limit.stet bounds those at a real chip's size. The tests also compare with trying every possibility, but only for limits of up to 2 in tiny hosts. Beyond that, some easy cases are missed, and REVIEWS.md has examples.
 - That chains come out short. With one candidate, test/chip.stet bounds their lengths for three designs in a broken chip of 2,048 nodes, and test/tuning.stet shows that two of the search's steps save nodes.
 - That an attempt stops refining once every chain is a single node.
 - That each part of the effort is spent, and that more refinements or shortening rounds give shorter chains over several runs. They may not in any one run.
