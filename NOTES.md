@@ -1,7 +1,7 @@
 # Notes
 
 ## Open questions about the spec
-- What should a repair say when a pinned chain is longer than the limit? The ticket has every such old chain regrown, but rule 11 keeps it, and rule 14 forbids returning it. For now the answer is not found, at once. It isn't "the pins can't hold", since an embedding with longer chains may keep them (rule 13).
+There are none.
 
 ## Rules that must always hold
 These hold with or without a limit. They hold for a repair too, apart from rule 8, which is about a search from nothing.
@@ -40,6 +40,7 @@ These hold with or without a limit. They hold for a repair too, apart from rule 
 - Refining stops early if a pass can't get rid of its overlaps, and the best embedding so far is returned.
 - A repair answers with the first of these that applies: bad input, impossible, the pins can't hold, found, not found.
 - Old chains that are already valid and within the limit come back unchanged, even with no attempts. With no limit, if changing one chain is enough, only one changes.
+- If a pinned chain is over the limit, the answer is not found, at once. It isn't "the pins can't hold", since an embedding with longer chains may keep them.
 - An unpinned old chain that's over the limit is regrown and listed as changed, even if nothing else is wrong with it.
 - Where the chains that stay leave no way that's short enough, a repair moves others, as few as it can manage. That may be several where one would have done.
 - A repair returns the embedding with the fewest changed chains, then the shortest longest chain, then the fewest nodes, then the earliest.
