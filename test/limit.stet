@@ -4,7 +4,7 @@ import embedding { Problem }
 import random
 import ../tests/shapes { chimera, complete, grid }
 
-fn longest(chains: [List<Int>]) -> Int { chains.map(chain => chain.size).max() else 0 }
+fn longest(chains: [List<Int>]) -> Size { chains.map(chain => chain.size).max() else 0 }
 
 fn expect_search_keeps_limit() {
   problem = Problem.new(complete(32), chimera(8))
@@ -43,8 +43,39 @@ fn expect_few_changes(limit: Size, max_mean: Int) {
   }
 }
 
+// Adds a free neighboring node to one of the longest chains, which takes it over the limit.
+fn expect_spare_node_dropped() {
+  problem = Problem.new(complete(32), chimera(8))
+  var rng = random.new(1)
+  :found(first) = embedding.find(problem, edit rng) else panic("none was found")
+  limit = longest(first.chains)
+  used = Set.of(first.chains.flat_map(chain => chain))
+  var tried = 0
+  for owner, chain in first.chains {
+    nearby = chain.flat_map(member => problem.host_neighbors[member].keys())
+    spare = nearby.filter(node => not used.has(node)).min() else continue
+    if chain.size < limit { continue }
+
+    tried += 1
+    var old_chains = copy first.chains
+    old_chains[owner].push(spare)
+    others = List.filled_by(32, other => other).filter(other => other != owner)
+    for pinned in [[], others] {
+      rng = random.new(1)
+      :found(found) = embedding.repair(problem, old_chains, edit rng, pinned: pinned, limit: limit)
+        else panic("node {spare} in chain {owner} lost the embedding")
+      if found.changed != [owner] {
+        panic("node {spare} in chain {owner} changed {found.changed}")
+      }
+    }
+  }
+
+  if tried == 0 { panic("no longest chain has a free node next to it") }
+}
+
 fn main() {
   expect_search_keeps_limit()
+  expect_spare_node_dropped()
   expect_few_changes(limit: 8, max_mean: 28)
   expect_few_changes(limit: 5, max_mean: 35)
 }

@@ -611,3 +611,20 @@ test "a ring of single nodes is mended without moving most of it" {
   job = Job { wanted: ring(200), old_chains, host, unusable, seed: each(1, 2), limit: 1 }
   expect job.repaired().changed.size <= 80
 }
+
+// The usual chains, of 7 nodes each, for 24 nodes that all meet in Chimera 8.
+fn crossing_chains() -> List<List<Int>> {
+  List.filled_by(24, owner => {
+    (line, lane) = (owner / 4, owner % 4)
+    List.filled_by(line + 1, column => 8 * (8 * line + column) + 4 + lane)
+      + List.filled_by(6 - line, below => 8 * (8 * (line + below) + line) + lane)
+  })
+}
+
+test "three spare nodes over the limit cost just their own chains" {
+  var old_chains = crossing_chains()
+  expect old_chains[5].sorted() == [69, 73, 77, 137, 201, 265, 329]
+  for (owner, node) in [(5, 9), (9, 81), (13, 153)] { old_chains[owner].push(node) }
+  job = Job { wanted: complete(24), old_chains, host: chimera(8), seed: u64(each(1..=8)), limit: 7 }
+  expect job.repaired().changed == [5, 9, 13]
+}
