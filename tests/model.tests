@@ -73,6 +73,27 @@ pub fn are_within(chains: [List<Int>], limit: Size?) -> Bool {
   not chains.any(chain => chain.size > most)
 }
 
+// Each way to leave one spare node out of the owner's chain. The chains have to be valid.
+pub fn without_a_spare_node(
+  wanted: Graph,
+  host: Graph,
+  chains: [List<Int>],
+  owner: Int,
+) -> List<List<List<Int>>> {
+  chains[owner]
+    .map(spare => chains.map(chain => chain.filter(node => node != spare)))
+    .filter(smaller => chains_fit(wanted, host, [], smaller))
+}
+
+// Whether dropping spare nodes from the long chains, in whatever order, always brings them within
+// the limit. The chains have to be valid.
+pub fn always_shrinks(wanted: Graph, host: Graph, chains: [List<Int>], limit: Size) -> Bool {
+  long = List.filled_by(chains.size, owner => owner).filter(owner => chains[owner].size > limit)
+  next = long.flat_map(owner => without_a_spare_node(wanted, host, chains, owner))
+  long.is_empty()
+    or (not next.is_empty() and next.all(smaller => always_shrinks(wanted, host, smaller, limit)))
+}
+
 // Every resource that the host is short of, as the README's table counts them, and in its order.
 pub fn shortages(wanted: Graph, host: Graph, unusable: [Int]) -> List<Shortage> {
   wanted_nodes = List.filled_by(wanted.node_count, node => node)

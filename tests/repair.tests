@@ -628,3 +628,51 @@ test "three spare nodes over the limit cost just their own chains" {
   job = Job { wanted: complete(24), old_chains, host: chimera(8), seed: u64(each(1..=8)), limit: 7 }
   expect job.repaired().changed == [5, 9, 13]
 }
+
+// A job whose old chains are valid, and have up to four nodes in all beyond the limit. The chains
+// are grown at random, so they have cycles and forks, and the design has most of the edges that
+// they happen to serve.
+fn overgrown_job(seed: u64) -> Job {
+  var rng = random.new(seed)
+  host = random_piece(rng.between(8, 24), rng.below(24), edit rng)
+  roots = rng.sample(List.filled_by(host.node_count, node => node), rng.between(1, 6))
+  var old_chains: List<List<Int>> = roots.map(root => [root])
+  limit = rng.between(1, 4)
+  var excess = 0
+  for _ in 0..400 {
+    (a, b) = host.edges[rng.below(host.edges.size)]
+    (from, to) = if rng.chance(0.5) { (a, b) } else { (b, a) }
+    owner = old_chains.find_where(chain => chain.has(from)) else continue
+    if old_chains.any(chain => chain.has(to)) { continue }
+    if old_chains[owner].size >= limit {
+      if excess == 4 { continue }
+      excess += 1
+    }
+
+    old_chains[owner].push(to)
+  }
+
+  edges = complete(roots.size).edges.filter(((u, v)) => {
+    old_chains[u].any(a => old_chains[v].any(b => model.joins(host, a, b))) and rng.chance(0.9)
+  })
+
+  pinned = List
+    .filled_by(roots.size, owner => owner)
+    .filter(owner => old_chains[owner].size <= limit and rng.chance(0.25))
+  Job { wanted: Graph { node_count: roots.size, edges }, old_chains, pinned, host, seed, limit }
+}
+
+test "if dropping spare nodes is sure to be enough, only the long chains change" (seed: u64) {
+  for offset in 0..5 {
+    job = overgrown_job(seed +% u64(offset))
+    limit = job.limit else panic("it has a limit")
+    if not model.always_shrinks(job.wanted, job.host, job.old_chains, limit) { continue }
+
+    long = List
+      .filled_by(job.old_chains.size, owner => owner)
+      .filter(owner => job.old_chains[owner].size > limit)
+    for effort in [least, Effort { attempts: 2, untangling_rounds: 20, shortening_rounds: 2 }] {
+      expect Job { ..job, effort }.repaired().changed == long
+    }
+  }
+}
