@@ -19,6 +19,7 @@ These hold with or without a limit. They hold for a repair too, apart from rule 
 12. Every chain that isn't listed as changed has exactly the nodes that I gave it, and every listed one differs.
 13. I'm told that my pins can't hold only when no embedding keeps them.
 14. When I give a limit, no chain that comes back is longer than it.
+15. If dropping spare nodes is sure to bring my valid chains within the limit, a repair is found, and only the long ones change. That takes one attempt, and no pin on them.
 
 ## Other rules that a user would notice
 - A chain may be of any length unless I give a limit. One of exactly that many nodes is within it, and a limit of 0 fits only a design with no nodes.
@@ -41,7 +42,7 @@ These hold with or without a limit. They hold for a repair too, apart from rule 
 - A repair answers with the first of these that applies: bad input, impossible, the pins can't hold, found, not found.
 - Old chains that are already valid and within the limit come back unchanged, even with no attempts. With no limit, if changing one chain is enough, only one changes.
 - If a pinned chain is over the limit, the answer is not found, at once. It isn't "the pins can't hold", since an embedding with longer chains may keep them.
-- An unpinned old chain that's over the limit is regrown and listed as changed, even if nothing else is wrong with it.
+- An unpinned old chain that's over the limit is cut down or regrown, and listed as changed, even if nothing else is wrong with it.
 - Where the chains that stay leave no way that's short enough, a repair moves others, as few as it can manage. That may be several where one would have done.
 - A repair returns the embedding with the fewest changed chains, then the shortest longest chain, then the fewest nodes, then the earliest.
 - With no pins, a repair finds an embedding whenever `find` would with the same limit. With no old chains either, it's the same embedding.

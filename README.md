@@ -164,10 +164,11 @@ gives `chains [[0], [3], [4]], changed [1, 2]`.
 
 - An attempt only succeeds if every chain is within the limit, and the best of those is chosen as usual. If the same call with no limit gives an embedding that's within it, you still get one.
 - A limit that can't be met gives `:not_found`, and never `:impossible` or `:pins_cannot_hold`. A limit of 0 fits only a design with no nodes. `check`, `link_chains` and `find_shortage` take no limit.
-- A repair regrows every old chain that's over the limit, and lists it as changed. **If that chain is pinned, the answer is `:not_found`.**
+- A repair cuts down or regrows every old chain that's over the limit, and lists it as changed. **If that chain is pinned, the answer is `:not_found`,** at once.
+- A node is *spare* if the embedding is still valid without it. If your old chains are valid, and dropping spare nodes from the long ones in any order brings them within the limit, only those chains change, given any attempt at all. It tries just one order, so it may miss a repair that takes a particular one.
 - Where the chains that stay leave no way that's short enough, a repair moves others, as few as it can manage. It may change several where one would have done.
 
-`find` passes over the attempts that come out too long, and tries other pieces of the host if there are any. It doesn't shorten any harder, so raise `attempts` or `refinements` for a tight limit. Each attempt of a repair first goes as it would with no limit. If a chain comes out too long, it starts again, and charges such chains more and more for their length, until they push others out of the way.
+`find` passes over the attempts that come out too long, and tries other pieces of the host if there are any. It doesn't shorten any harder, so raise `attempts` or `refinements` for a tight limit. Each attempt of a repair first goes as it would with no limit. If a chain comes out too long, it drops spare nodes. It also starts again, and charges such chains more and more for their length, until they push others out of the way.
 
 These figures are from bench/limit.stet, on one core with the default effort. The machine was slower than for the tables above, so compare each row with the one that has no limit. The repairs are from seeds 1 to 5, with their mean time.
 
@@ -230,6 +231,7 @@ The compiler also checks that `find` and `repair` can't reach the clock, the sys
 - That smaller pieces of the host never cost a connected design the embedding that it would get in the largest, and that a design's pieces find host pieces that suit them.
 - That raising `candidates` or `attempts` never gives a worse embedding or loses one, and that `candidates` never decides whether one is found. The proofs above are about one call, and these compare two.
 - That `repair` finds embeddings and doesn't panic, and that with no limit it changes only one chain if that's enough. On small problems, the tests compare these with trying every possibility.
+- That only the long chains change if dropping spare nodes is sure to be enough. On small problems, the tests compare this with trying every order.
 - That a repair with no pins finds an embedding whenever `find` does, and the same one if it has no old chains. Also that the rules on raising `candidates` and `attempts` hold for it, and that the earliest wins a tie.
 - That a repair changes few chains, shortens them, and is quick. test/repair.stet bounds the changes and the time at a real chip's size.
 - That a limit never costs an embedding that's within it, that one no chain could exceed changes nothing, and that the rules above on smaller pieces, on more effort and on finding what `find` does hold under one.

@@ -95,8 +95,15 @@ fn Damage.keep_in_order(self, order: [Int]) -> List<Bool> {
 // Whether nothing could be gained on these chains: each one that has changed is a single node, and
 // no fewer could have changed.
 pub fn Damage.is_perfect_repair(self, chains: [List<Int>]) -> Bool {
-  changed =
-    List.filled_by(chains.size, owner => owner).filter(owner => chains[owner] != @chains[owner])
-  changed.all(owner => chains[owner].size == 1)
-    and (changed.size == 1 or not changed.any(owner => @is_sound[owner]))
+  @changed_in(chains).all(owner => chains[owner].size == 1) and @has_fewest_changes(chains)
+}
+
+// Whether it's plain that no repair could change fewer chains than these do.
+pub fn Damage.has_fewest_changes(self, chains: [List<Int>]) -> Bool {
+  changed = @changed_in(chains)
+  changed.size == 1 or not changed.any(owner => @is_sound[owner])
+}
+
+fn Damage.changed_in(self, chains: [List<Int>]) -> List<Int> {
+  List.filled_by(chains.size, owner => owner).filter(owner => chains[owner] != @chains[owner])
 }

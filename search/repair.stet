@@ -158,15 +158,26 @@ fn make_attempt(
   proved require plain.chains == damage.chains
   claim is_counted(result, damage.chains) and keeps_limit(result, damage.limit)
 
-  // Whatever is found within the limit is passed on.
+  // Whatever is found within the limit is passed on, unless something as good is.
   claim every try_mending returned outcome {
-    if outcome is some(mended) and are_within(mended.chains, damage.limit) { result == mended }
+    if keeps_limit(outcome, damage.limit) { is_as_good(result, outcome, damage.chains) }
   }
 
   found = try try_mending(graphs, plain, number, effort, edit rng)
-  if is_within(found.size.1, damage.limit) { return found }
+  limit = damage.limit else return found
+  if found.size.1 <= limit { return found }
 
-  try_mending(graphs, damage, number, effort, edit rng)
+  shrunk = squeezed(graphs.wanted, graphs.host, found.chains, limit)
+    .map(chains => Mended.new(damage.chains, chains))
+
+  // Regrowing may give shorter chains, but if no fewer could change, it's no use moving others.
+  regrown = if shrunk is some(short) and damage.has_fewest_changes(short.chains) {
+    mend_alone(graphs, damage, damage.ways_to_keep(edit rng), effort, edit rng)
+  } else {
+    try_mending(graphs, damage, number, effort, edit rng)
+  }
+
+  better_of(shrunk, regrown)
 }
 
 // Each of these starts may change more chains than the one before, so it's only made if that one
@@ -181,12 +192,7 @@ fn try_mending(
   claim is_counted(result, damage.chains) and keeps_limit(result, damage.limit)
 
   ways = damage.ways_to_keep(edit rng)
-  var best: Mended? = none
-  for stays in ways {
-    best = better_of(best, Mend.run(graphs, damage, stays, :alone, effort, edit rng).best)
-  }
-
-  if best is not none { return best }
+  if mend_alone(graphs, damage, ways, effort, edit rng) is some(found) { return found }
 
   pushed = Mend.run(graphs, damage, ways[0], :pushing, effort, edit rng)
   if pushed.best is not none { return pushed.best }
@@ -196,4 +202,22 @@ fn try_mending(
   var stays = if number % 3 == 2 { copy damage.is_pinned } else { copy ways[0] }
   for owner in pushed.tangled_groups().flat_map(group => group) { stays[owner] = false }
   Mend.run(graphs, damage, stays, :afresh(is_careful: number % 2 == 1), effort, edit rng).best
+}
+
+// Regrows just the chains that don't stay, for each way to keep the others.
+fn mend_alone(
+  graphs: Graphs,
+  damage: Damage,
+  ways: [List<Bool>],
+  effort: Effort,
+  edit rng: random.Rng,
+) -> Mended? {
+  claim is_counted(result, damage.chains) and keeps_limit(result, damage.limit)
+
+  var best: Mended? = none
+  for stays in ways {
+    best = better_of(best, Mend.run(graphs, damage, stays, :alone, effort, edit rng).best)
+  }
+
+  best
 }

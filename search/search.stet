@@ -15,6 +15,7 @@ import ./length { is_within }
 import ./plan { Stay }
 import ./prices { Prices, budget_for }
 import ./router { Router }
+import ./squeeze { squeezed }
 
 // A careful start takes about as long as this many rounds, at most.
 const careful_steps_per_chain = 50

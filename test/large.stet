@@ -46,6 +46,23 @@ fn expect_shrunk(name: Str, problem: Problem, old_chains: [List<Int>]) {
   }
 }
 
+// One chain fills a long strip between two pinned ones, and half of its nodes are spare.
+fn expect_thinned() {
+  strip = List.filled_by(299_998, i => i + 1)
+  problem = Problem.new(path(3), grid(2, 150_000))
+  var rng = random.new(1)
+  least = Effort { attempts: 1, shortening_rounds: 0, refinements: 0 }
+  :found(found) = embedding.repair(
+    problem,
+    [[0], strip, [299_999]],
+    edit rng,
+    least,
+    [0, 2],
+    limit: 200_000,
+  ) else panic("a thick chain: no repair was found")
+  if found.changed != [1] { panic("a thick chain: {found.changed} changed") }
+}
+
 fn main() {
   expect_found("a tight fit", max_length: 14, complete(30), chimera(8), [17, 200, 333])
   expect_found("a large host", max_length: 5, complete(12), chimera(160))
@@ -79,6 +96,8 @@ fn main() {
   expect_shrunk("one long chain", Problem.new(path(1), path(300_000)), [
     List.filled_by(300_000, i => i),
   ])
+
+  expect_thinned()
 
   // The checker gets one very long chain, and then one chain with very many links.
   _ = embedding.link_chains(Problem.new(path(1), path(300_000)), [List.filled_by(300_000, i => i)])
