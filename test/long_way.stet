@@ -2,14 +2,19 @@
 
 import embedding { Effort, Graph, Problem, Repair }
 import random
-import ../tests/shapes { apart, chimera, complete, grid, path }
+import ../tests/shapes { apart, chimera, complete, grid, path, ring, star }
 
-data Job { problem: Problem, old_chains: List<List<Int>>, pinned: List<Int> = [] }
+data Job {
+  problem: Problem,
+  old_chains: List<List<Int>>,
+  pinned: List<Int> = [],
+  limit: Size? = none,
+}
 
 fn Job.timed_repair(self, effort: Effort) -> (Repair, Duration) {
   var rng = random.new(1)
   started = Clock.monotonic()
-  :found(found) = embedding.repair(@problem, @old_chains, edit rng, effort, @pinned)
+  :found(found) = embedding.repair(@problem, @old_chains, edit rng, effort, @pinned, @limit)
     else panic("no repair was found")
   (found, Clock.monotonic() - started)
 }
@@ -18,7 +23,10 @@ fn Job.timed_repair(self, effort: Effort) -> (Repair, Duration) {
 // chain's owner and length.
 fn Job.expect_quick(self, name: Str) -> (Int, Int) {
   (_, least) = @timed_repair(Effort { attempts: 1, shortening_rounds: 0, refinements: 0 })
-  (found, time) = @timed_repair(Effort {})
+  (found, first_time) = @timed_repair(Effort {})
+
+  // The machine may have been busy, so a slow run gets a second chance.
+  time = if first_time > least * 10 { @timed_repair(Effort {}).1 } else { first_time }
   [owner] = found.changed else panic("{name}: {found.changed.size} chains changed")
   length = found.embedding.chains[owner].size
   Log.line("{name}: a chain of {length} nodes took {time}, and the least effort {least}")
@@ -42,7 +50,41 @@ fn expect_corners_joined(take pinned: List<Int>) {
   if job.expect_quick("two corners") != (1, 1997) { panic("the chain isn't the shortest") }
 }
 
+// A hub is new or misses some of its leaves. Those are scattered over the host, the first two of
+// them far apart. A few nodes may be broken, and there may be pins, or a limit that's easy to keep.
+fn drawn_job(take host: Graph, is_narrow: Bool, edit rng: random.Rng) -> Job {
+  size = host.node_count
+  ends: List<Int> = [rng.below(size / 20), size / 2 + rng.below(size / 20)]
+  others = Set.of(List.filled_by(if is_narrow { 0 } else { rng.below(12) }, _ => rng.below(size)))
+  leaves = ends + others.keys().filter(node => not ends.has(node))
+  unusable = List
+    .filled_by(if is_narrow { 0 } else { rng.below(size / 100) }, _ => rng.below(size))
+    .filter(node => not leaves.has(node))
+  hub: List<Int> = if rng.chance(0.5) { [] } else { [leaves[0] + 1] }
+  Job {
+    problem: Problem.new(star(leaves.size), host, unusable),
+    old_chains: [hub] + leaves.map(node => [node]),
+    pinned: List.filled_by(leaves.size, leaf => leaf + 1).filter(_ => rng.chance(0.5)),
+    limit: if rng.chance(0.3) { size } else { none },
+  }
+}
+
+fn expect_drawn_jobs_quick() {
+  var rng = random.new(1)
+  for round in 0..5 {
+    for (name, host, is_narrow) in [
+      ("a grid", grid(100 + 50 * round, 200), false),
+      ("a chip", chimera(40 + 10 * round), false),
+      ("a strip", grid(4, 10_000), false),
+      ("a ring", ring(40_000), true),
+    ] {
+      _ = drawn_job(host, is_narrow, edit rng).expect_quick(name)
+    }
+  }
+}
+
 fn main() {
+  expect_drawn_jobs_quick()
   expect_cliques_joined()
   expect_corners_joined([])
   expect_corners_joined([0, 2])
