@@ -51,4 +51,5 @@ These hold with or without a limit. They hold for a repair too, apart from rule 
 - If no old chain could stay as it is, even with no limit, a repair is just `find`.
 - If a repair's first attempt fails and nothing is pinned, it also makes a search from nothing, with one candidate. That doesn't count as one of the repair's candidates, and it wins a tie with the later attempts.
 - A repair stops early once every changed chain is a single node, and no fewer could have changed.
+- A repair doesn't spend shortening rounds or refinements on a chain that has come a long way through open room, so it may be a few nodes longer than it need be.
 - Moved chains are put back during the shortening rounds, so with none of those a repair may change more.

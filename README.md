@@ -149,6 +149,8 @@ Each attempt makes up to three kinds of start, and stops at the first that succe
 2. It lets them push unpinned chains out of their way. As it shortens, it puts back those that turn out not to have needed moving.
 3. It starts again on each part of the design that was left tangled, perhaps in another piece of the host.
 
+**A chain that has come a long way through open room isn't regrown to shorten it,** since that would search all the room again. A long way is 20 nodes in the open, and one more for each neighbor. Joining two cliques of 8 across Chimera 120 takes 0.5 s, or under three times as long as one attempt with no shortening rounds or refinements, and gives a chain of 207 nodes where 206 would do. Each candidate grows it once more.
+
 If the first attempt fails and nothing is pinned, a search from nothing is made too. So a repair with no pins finds an embedding whenever `find` would, and with no old chains either it gives the same one.
 
 **Giving up can take four times as long as `find` does.** Even the smallest repair reads the whole host, which is most of the time in Chimera 360. A repair is weakest in flat hosts, where chains can't cross: with every 37th node of a 30 by 30 grid broken, one damaged chain of an 8 by 8 grid moved about 38 of its 64. If nearly all the old chains are useless, `find` may be far faster.
@@ -233,7 +235,7 @@ The compiler also checks that `find` and `repair` can't reach the clock, the sys
 - That `repair` finds embeddings and doesn't panic, and that with no limit it changes only one chain if that's enough. On small problems, the tests compare these with trying every possibility.
 - That only the long chains change if dropping spare nodes is sure to be enough. On small problems, the tests compare this with trying every order.
 - That a repair with no pins finds an embedding whenever `find` does, and the same one if it has no old chains. Also that the rules on raising `candidates` and `attempts` hold for it, and that the earliest wins a tie.
-- That a repair changes few chains, shortens them, and is quick. test/repair.stet bounds the changes and the time at a real chip's size.
+- That a repair changes few chains, shortens them, and is quick. test/repair.stet bounds the changes and the time at a real chip's size, and test/long_way.stet the time for a chain that has far to go.
 - That a limit never costs an embedding that's within it, that one no chain could exceed changes nothing, and that the rules above on smaller pieces, on more effort and on finding what `find` does hold under one.
 - That embeddings are found under a limit, and that a repair then changes few chains. test/limit.stet bounds those at a real chip's size. The tests also compare with trying every possibility, but only for limits of up to 2 in tiny hosts. Beyond that, some easy cases are missed, and REVIEWS.md has examples.
 - That chains come out short. With one candidate, test/chip.stet bounds their lengths for three designs in a broken chip of 2,048 nodes, and test/tuning.stet shows that two of the search's steps save nodes.

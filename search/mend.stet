@@ -10,6 +10,9 @@ const toll = 30.0
 // Untangling has stalled after this many rounds with no new low in the faults.
 const patience = 10
 
+// A chain has come a long way if it has this many nodes in the open, besides one for each link.
+const long_way = 20
+
 // A surcharge has to rise faster than the price of sharing, or it would never catch up. It has a
 // ceiling since only a closed node may cost infinitely much.
 const surcharge_growth = 1.5
@@ -80,12 +83,12 @@ fn Mend.improve(edit self, effort: Effort, edit rng: random.Rng) {
     if pass > 0 {
       @work.prices.ease()
       @surcharges.clear()
-      for owner in shuffled(@loose(), edit rng) { @regrow(owner, edit rng) }
+      for owner in shuffled(@worth_regrowing(), edit rng) { @regrow(owner, edit rng) }
     }
 
     if not @untangle(effort.untangling_rounds, edit rng) { return }
     @shorten(effort.shortening_rounds, edit rng)
-    if @is_perfect() { return }
+    if @is_perfect() or @worth_regrowing().is_empty() { return }
   }
 }
 
@@ -93,6 +96,24 @@ fn Mend.loose(self) -> List<Int> {
   List
     .filled_by(@damage.chains.size, owner => owner)
     .filter(owner => not @work.layout.is_fixed(owner))
+}
+
+// Regrowing a chain that has come a long way through open room would search all that room again, to
+// save a node or two at best. So that's only done to untangle it.
+fn Mend.worth_regrowing(self) -> List<Int> { @loose().filter(owner => not @has_come_far(owner)) }
+
+fn Mend.has_come_far(self, owner: Int) -> Bool {
+  chain = @work.layout.chains[owner]
+  enough = long_way + @work.graphs.wanted[owner].size
+  chain.size() >= enough and chain.nodes().count(node => @is_in_the_open(owner, node)) >= enough
+}
+
+// A way through open room may run along the side of a wall. But a detour around chains that can
+// move doesn't count, since it often gets shorter as they do.
+fn Mend.is_in_the_open(self, owner: Int, node: Int) -> Bool {
+  occupants = @work.layout.occupants
+  taken = @work.graphs.host[node].count(other => occupants[other].any(user => user != owner))
+  taken == 0 or (taken == 1 and @start is :alone)
 }
 
 // Whether the wanted node has no edges, so that any host node will do for it.
@@ -291,10 +312,29 @@ fn Mend.shorten(edit self, rounds: Size, edit rng: random.Rng) {
       if @can_go_back(owner) { @try_putting_back(owner, edit rng) }
     }
 
-    owners = @loose().filter(owner => not @is_lone(owner))
-    @work.shorten_each(owners, is_early: round < rounds / 2, edit rng)
+    has_shared = @share_long_ways()
+    owners = @worth_regrowing()
+    @work.shorten_each(
+      owners.filter(owner => not @is_lone(owner)),
+      is_early: round < rounds / 2,
+      edit rng,
+    )
     @keep_if_best()
+    if owners.is_empty() and not has_shared { return }
   }
+}
+
+// Has each chain that has come a long way hand some of it to its shorter loose neighbors, as it
+// would if it were regrown. Returns whether any did.
+fn Mend.share_long_ways(edit self) -> Bool {
+  var has_shared = false
+  for owner in @loose().filter(owner => @has_come_far(owner)) {
+    before = @work.layout.chains[owner].size()
+    for neighbor in @work.graphs.wanted[owner] { @work.layout.even_out(owner, neighbor) }
+    if @work.layout.chains[owner].size() < before { has_shared = true }
+  }
+
+  has_shared
 }
 
 // Whether the owner's old chain is sound, and clashes with none that's fixed.

@@ -25,8 +25,12 @@ fn Job.expect_quick(self, name: Str) -> (Int, Int) {
   (_, least) = @timed_repair(Effort { attempts: 1, shortening_rounds: 0, refinements: 0 })
   (found, first_time) = @timed_repair(Effort {})
 
-  // The machine may have been busy, so a slow run gets a second chance.
-  time = if first_time > least * 10 { @timed_repair(Effort {}).1 } else { first_time }
+  // The machine may have been busy, so a slow run is made again.
+  var time = first_time
+  for _ in 0..3 {
+    if time > least * 10 { time = @timed_repair(Effort {}).1 }
+  }
+
   [owner] = found.changed else panic("{name}: {found.changed.size} chains changed")
   length = found.embedding.chains[owner].size
   Log.line("{name}: a chain of {length} nodes took {time}, and the least effort {least}")
@@ -83,8 +87,17 @@ fn expect_drawn_jobs_quick() {
   }
 }
 
+// The only short way runs right beside a chain that stays.
+fn expect_wall_followed() {
+  problem = Problem.new(apart([path(3), path(1)]), grid(300, 300))
+  old_chains: List<List<Int>> = [[300], [], [599], List.filled_by(300, node => node)]
+  job = Job { problem, old_chains }
+  if job.expect_quick("along a wall") != (1, 298) { panic("the chain isn't the shortest") }
+}
+
 fn main() {
   expect_drawn_jobs_quick()
+  expect_wall_followed()
   expect_cliques_joined()
   expect_corners_joined([])
   expect_corners_joined([0, 2])

@@ -676,3 +676,9 @@ test "if dropping spare nodes is sure to be enough, only the long chains change"
     }
   }
 }
+
+test "new chains share a long way evenly" {
+  old_chains: List<List<Int>> = [[0], [], [], [], [], [3599]]
+  job = Job { wanted: path(6), old_chains, host: grid(60, 60), seed: each(1, 2, 3) }
+  expect size_of(job.repaired()) == (4, 30, 119)
+}
