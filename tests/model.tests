@@ -146,6 +146,29 @@ pub fn changed(old_chains: [List<Int>], chains: [List<Int>]) -> List<Int> {
     )
 }
 
+// The wanted nodes whose piece of the design is undamaged: its chains are valid for it, are within
+// any limit, and share no node with another. There's a chain for each wanted node.
+pub fn undamaged(
+  wanted: Graph,
+  host: Graph,
+  unusable: [Int],
+  chains: [List<Int>],
+  limit: Size?,
+) -> List<Int> {
+  owners = List.filled_by(wanted.node_count, owner => owner)
+  used = chains.flat_map(chain => chain)
+  is_whole = owners.map(u => {
+    is_connected(host, chains[u])
+      and are_within([chains[u]], limit)
+      and chains[u].all(a => not unusable.has(a) and used.count(b => b == a) == 1)
+      and owners.all(v => {
+        not joins(wanted, u, v) or chains[u].any(a => chains[v].any(b => joins(host, a, b)))
+      })
+  })
+
+  owners.filter(owner => reached_from(wanted, owners, owner).all(other => is_whole[other]))
+}
+
 // Every reason that the ticket gives for pins not to hold. There's a chain for each wanted node.
 pub fn pin_faults(
   wanted: Graph,

@@ -682,3 +682,33 @@ test "new chains share a long way evenly" {
   job = Job { wanted: path(6), old_chains, host: grid(60, 60), seed: each(1, 2, 3) }
   expect size_of(job.repaired()) == (4, 30, 119)
 }
+
+// A job like `damaged_job`, but the design has many small pieces, which crowd part of the host.
+fn tiled_job(seed: u64) -> Job {
+  var rng = random.new(seed)
+  (width, rows) = (2 * rng.between(2, 3), rng.between(2, 3))
+  var edges = List<(Int, Int)>()
+  for node in 1..width * rows {
+    if node % width > 0 and rng.chance(0.6) { edges.push((node - 1, node)) }
+  }
+
+  host = grid(width, rows + rng.between(1, 3))
+  var old_chains: List<List<Int>> = List.filled_by(width * rows, node => [node])
+  if rng.chance(0.3) { old_chains[rng.below(width * rows)].push(width * rows) }
+  unusable = List.filled_by(rng.between(1, 2), _ => rng.below(width * rows))
+  pinned =
+    List.filled_by(width * rows, owner => owner).filter(_ => seed % 2 == 1 and rng.chance(0.1))
+  wanted = Graph { node_count: width * rows, edges }
+  Job { wanted, old_chains, pinned, host, unusable, seed, effort: damaged_job(seed, 0.0).effort }
+}
+
+test "pinning the undamaged pieces never gives a repair with fewer changes" (seed: u64) {
+  for drawn in [tiled_job(seed), damaged_job(seed, pin_share: F64(seed % 2) * 0.2)] {
+    for limit in [none, Size.of(1 + Int(seed / 2 % 3))] {
+      job = Job { ..drawn, limit }
+      undamaged = model.undamaged(job.wanted, job.host, job.unusable, job.old_chains, limit)
+      :found(careful) = Job { ..job, pinned: job.pinned + undamaged }.outcome() else continue
+      expect job.repaired().changed.size <= careful.changed.size
+    }
+  }
+}
