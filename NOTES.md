@@ -20,6 +20,7 @@ These hold with or without a limit. They hold for a repair too, apart from rule 
 13. I'm told that my pins can't hold only when no embedding keeps them.
 14. When I give a limit, no chain that comes back is longer than it.
 15. If dropping spare nodes is sure to bring my valid chains within the limit, a repair is found, and only the long ones change. That takes one attempt, and no pin on them.
+16. Pinning the undamaged pieces myself never gives me a repair with fewer changed chains, from the same random numbers.
 
 ## Other rules that a user would notice
 - A chain may be of any length unless I give a limit. One of exactly that many nodes is within it, and a limit of 0 fits only a design with no nodes.
@@ -49,6 +50,8 @@ These hold with or without a limit. They hold for a repair too, apart from rule 
 - If the pins have several faults, a flaw in or between the pinned chains is named before a chain that's walled in.
 - If two sound chains overlap or miss each other and neither is pinned, either may be the one that changes.
 - If no old chain could stay as it is, even with no limit, a repair is just `find`.
+- An attempt only moves an undamaged piece if that changes fewer chains than any attempt so far has managed with those pieces in place. A later one that changes as few with longer chains doesn't replace it, because of rule 9.
+- A repair may go on past its `candidates`, until that many attempts have succeeded with the undamaged pieces in place, or no fewer chains could have changed.
 - If a repair's first attempt fails and nothing is pinned, it also makes a search from nothing, with one candidate. That doesn't count as one of the repair's candidates, and it wins a tie with the later attempts.
 - A repair stops early once every changed chain is a single node, and no fewer could have changed.
 - A repair doesn't spend shortening rounds or refinements on a chain that has come a long way through open room, so it may be a few nodes longer than it need be.

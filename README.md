@@ -149,6 +149,8 @@ Each attempt makes up to three kinds of start, and stops at the first that succe
 2. It lets them push unpinned chains out of their way. As it shortens, it puts back those that turn out not to have needed moving.
 3. It starts again on each part of the design that was left tangled, perhaps in another piece of the host.
 
+A piece of the design is *undamaged* if its old chains are valid for it, are within any limit, and share no node with another old chain. Each attempt first holds those pieces in place, so **pinning them all yourself never changes fewer chains.** If that fails or has to move sound chains, it tries again with them free, and takes that result if it changes fewer. It goes on until `candidates` attempts have succeeded with them held, so where one has to move, it may use all its `attempts`.
+
 **A chain that has come a long way through open room isn't regrown to shorten it,** since that would search all the room again. A long way is 20 nodes in the open, and one more for each neighbor. Joining two cliques of 8 across Chimera 120 takes 0.5 s, or under three times as long as one attempt with no shortening rounds or refinements, and gives a chain of 207 nodes where 206 would do. Each candidate grows it once more.
 
 If the first attempt fails and nothing is pinned, a search from nothing is made too. So a repair with no pins finds an embedding whenever `find` would, and with no old chains either it gives the same one.
@@ -233,6 +235,7 @@ The compiler also checks that `find` and `repair` can't reach the clock, the sys
 - That smaller pieces of the host never cost a connected design the embedding that it would get in the largest, and that a design's pieces find host pieces that suit them.
 - That raising `candidates` or `attempts` never gives a worse embedding or loses one, and that `candidates` never decides whether one is found. The proofs above are about one call, and these compare two.
 - That `repair` finds embeddings and doesn't panic, and that with no limit it changes only one chain if that's enough. On small problems, the tests compare these with trying every possibility.
+- That pinning the undamaged pieces never gives fewer changed chains. That compares two calls. Within one, it's proved that an attempt passes over no result with fewer changes.
 - That only the long chains change if dropping spare nodes is sure to be enough. On small problems, the tests compare this with trying every order.
 - That a repair with no pins finds an embedding whenever `find` does, and the same one if it has no old chains. Also that the rules on raising `candidates` and `attempts` hold for it, and that the earliest wins a tie.
 - That a repair changes few chains, shortens them, and is quick. test/repair.stet bounds the changes and the time at a real chip's size, and test/long_way.stet the time for a chain that has far to go.

@@ -2,6 +2,7 @@
 
 import random
 import ../checker
+import ../pieces { pieces_of }
 import ../problem { Problem }
 import ./length { is_within }
 
@@ -64,6 +65,30 @@ fn touch(problem: Problem, first: [Int], second: [Int]) -> Bool {
   }))
 }
 
+// The wanted nodes that aren't pinned, and whose piece of the design is *undamaged*: its chains are
+// sound, touch where they should, and share no node with any other, even one that isn't sound.
+pub fn Damage.undamaged(self, problem: Problem) -> List<Int> {
+  var users = Map<Int, Int>()
+  for node in @chains.flat_map(chain => chain) { users.increment(node) }
+  pieces_of(problem.wanted_neighbors)
+    .filter(piece => piece.all(owner => {
+      @is_blameless(owner) and @chains[owner].all(node => users[node] == 1)
+    }))
+    .flat_map(piece => piece.filter(owner => not @is_pinned[owner]))
+}
+
+// Whether the chain would only have to change to make room for another.
+fn Damage.is_blameless(self, owner: Int) -> Bool { @is_sound[owner] and @clashes[owner] == 0 }
+
+// The same damage, with more pins.
+pub fn Damage.pinning(self, owners: [Int]) -> Damage {
+  claim result.chains == @chains and result.limit == @limit
+
+  var is_pinned = copy @is_pinned
+  for owner in owners { is_pinned[owner] = true }
+  Damage { ..self, is_pinned }
+}
+
 // Returns one or two ways to keep chains that don't clash with each other, each of which says
 // whether each chain stays. The pinned ones always do.
 //
@@ -102,6 +127,11 @@ pub fn Damage.is_perfect_repair(self, chains: [List<Int>]) -> Bool {
 pub fn Damage.has_fewest_changes(self, chains: [List<Int>]) -> Bool {
   changed = @changed_in(chains)
   changed.size == 1 or not changed.any(owner => @is_sound[owner])
+}
+
+// Whether a chain that had nothing wrong with it has changed.
+pub fn Damage.has_made_room(self, chains: [List<Int>]) -> Bool {
+  @changed_in(chains).any(owner => @is_blameless(owner))
 }
 
 fn Damage.changed_in(self, chains: [List<Int>]) -> List<Int> {

@@ -1,5 +1,5 @@
 import ../problem { Graph }
-import ../tests/shapes { grid, path, ring, star }
+import ../tests/shapes { apart, grid, path, ring, star }
 
 // The chains that don't stay, in each way. The host is a 3 by 3 grid whose node 8 is unusable.
 fn loose(wanted: Graph, chains: [List<Int>], seed: u64, pinned: [Int] = []) -> List<List<Int>> {
@@ -26,4 +26,11 @@ test "a chain that clashes with several gives way to them, unless it's pinned" (
   expect loose(star(3), [[4], [0], [2], [7]], seed) == [[0]]
   expect loose(star(3), [[0, 1, 2], [0], [2], [4]], seed) == [[0]]
   expect loose(star(3), [[4], [0], [2], [7]], seed, pinned: [0]) == [[1, 2]]
+}
+
+test "a piece is damaged if it shares a node with any old chain, even one that has to change" {
+  problem = Problem.new(apart([path(2), path(2), path(1), path(2)]), grid(3, 3), [8])
+  chains: List<List<Int>> = [[0], [1], [3], [4], [4, 8], [2], [6]]
+  expect Damage.new(problem, chains, pinned: []).undamaged(problem) == [0, 1]
+  expect Damage.new(problem, chains, pinned: [1]).undamaged(problem) == [0]
 }

@@ -49,7 +49,7 @@ pub fn repair_chains(
   claim if result is some(chains) { are_ascending(chains) and are_within(chains, limit) }
 
   // No attempt, and no search from nothing, found a better repair than the one that's returned.
-  claim every make_attempt returned found {
+  claim every Repairs.attempt returned found {
     if found is some(other) {
       result is some(chains) and is_no_worse_repair(old_chains, chains, other.chains)
     }
@@ -58,6 +58,14 @@ pub fn repair_chains(
   claim every start_from_nothing returned found {
     if found is some(other) {
       result is some(chains) and is_no_worse_repair(old_chains, chains, other.chains)
+    }
+  }
+
+  // An attempt may pass over a result, but not one that changes fewer chains.
+  claim every mend_within_limit returned found {
+    if found is some(other) {
+      result is some(chains)
+        and given.changes(old_chains, chains).size <= given.changes(old_chains, other.chains).size
     }
   }
 
@@ -79,11 +87,25 @@ pub fn repair_chains(
   damage: read Damage = if limited is some(stricter) { stricter } else { plain }
   graphs = Graphs.without_pieces(problem)
   var unspent = copy rng
-  seed = rng.next()
+  var repairs = Repairs {
+    graphs,
+    plain,
+    damage,
+    undamaged: damage.undamaged(problem),
+    seed: rng.next(),
+  }
+
   var best: Mended? = none, successes = 0
   for number in 0..effort.attempts {
     invariant is_counted(best, old_chains) and keeps_limit(best, limit)
-    invariant every make_attempt returned found { is_as_good(best, found, old_chains) }
+    invariant repairs.damage.chains == old_chains and repairs.damage.limit == limit
+    invariant every count in repairs.held_changes { changes_at_most(best, count) }
+    invariant every mend_within_limit returned found {
+      is_counted(found, old_chains)
+        and if found is some(other) { changes_at_most(best, other.size.0) }
+    }
+
+    invariant every Repairs.attempt returned found { is_as_good(best, found, old_chains) }
     invariant every start_from_nothing returned found { is_as_good(best, found, old_chains) }
     invariant best is not none
       or pinned.size > 0
@@ -91,8 +113,7 @@ pub fn repair_chains(
       or find_chains(limit: limit) returned none
     invariant number > 0 or best is none
 
-    var stream = random.stream(seed, number)
-    found = make_attempt(graphs, plain, damage, number, effort, edit stream) else {
+    found = repairs.attempt(number, effort) else {
       if number == 0 and pinned.is_empty() {
         best = start_from_nothing(problem, old_chains, edit unspent, effort, limit)
       }
@@ -103,10 +124,19 @@ pub fn repair_chains(
     successes += 1
     is_perfect = damage.is_perfect_repair(found.chains)
     best = better_of(best, found)
-    if is_perfect or successes >= effort.candidates { break }
+
+    // The call with the undamaged pieces pinned would go on until it had its own candidates, so
+    // this one has to as well, for as long as that could change fewer chains.
+    is_safe = repairs.held_changes.size >= max(effort.candidates, 1)
+      or (best is some(kept) and damage.has_fewest_changes(kept.chains))
+    if is_perfect or (successes >= effort.candidates and is_safe) { break }
   }
 
   (try best).chains
+}
+
+spec fn changes_at_most(found: Mended?, count: Int) -> Bool {
+  found is some(mended) and mended.size.0 <= count
 }
 
 spec fn is_as_good(best: Mended?, found: Mended?, old_chains: [List<Int>]) -> Bool {
@@ -145,9 +175,40 @@ fn start_from_nothing(
   )
 }
 
-// An attempt first goes just as it would with no limit, so that a limit can't cost a repair that's
-// within it. `plain` is the damage as that sees it.
-fn make_attempt(
+// What's carried from one attempt to the next.
+type Repairs {
+  graphs: read Graphs,
+  // The damage as it would be with no limit, and as it is.
+  plain: read Damage,
+  damage: read Damage,
+  // The unpinned wanted nodes of the pieces that are undamaged.
+  undamaged: List<Int>,
+  seed: u64,
+  // How many chains changed, each time that it succeeded with those pieces held in place.
+  held_changes: List<Int> = [],
+}
+  claim @plain.chains == @damage.chains
+
+// An attempt first goes just as it would with the undamaged pieces pinned, so that pinning them
+// can't change fewer chains. Then it may move them, but only if that changes fewer.
+fn Repairs.attempt(edit self, number: Int, effort: Effort) -> Mended? {
+  var held_rng = random.stream(@seed, number), free_rng = random.stream(@seed, number)
+  (plain, damage) = (@plain.pinning(@undamaged), @damage.pinning(@undamaged))
+  held = mend_within_limit(@graphs, plain, damage, number, effort, edit held_rng)
+  if held is some(found) {
+    @held_changes.push(found.size.0)
+    if not @damage.has_made_room(found.chains) { return held }
+  }
+
+  if @undamaged.is_empty() { return held }
+
+  free = mend_within_limit(@graphs, @plain, @damage, number, effort, edit free_rng) else return held
+  if @held_changes.all(count => free.size.0 < count) { free } else { held }
+}
+
+// This first goes just as it would with no limit, so that a limit can't cost a repair that's within
+// it. `plain` is the damage as that sees it.
+fn mend_within_limit(
   graphs: Graphs,
   plain: Damage,
   damage: Damage,

@@ -712,3 +712,21 @@ test "pinning the undamaged pieces never gives a repair with fewer changes" (see
     }
   }
 }
+
+test "an undamaged piece moves if that changes fewer chains" (seed: u64) {
+  // The path's middle broke. The lone node is in the only way round, and the path could start again
+  // in the other piece of the host.
+  host = Graph { node_count: 8, edges: [(0, 1), (1, 2), (0, 3), (3, 2), (5, 6), (6, 7)] }
+  wanted = apart([path(3), path(1)])
+  job = Job { wanted, old_chains: [[0], [1], [2], [3]], host, unusable: [1], seed }
+  expect Job { ..job, pinned: [3] }.repaired().changed == [0, 1, 2]
+  expect job.repaired().changed == [1, 3]
+}
+
+test "an undamaged piece doesn't move if as many chains would change" (seed: u64) {
+  // The lone node could make way, or the path's end could move to the branch at 4.
+  host = Graph { node_count: 7, edges: [(0, 1), (1, 2), (0, 3), (3, 2), (0, 4), (4, 5), (5, 6)] }
+  wanted = apart([path(3), path(1)])
+  job = Job { wanted, old_chains: [[0], [1], [2], [3]], pinned: [0], host, unusable: [1], seed }
+  expect job.repaired().changed == [1, 2]
+}
