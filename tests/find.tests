@@ -544,3 +544,11 @@ test "on small problems, it keeps to a limit just when trying everything does" (
     expect outcome(wanted, host, unusable, seed, effort, limit) is not :found(_)
   }
 }
+
+test "a triangle is found in a ring if the limit is a third of it" {
+  seed = u64(each(1..=20))
+  _ = embedded(ring(3), ring(9), [], seed, limit: 3)
+  _ = embedded(ring(3), ring(30), [], seed, limit: 10)
+  _ = embedded(ring(3), grid(4, 4), [5, 6, 9, 10], seed, limit: 4)
+  expect outcome(ring(3), ring(10), [], seed, limit: 3) is :not_found
+}

@@ -730,3 +730,14 @@ test "an undamaged piece doesn't move if as many chains would change" (seed: u64
   job = Job { wanted, old_chains: [[0], [1], [2], [3]], pinned: [0], host, unusable: [1], seed }
   expect job.repaired().changed == [1, 2]
 }
+
+test "a triangle is repaired in a ring if the limit is a third of it" {
+  old_chains: List<List<Int>> = [[0, 1, 2, 3, 4], [5, 6], [7, 8]]
+  _ = Job {
+    wanted: ring(3),
+    old_chains,
+    host: ring(9),
+    seed: u64(each(1..=20)),
+    limit: 3,
+  }.repaired()
+}
