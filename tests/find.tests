@@ -1,7 +1,7 @@
 import embedding { Effort, Embedding, Graph, Outcome, Problem, Shortage, find }
 import random
 import ./model
-import ./shapes { apart, chimera, complete, grid, path, random_piece, ring, star }
+import ./shapes { apart, chimera, complete, grid, path, random_piece, ring, scrambled, star }
 
 fn outcome(
   wanted: Graph,
@@ -551,4 +551,16 @@ test "a triangle is found in a ring if the limit is a third of it" {
   _ = embedded(ring(3), ring(30), [], seed, limit: 10)
   _ = embedded(ring(3), grid(4, 4), [5, 6, 9, 10], seed, limit: 4)
   expect outcome(ring(3), ring(10), [], seed, limit: 3) is :not_found
+}
+
+test "a ring is found in a larger one just when its chains have enough nodes between them" (
+  seed: u64,
+) {
+  var rng = random.new(seed)
+  size = if rng.chance(0.5) { 3 } else { rng.between(4, 8) }
+  host = scrambled(ring(rng.between(size, 60)), edit rng)
+  limit = host.node_count.ceil_div(size)
+  effort = Effort { untangling_rounds: 30, shortening_rounds: rng.below(3) }
+  _ = embedded(ring(size), host, [], seed, effort, limit)
+  expect outcome(ring(size), host, [], seed, effort, limit - 1) is :not_found
 }

@@ -741,3 +741,35 @@ test "a triangle is repaired in a ring if the limit is a third of it" {
     limit: 3,
   }.repaired()
 }
+
+test "a ring is repaired in a larger one whenever the unpinned chains have enough nodes" (
+  seed: u64,
+) {
+  var rng = random.new(seed)
+  size = if rng.chance(0.5) { 3 } else { rng.between(4, 8) }
+  host_size = rng.between(size, 60)
+  cuts =
+    [0] + rng.sample(List.filled_by(host_size - 1, i => i + 1), size - 1).sorted() + [host_size]
+  var old_chains =
+    List.filled_by(size, i => List.filled_by(cuts[i + 1] - cuts[i], at => cuts[i] + at))
+  if rng.chance(0.5) { old_chains[rng.between(1, size - 1)].clear() }
+
+  // The last node has no edges. Its pin rules out a search from nothing.
+  old_chains.push([host_size])
+  pinned: List<Int> = each([], [size], [0])
+  limit = if pinned == [0] {
+    max(cuts[1], (host_size - cuts[1]).ceil_div(size - 1))
+  } else {
+    host_size.ceil_div(size)
+  }
+
+  _ = Job {
+    wanted: apart([ring(size), path(1)]),
+    old_chains,
+    pinned,
+    host: apart([ring(host_size), path(1)]),
+    seed,
+    effort: Effort { untangling_rounds: 30, shortening_rounds: rng.below(3) },
+    limit,
+  }.repaired()
+}

@@ -70,3 +70,12 @@ pub fn random_piece(size: Size, more_edges: Size, edit rng: random.Rng) -> Graph
   more = List.filled_by(more_edges, _ => (rng.below(size), rng.below(size)))
   Graph { node_count: size, edges: tree + more.filter(((a, b)) => a != b) }
 }
+
+// The same graph, with its nodes numbered and its edges listed in a random order.
+pub fn scrambled(graph: Graph, edit rng: random.Rng) -> Graph {
+  var numbers = List.filled_by(graph.node_count, node => node)
+  rng.shuffle(edit numbers)
+  var edges = graph.edges.map(((a, b)) => (numbers[a], numbers[b]))
+  rng.shuffle(edit edges)
+  Graph { node_count: graph.node_count, edges }
+}
