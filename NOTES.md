@@ -24,7 +24,7 @@ These hold with or without a limit. They hold for a repair too, apart from rule 
 
 ## Other rules that a user would notice
 - A chain may be of any length unless I give a limit. One of exactly that many nodes is within it, and a limit of 0 fits only a design with no nodes.
-- An attempt only succeeds, and counts as a candidate, if every chain is within the limit.
+- An attempt only succeeds, and counts as a candidate, if every chain is within the limit, after the long ones have dropped their spare nodes and handed what they can to others.
 - If the same call with no limit gives an embedding that's within the limit, I still get one.
 - A limit never makes the answer "impossible" or "the pins can't hold", however small it is. The checker and the counting take none.
 - A wanted edge that's listed twice is one connection. Both listings get a link, and the links may be the same host edge.

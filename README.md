@@ -172,7 +172,9 @@ gives `chains [[0], [3], [4]], changed [1, 2]`.
 - A node is *spare* if the embedding is still valid without it. If your old chains are valid, and dropping spare nodes from the long ones in any order brings them within the limit, only those chains change, given any attempt at all. It tries just one order, so it may miss a repair that takes a particular one.
 - Where the chains that stay leave no way that's short enough, a repair moves others, as few as it can manage. It may change several where one would have done.
 
-`find` passes over the attempts that come out too long, and tries other pieces of the host if there are any. It doesn't shorten any harder, so raise `attempts` or `refinements` for a tight limit. Each attempt of a repair first goes as it would with no limit. If a chain comes out too long, it drops spare nodes. It also starts again, and charges such chains more and more for their length, until they push others out of the way.
+Each attempt first goes as it would with no limit. A chain that comes out too long then drops its spare nodes, and hands nodes from the tips of its branches to unpinned chains that have room, by way of full ones if need be. If that isn't enough, `find` passes over the attempt, and tries other pieces of the host if there are any. It doesn't shorten any harder, so raise `attempts` or `refinements` for a tight limit. A repair also starts again, and charges long chains more and more for their length, until they push others out of the way.
+
+**A triangle is found in a ring whenever the limit is at least a third of the ring,** by a search or a repair, and so in a heavy-hex chip with a limit of 4. The same goes for any ring in a larger one, if its chains can have enough nodes between them. Allow at least two attempts, since the first may not get round a large ring. This only shares out the nodes that an attempt has already taken. It doesn't look for a shorter way round, or move a fork or a link that's in the middle of a chain, so a design with more edges may still be missed under a limit that it could just meet. With no limit, nothing is shared out, and a triangle in a ring of 30 has chains of 14, 8 and 8 nodes.
 
 These figures are from bench/limit.stet, on one core with the default effort. The machine was slower than for the tables above, so compare each row with the one that has no limit. The repairs are from seeds 1 to 5, with their mean time.
 
@@ -240,7 +242,7 @@ The compiler also checks that `find` and `repair` can't reach the clock, the sys
 - That a repair with no pins finds an embedding whenever `find` does, and the same one if it has no old chains. Also that the rules on raising `candidates` and `attempts` hold for it, and that the earliest wins a tie.
 - That a repair changes few chains, shortens them, and is quick. test/repair.stet bounds the changes and the time at a real chip's size, and test/long_way.stet the time for a chain that has far to go.
 - That a limit never costs an embedding that's within it, that one no chain could exceed changes nothing, and that the rules above on smaller pieces, on more effort and on finding what `find` does hold under one.
-- That embeddings are found under a limit, and that a repair then changes few chains. test/limit.stet bounds those at a real chip's size. The tests also compare with trying every possibility, but only for limits of up to 2 in tiny hosts. Beyond that, some easy cases are missed, and REVIEWS.md has examples.
+- That embeddings are found under a limit, and that a repair then changes few chains. test/limit.stet bounds those at a real chip's size. The tests also compare with trying every possibility, but only for limits of up to 2 in tiny hosts. Rings in rings are tested at the tightest limit that they can meet.
 - That chains come out short. With one candidate, test/chip.stet bounds their lengths for three designs in a broken chip of 2,048 nodes, and test/tuning.stet shows that two of the search's steps save nodes.
 - That an attempt stops refining once every chain is a single node.
 - That each part of the effort is spent, and that more refinements or shortening rounds give shorter chains over several runs. They may not in any one run.

@@ -228,7 +228,7 @@ fn mend_within_limit(
   limit = damage.limit else return found
   if found.size.1 <= limit { return found }
 
-  shrunk = squeezed(graphs.wanted, graphs.host, found.chains, limit)
+  shrunk = squeezed(graphs.wanted, graphs.host, found.chains, damage.is_pinned, limit)
     .map(chains => Mended.new(damage.chains, chains))
 
   // Regrowing may give shorter chains, but if no fewer could change, it's no use moving others.

@@ -133,7 +133,7 @@ fn Searches.attempt(edit self, is_careful: Bool, effort: Effort, edit rng: rando
   // the roomiest pieces would get with no others beside them.
   fork = (Search { ..@plain, limit: @limit }, copy rng)
   if @plain.attempt(is_careful, effort, edit rng) is some(found) {
-    if is_within(found.size.0, @limit) { return found }
+    if fitted(@plain.graphs, found, @limit) is some(short) { return short }
     if @strict is none and @plain.graphs.host_pieces.size > 1 { @strict = fork }
   }
 
@@ -184,7 +184,7 @@ fn Search.attempt(edit self, is_careful: Bool, effort: Effort, edit rng: random.
   if @roomiest is some(homes) {
     attempt = Attempt.run(@graphs, homes, is_careful, effort, edit rng)
     @has_refined = attempt.best is not none
-    if attempt.best is some(best) and is_within(best.size.0, @limit) { return best }
+    if fitted(@graphs, attempt.best, @limit) is some(best) { return best }
     first_stays = attempt.stays_in(homes, @limit)
   }
 
@@ -195,7 +195,7 @@ fn Search.attempt(edit self, is_careful: Bool, effort: Effort, edit rng: random.
     first_stays  // These homes have just been tried.
   } else {
     attempt = Attempt.run(@graphs, homes, is_careful, effort, edit @second_rng)
-    if attempt.best is some(best) and is_within(best.size.0, @limit) {
+    if fitted(@graphs, attempt.best, @limit) is some(best) {
       @has_refined = true
       @good_homes = homes
       return best
@@ -205,6 +205,21 @@ fn Search.attempt(edit self, is_careful: Bool, effort: Effort, edit rng: random.
   }
 
   none
+}
+
+// What was found, if it's within the limit or can be squeezed into it.
+fn fitted(graphs: Graphs, found: Best?, limit: Size?) -> Best? {
+  claim if result is some(short) { are_within(short.chains, limit) }
+  claim if found is some(best) and are_within(best.chains, limit) { result == best }
+
+  best = try found
+  most = limit else return best
+  if best.size.0 <= most { return best }
+
+  no_pins = List.filled(best.chains.size, false)
+  chains = try squeezed(graphs.wanted, graphs.host, best.chains, no_pins, most)
+  lengths = chains.map(chain => chain.size)
+  Best { size: (lengths.max() else 0, lengths.sum()), chains }
 }
 
 type Attempt {

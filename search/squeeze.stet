@@ -1,17 +1,20 @@
 // Brings valid chains within a limit without regrowing any. Regrowing can lose an embedding, since
 // in a dense design the router may not find its way back to a chain that it has torn out.
 //
-// A node is *spare* if the embedding is still valid without it.
+// A node is *spare* if the embedding is still valid without it. Those are dropped first, and then a
+// chain that's still too long hands nodes to the chains around it.
 
 import graph { UnionFind }
 import ../rules { are_ascending, are_within }
 
 // Returns the chains in ascending order, if they could all be brought within the limit. They always
-// can if dropping spare nodes is sure to be enough, and then only the long ones change.
+// can if dropping spare nodes is sure to be enough, and then only the long ones change. No long
+// chain may be pinned.
 pub fn squeezed(
   wanted: [List<Int>],
   host: [List<Int>],
   chains: [List<Int>],
+  is_pinned: [Bool],
   limit: Size,
 ) -> List<List<Int>>? {
   claim if result is some(short) { are_ascending(short) and are_within(short, limit) }
@@ -23,6 +26,9 @@ pub fn squeezed(
   // with one spare node fewer.
   for owner in long { squeeze.drop_spare_nodes(owner, down_to: limit) }
   for owner in long { squeeze.drop_spare_nodes(owner, down_to: 1) }
+  for owner in long {
+    if not squeeze.share_out(owner, is_pinned, limit) { return none }
+  }
 
   short = squeeze.chains.map(chain => chain.keys().sorted())
   if short.all(chain => chain.size <= limit) { short } else { none }
@@ -132,4 +138,88 @@ fn Squeeze.parents_from(self, owner: Int, root: Int) -> Map<Int, Int> {
   }
 
   parents
+}
+
+// One chain can give the node at its tip to another that's next to it.
+type Handover { giver: Int, tip: Int, taker: Int }
+
+// Passes the nodes that the chain has beyond the limit to chains that have room, and makes no other
+// chain longer. Returns whether that brought it within the limit.
+fn Squeeze.share_out(edit self, owner: Int, is_pinned: [Bool], limit: Size) -> Bool {
+  for _ in limit..@chains[owner].size {
+    if @chains[owner].size <= limit { break }
+
+    relay = @relay_to_room(owner, is_pinned, limit) else return false
+    var count = min(@chains[owner].size - limit, limit - @chains[relay[0].taker].size)
+    for handover in relay { count = @hand_over(handover, count) }
+    if count == 0 { return false }
+  }
+
+  @chains[owner].size <= limit
+}
+
+// Finds the nearest chain with room that the owner can pass a node to, by way of full ones. The
+// handover to that chain comes first, and the owner's comes last.
+fn Squeeze.relay_to_room(self, owner: Int, is_pinned: [Bool], limit: Size) -> List<Handover>? {
+  var givers: List<Int> = [owner], reached_by = Map<Int, Handover>()
+  for done in 0..@chains.size {
+    for handover in @handovers_from(try givers.get(done)) {
+      taker = handover.taker
+      if is_pinned[taker] or taker == owner or reached_by.has(taker) { continue }
+
+      reached_by[taker] = handover
+      if @chains[taker].size < limit { return traced_back(reached_by, taker) }
+      givers.push(taker)
+    }
+  }
+
+  none
+}
+
+fn traced_back(reached_by: Map<Int, Handover>, last_taker: Int) -> List<Handover> {
+  var relay = List<Handover>(), taker = last_taker
+  for _ in 0..reached_by.size {
+    handover = reached_by.get(taker) else break
+    relay.push(handover)
+    taker = handover.giver
+  }
+
+  relay
+}
+
+fn Squeeze.handovers_from(self, giver: Int) -> List<Handover> {
+  @chains[giver].keys().filter(node => @stem_of(giver, node) is not none).flat_map(tip => {
+    Set.of(@host[tip].filter_map(node => @owners[node]))
+      .keys()
+      .map(taker => Handover { giver, tip, taker })
+      .filter(handover => handover.taker != giver and @keeps_links(handover))
+  })
+}
+
+// If just one node of the owner's chain is next to this one, that node.
+fn Squeeze.stem_of(self, owner: Int, node: Int) -> Int? {
+  [stem] = @host[node].filter(other_node => @owners[other_node] == owner) else return none
+  stem
+}
+
+// Whether the taker is next to the tip, and the giver would still touch all its other neighbors.
+fn Squeeze.keeps_links(self, handover: Handover) -> Bool {
+  Handover { giver, tip, taker } = handover
+  @host[tip].any(node => @owners[node] == taker)
+    and @edges_needing(giver, tip).all(edge => edge == edge_between(giver, taker))
+}
+
+// Hands over up to that many nodes of a branch, starting at its tip. Returns how many it did.
+fn Squeeze.hand_over(edit self, handover: Handover, count: Int) -> Int {
+  var tip = handover.tip
+  for handed in 0..count {
+    stem = @stem_of(handover.giver, tip) else return handed
+    if not @keeps_links(Handover { ..handover, tip }) { return handed }
+
+    @remove(handover.giver, tip)
+    @add(handover.taker, tip)
+    tip = stem
+  }
+
+  count
 }

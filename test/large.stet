@@ -63,6 +63,15 @@ fn expect_thinned() {
   if found.changed != [1] { panic("a thick chain: {found.changed} changed") }
 }
 
+fn expect_ring_shared(size: Size, host_size: Size) {
+  var rng = random.new(1)
+  effort = Effort { attempts: 2, untangling_rounds: 2, shortening_rounds: 0, refinements: 0 }
+  problem = Problem.new(ring(size), ring(host_size))
+  if embedding.find(problem, edit rng, effort, limit: host_size / size) is not :found(_) {
+    panic("a ring of {size} wasn't found in a ring of {host_size}")
+  }
+}
+
 fn main() {
   expect_found("a tight fit", max_length: 14, complete(30), chimera(8), [17, 200, 333])
   expect_found("a large host", max_length: 5, complete(12), chimera(160))
@@ -98,6 +107,8 @@ fn main() {
   ])
 
   expect_thinned()
+  expect_ring_shared(3, 300_000)
+  expect_ring_shared(1000, 10_000)
 
   // The checker gets one very long chain, and then one chain with very many links.
   _ = embedding.link_chains(Problem.new(path(1), path(300_000)), [List.filled_by(300_000, i => i)])

@@ -564,3 +564,19 @@ test "a ring is found in a larger one just when its chains have enough nodes bet
   _ = embedded(ring(size), host, [], seed, effort, limit)
   expect outcome(ring(size), host, [], seed, effort, limit - 1) is :not_found
 }
+
+// Rings of 12 nodes, laid like bricks.
+fn heavy_hex(width: Size, height: Size) -> Graph {
+  bricks =
+    grid(width, height).edges.filter(((a, b)) => b == a + 1 or (a % width + a / width) % 2 == 0)
+  var edges = List<(Int, Int)>()
+  for i, (a, b) in bricks {
+    edges.append([(a, width * height + i), (width * height + i, b)])
+  }
+
+  Graph { node_count: width * height + bricks.size, edges }
+}
+
+test "a triangle is found in a heavy-hex chip with a limit of 4" {
+  _ = embedded(ring(3), heavy_hex(11, 6), seed: u64(each(1..=20)), limit: 4)
+}
