@@ -580,3 +580,8 @@ fn heavy_hex(width: Size, height: Size) -> Graph {
 test "a triangle is found in a heavy-hex chip with a limit of 4" {
   _ = embedded(ring(3), heavy_hex(11, 6), seed: u64(each(1..=20)), limit: 4)
 }
+
+test "short paths are found in a ring that has room to spare" {
+  seed = u64(each(1..=20))
+  _ = embedded(apart(List.filled(10, path(10))), ring(150), [], seed)
+}
