@@ -1,7 +1,9 @@
 import embedding { Effort, Embedding, Graph, Outcome, Problem, Shortage, find }
 import random
 import ./model
-import ./shapes { apart, chimera, complete, grid, path, random_piece, ring, scrambled, star }
+import ./shapes {
+  apart, chimera, complete, end_to_end, grid, path, random_piece, ring, scrambled, star,
+}
 
 fn outcome(
   wanted: Graph,
@@ -584,4 +586,11 @@ test "a triangle is found in a heavy-hex chip with a limit of 4" {
 test "short paths are found in a ring that has room to spare" {
   seed = u64(each(1..=20))
   _ = embedded(apart(List.filled(10, path(10))), ring(150), [], seed)
+}
+
+test "pieces that fit end to end in a narrow host are found" (seed: u64) {
+  var rng = random.new(seed)
+  (wanted, host) = end_to_end(edit rng)
+  effort = Effort { attempts: 2, untangling_rounds: 20, shortening_rounds: 1, refinements: 0 }
+  _ = embedded(wanted, scrambled(host, edit rng), [], seed, effort)
 }

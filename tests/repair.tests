@@ -3,7 +3,7 @@ import embedding {
 }
 import random
 import ./model
-import ./shapes { apart, chimera, complete, grid, path, random_piece, ring, star }
+import ./shapes { apart, chimera, complete, end_to_end, grid, path, random_piece, ring, star }
 
 // What a repair is given. Unless it says otherwise, the host is a 3 by 3 grid.
 data Job {
@@ -772,4 +772,21 @@ test "a ring is repaired in a larger one whenever the unpinned chains have enoug
     effort: Effort { untangling_rounds: 30, shortening_rounds: rng.below(3) },
     limit,
   }.repaired()
+}
+
+test "new pieces that fit end to end after the old ones are found, and move none of those" (
+  seed: u64,
+) {
+  var rng = random.new(seed)
+  (wanted, host) = end_to_end(edit rng)
+
+  // The old chains stop between two pieces.
+  stops = List
+    .filled_by(wanted.node_count - 1, i => i + 1)
+    .filter(stop => not wanted.edges.any(((a, b)) => a < stop <= b))
+  kept = rng.choice(stops) else panic("there are two pieces or more")
+  old_chains: List<List<Int>> = List.filled_by(kept, node => [node])
+  effort = Effort { attempts: 2, untangling_rounds: 20, shortening_rounds: 1, refinements: 0 }
+  found = Job { wanted, old_chains, pinned: each([], [0]), host, seed, effort }.repaired()
+  expect found.changed.size == wanted.node_count - kept
 }

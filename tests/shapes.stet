@@ -79,3 +79,16 @@ pub fn scrambled(graph: Graph, edit rng: random.Rng) -> Graph {
   rng.shuffle(edit edges)
   Graph { node_count: graph.node_count, edges }
 }
+
+// A design of several pieces, and a narrow host in which they fit end to end with chain i at node
+// i. The pieces are paths in a line or a ring, or ladders in a ladder. There may be no room to
+// spare.
+pub fn end_to_end(edit rng: random.Rng) -> (Graph, Graph) {
+  lengths = List.filled_by(rng.between(2, 10), _ => rng.between(1, 8))
+  length = lengths.sum() + rng.below(2) * rng.below(20)
+  match rng.below(3) {
+    0 => (apart(lengths.map(size => path(size))), path(length))
+    1 => (apart(lengths.map(size => path(size))), ring(length))
+    else => (apart(lengths.map(size => grid(2, size))), grid(2, length))
+  }
+}
