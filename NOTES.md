@@ -39,6 +39,7 @@ These hold with or without a limit. They hold for a repair too, apart from rule 
 - If the host is short of several things, the first of nodes, branches, edges and connected nodes is reported.
 - Counting comes before the search, so it answers even with an effort of no attempts.
 - An attempt only makes a second start if its first fails or is over the limit. If the second succeeds, the next second start uses the same pieces of the host.
+- Pieces are only laid end to end when an attempt's other starts have failed or are over the limit. A repair then regrows the whole of each damaged piece that has no pin.
 - Refining stops early if a pass can't get rid of its overlaps, and the best embedding so far is returned.
 - A repair answers with the first of these that applies: bad input, impossible, the pins can't hold, found, not found.
 - Old chains that are already valid and within the limit come back unchanged, even with no attempts. With no limit, if changing one chain is enough, only one changes.

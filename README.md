@@ -68,6 +68,10 @@ An attempt can be unlucky, so the search goes on until three have succeeded or t
 
 A host may be in several pieces, as it often is once nodes break. Each attempt puts the design's pieces where there's the most room. If that fails, it makes a second start with other pieces of the host, chosen at random, so giving up can take twice as long. An attempt counts as one candidate, whichever start succeeded. A piece of the design that fitted in one second start usually stays in the same piece of the host for the next.
 
+**Pieces that fit end to end in a narrow host are found.** If an attempt has failed and the design has several pieces with edges, it makes one more start. That lays them one after another from the host's far ends, largest first, each in the first gap that it can be made to fit. Giving up on such a design can take twice as long again. This finds paths in a line or a ring, and ladders in a ladder, even with no room to spare. Where it stops:
+- A piece that has to wind, or is narrower than the host, leaves holes that aren't filled. Fifty paths of 20 nodes are found in a 2 by 750 grid, but seldom in a 2 by 600 one, though 2 by 500 would hold them.
+- If breaks or pins cut the host into stretches, it doesn't try other ways to share the pieces among those, so it may miss a tight fit of pieces of different sizes.
+
 To try harder or give up sooner, pass an effort such as `embedding.Effort { attempts: 20 }`.
 
 | Field | Default | Meaning |
@@ -144,10 +148,11 @@ Of the embeddings that it finds, `repair` returns the one with the fewest change
 | A 16 by 16 grid in Chimera 12 | It gained 32 nodes | 35 / 288 | 10 / 4 | 0.5 s / 3.3 s |
 | 24 that all meet in Chimera 8 | It gained 4 nodes | 7 / 28 | 45 / 10 | 2.5 s / 2.6 s |
 
-Each attempt makes up to three kinds of start, and stops at the first that succeeds.
+Each attempt makes up to four kinds of start, and stops at the first that succeeds.
 1. It regrows just the damaged chains, around all the others.
 2. It lets them push unpinned chains out of their way. As it shortens, it puts back those that turn out not to have needed moving.
 3. It starts again on each part of the design that was left tangled, perhaps in another piece of the host.
+4. It lays the damaged and new pieces end to end in the free room, as `find` does, apart from those that have a pin.
 
 A piece of the design is *undamaged* if its old chains are valid for it, are within any limit, and share no node with another old chain. Each attempt first holds those pieces in place, so **pinning them all yourself never changes fewer chains.** If that fails or has to move sound chains, it tries again with them free, and takes that result if it changes fewer. It goes on until `candidates` attempts have succeeded with them held, so where one has to move, it may use all its `attempts`.
 
@@ -234,7 +239,7 @@ The compiler also checks that `find` and `repair` can't reach the clock, the sys
 
 **Only tested:**
 - That the search finds embeddings, and doesn't panic. On small problems, the tests compare its answers with trying every possibility.
-- That smaller pieces of the host never cost a connected design the embedding that it would get in the largest, and that a design's pieces find host pieces that suit them.
+- That smaller pieces of the host never cost a connected design the embedding that it would get in the largest, that a design's pieces find host pieces that suit them, and that they're found end to end in a narrow host.
 - That raising `candidates` or `attempts` never gives a worse embedding or loses one, and that `candidates` never decides whether one is found. The proofs above are about one call, and these compare two.
 - That `repair` finds embeddings and doesn't panic, and that with no limit it changes only one chain if that's enough. On small problems, the tests compare these with trying every possibility.
 - That pinning the undamaged pieces never gives fewer changed chains. That compares two calls. Within one, it's proved that an attempt passes over no result with fewer changes.

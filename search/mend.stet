@@ -25,6 +25,8 @@ type Start =
   | pushing
   // The same, but whole groups are loose, and any home is as likely as another.
   | afresh(is_careful: Bool)
+  // The same, but the damaged groups that touch no wall are laid end to end.
+  | packed
 
 type Mend {
   // It has the layout and the prices, and takes the steps that any search does.
@@ -74,7 +76,7 @@ fn Mend.run(
   claim is_counted(result.best, damage.chains) and keeps_limit(result.best, damage.limit)
 
   var mend = Mend.new(graphs, damage, stays, start, edit rng)
-  if mend.place(edit rng) { mend.improve(effort, edit rng) }
+  if mend.place(effort, edit rng) { mend.improve(effort, edit rng) }
   mend
 }
 
@@ -124,14 +126,20 @@ fn Mend.is_perfect(self) -> Bool {
 }
 
 // Grows each loose chain for the first time. Returns false if the walls rule that out.
-fn Mend.place(edit self, edit rng: random.Rng) -> Bool {
+fn Mend.place(edit self, effort: Effort, edit rng: random.Rng) -> Bool {
   if @open_nodes.size < @ground.groups.members.sum(group => group.size) { return false }
 
   var rooms =
     @ground.regions.members.map(region => region.count(node => @work.layout.is_free(node)))
+  var to_pack = List<List<Int>>()
   for group, members in copy @ground.groups.members {
     held = members.filter(owner => @work.layout.is_fixed(owner))
     if held.size == members.size or @is_lone(members[0]) { continue }
+    if @start is :packed and @can_pack(members) {
+      for owner in held { @tear_out(owner) }
+      to_pack.push(members)
+      continue
+    }
 
     home = @fullest_home(group, held)
       else @ground.draw_home(group, rooms, is_even: @start is :afresh(_), edit rng)
@@ -144,8 +152,21 @@ fn Mend.place(edit self, edit rng: random.Rng) -> Bool {
     @place_group(members, home, edit rng)
   }
 
+  if not to_pack.is_empty() {
+    sweep = sweep_of(@ground.regions.members).filter(node => @work.layout.is_free(node))
+    chains =
+      pack(@work.graphs, to_pack, sweep, effort.untangling_rounds, edit rng) else return false
+    @work.layout.restore(chains)
+  }
+
   for owner in @loose().filter(owner => @is_lone(owner)) { @regrow(owner, edit rng) }
   true
+}
+
+// Whether the group is a whole piece of the design that has edges, and isn't the only piece.
+fn Mend.can_pack(self, members: [Int]) -> Bool {
+  1 < members.size < @damage.chains.size
+    and not members.any(owner => @ground.is_next_to_wall[owner])
 }
 
 // Of the regions that suit the group, the one that has the most of these chains, if any has one.

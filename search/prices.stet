@@ -47,8 +47,13 @@ pub fn Prices.at(self, layout: Layout, node: Int) -> F64 {
 }
 
 pub fn Prices.raise(edit self, layout: Layout, edit rng: random.Rng) {
-  for owner, chain in layout.chains {
-    for node in chain.nodes() {
+  @raise_for(layout, List.filled_by(layout.chains.size, owner => owner), edit rng)
+}
+
+// The same, when only these owners' chains can overlap.
+pub fn Prices.raise_for(edit self, layout: Layout, owners: [Int], edit rng: random.Rng) {
+  for owner in owners {
+    for node in layout.chains[owner].nodes() {
       if layout.occupants[node][0] != owner { @history[node] += 1.0 }
     }
   }

@@ -262,7 +262,12 @@ fn try_mending(
   // the others start again too, since they may have the only home that would do for it.
   var stays = if number % 3 == 2 { copy damage.is_pinned } else { copy ways[0] }
   for owner in pushed.tangled_groups().flat_map(group => group) { stays[owner] = false }
-  Mend.run(graphs, damage, stays, :afresh(is_careful: number % 2 == 1), effort, edit rng).best
+  fresh = Mend.run(graphs, damage, stays, :afresh(is_careful: number % 2 == 1), effort, edit rng)
+  if fresh.best is not none { return fresh.best }
+
+  loose_groups = fresh.ground.groups.members.filter(group => group.any(owner => not stays[owner]))
+  if not loose_groups.any(group => fresh.can_pack(group)) { return none }
+  Mend.run(graphs, damage, stays, :packed, effort, edit rng).best
 }
 
 // Regrows just the chains that don't stay, for each way to keep the others.

@@ -1,7 +1,7 @@
 // Looks for an embedding. Chains may overlap at first, and are torn out and grown again until they
 // don't. Nothing here is trusted: the checker has to accept the chains that it returns.
 
-part repair, mend
+part repair, mend, pack
 
 import random
 import ../given
@@ -10,7 +10,7 @@ import ../problem { Problem }
 import ../rules { are_ascending, are_within }
 import ./damage { Damage }
 import ./ground { Ground }
-import ./layout { Layout }
+import ./layout { Layout, Saved }
 import ./length { is_within }
 import ./plan { Stay }
 import ./prices { Prices, budget_for }
@@ -75,7 +75,13 @@ pub fn find_chains(
   claim has_tried_enough(effort)
 
   graphs = Graphs.new(problem)
-  var searches = Searches { limit, plain: Search.new(graphs, rng.next()) }
+  seed = rng.next()
+  var searches = Searches {
+    limit,
+    plain: Search.new(graphs, seed),
+    packing_seeds: random.stream(seed, 1),
+  }
+
   var best: Best? = none, successes = 0
   for number in 0..effort.attempts {
     invariant Searches.attempt.calls.size == number and candidates_so_far().size == successes
@@ -117,7 +123,14 @@ spec fn earliest_best(candidates: [Best]) -> Best? {
 // The plain search knows nothing of the limit, so a limit can't cost an embedding that's within it.
 // But that search is content with any pieces of the host that the design fits in, however long the
 // chains are there. Once it has come out over the limit, a strict one tries other pieces beside it.
-type Searches { limit: Size?, plain: Search, strict: (Search, random.Rng)? = none }
+type Searches {
+  limit: Size?,
+  plain: Search,
+  strict: (Search, random.Rng)? = none,
+  // If both fail, the design's pieces are packed. Each attempt draws a seed for that, needed or
+  // not.
+  packing_seeds: random.Rng,
+}
   claim if @strict is some((search, _)) { search.limit == @limit }
 
 fn Searches.attempt(edit self, is_careful: Bool, effort: Effort, edit rng: random.Rng) -> Best? {
@@ -129,6 +142,8 @@ fn Searches.attempt(edit self, is_careful: Bool, effort: Effort, edit rng: rando
     if outcome is some(found) and are_within(found.chains, @limit) { result == found }
   }
 
+  var packing_rng = random.new(@packing_seeds.next())
+
   // The strict search begins by making this attempt again, so that its first starts are those that
   // the roomiest pieces would get with no others beside them.
   fork = (Search { ..@plain, limit: @limit }, copy rng)
@@ -137,9 +152,24 @@ fn Searches.attempt(edit self, is_careful: Bool, effort: Effort, edit rng: rando
     if @strict is none and @plain.graphs.host_pieces.size > 1 { @strict = fork }
   }
 
-  edit strict = @strict else return none
-  strict.0.renew_numbers(edit strict.1)
-  strict.0.attempt(is_careful, effort, edit strict.1)
+  if edit @strict is some(strict) {
+    strict.0.renew_numbers(edit strict.1)
+    if strict.0.attempt(is_careful, effort, edit strict.1) is some(found) { return found }
+  }
+
+  fitted(@plain.graphs, start_packed(@plain.graphs, effort, edit packing_rng), @limit)
+}
+
+// A design in one piece has no need of this, since its careful start is much the same.
+fn start_packed(graphs: Graphs, effort: Effort, edit rng: random.Rng) -> Best? {
+  if graphs.wanted_pieces.size < 2 { return none }
+
+  sweep = sweep_of(graphs.host_pieces)
+  chains = try pack(graphs, graphs.wanted_pieces, sweep, effort.untangling_rounds, edit rng)
+  var attempt = Attempt.new(graphs, edit rng)
+  attempt.layout.restore(chains)
+  attempt.improve(effort, edit rng)
+  attempt.best
 }
 
 // What's carried from one attempt to the next.
@@ -318,21 +348,16 @@ fn Attempt.place(edit self, homes: [Int], is_careful: Bool, edit rng: random.Rng
 }
 
 // Grows chains in order on free nodes, backing up at each dead end. The first owner has its chain
-// already. Returns how many have one when the steps run out.
-fn Attempt.grow_apart(edit self, order: [Int], edit rng: random.Rng) -> Size {
+// already. Returns how many have one when the steps run out. A path may have about `reach` nodes.
+fn Attempt.grow_apart(edit self, order: [Int], edit rng: random.Rng, reach: Size? = none) -> Size {
+  budget = budget_for(reach else @graphs.host.size)
   var placed = 1
   for _ in 0..order.size * careful_steps_per_chain {
     if placed == order.size { break }
 
     @free_prices.vary(edit rng)
     neighbors = @placed_neighbors(order[placed], edit rng)
-    if @router.grow(
-      edit @layout,
-      order[placed],
-      neighbors,
-      @free_prices,
-      budget_for(@graphs.host.size),
-    ) {
+    if @router.grow(edit @layout, order[placed], neighbors, @free_prices, budget) {
       placed += 1
     } else {
       // This usually backs up by a chain or two, but now and then by enough to leave any trap.
@@ -381,7 +406,7 @@ fn Attempt.untangle(edit self, rounds: Size, edit rng: random.Rng) -> Bool {
   for _ in 0..rounds {
     if @layout.overlaps == 0 { break }
 
-    @prices.raise(@layout, edit rng)
+    @prices.raise_for(@layout, @owners, edit rng)
     for owner in shuffled(@owners, edit rng) {
       @regrow(owner, edit rng)
       if @layout.overlaps == 0 { break }

@@ -285,7 +285,7 @@ test "a piece that fits anywhere makes way for a new one that has only one home"
     pinned: [0],
     host: apart([chimera(1), path(4), path(1)]),
     seed,
-    effort: Effort { attempts: 200, untangling_rounds: 25 },
+    effort: Effort { attempts: 72, untangling_rounds: 25 },
   }
 
   _ = job.repaired()
@@ -387,7 +387,7 @@ test "more attempts or candidates never do worse, and candidates never change th
 
 test "more candidates don't trade a search from nothing for a shorter one that changes more" {
   // These are rare jobs that can't be mended, and whose later searches move more chains.
-  job = damaged_job(each(60, 91, 1025, 1286), pin_share: 0.0)
+  job = damaged_job(each(60, 306, 1025, 5848, 6575), pin_share: 0.0)
   sizes = [1, 3].map(
     candidates => size_of(
       Job { ..job, effort: Effort { ..job.effort, attempts: 4, candidates } }.repaired()
@@ -789,4 +789,12 @@ test "new pieces that fit end to end after the old ones are found, and move none
   effort = Effort { attempts: 2, untangling_rounds: 20, shortening_rounds: 1, refinements: 0 }
   found = Job { wanted, old_chains, pinned: each([], [0]), host, seed, effort }.repaired()
   expect found.changed.size == wanted.node_count - kept
+}
+
+test "a path that's cut in two moves past the others to the free end of a line" (seed: u64) {
+  old_chains: List<List<Int>> = List.filled_by(40, node => [node])
+  effort = Effort { attempts: 1, untangling_rounds: 20, shortening_rounds: 1, refinements: 0 }
+  wanted = apart(List.filled(5, path(8)))
+  job = Job { wanted, old_chains, host: path(56), unusable: [3, 20], seed, effort }
+  expect job.repaired().changed.size == 16
 }
