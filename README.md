@@ -156,7 +156,7 @@ Each attempt makes up to four kinds of start, and stops at the first that succee
 
 A piece of the design is *undamaged* if its old chains are valid for it, are within any limit, and share no node with another old chain. Each attempt first holds those pieces in place, so **pinning them all yourself never changes fewer chains.** If that fails or has to move sound chains, it tries again with them free, and takes that result if it changes fewer. It goes on until `candidates` attempts have succeeded with them held, so where one has to move, it may use all its `attempts`.
 
-**A chain that has come a long way through open room isn't regrown to shorten it,** since that would search all the room again. A long way is 20 nodes in the open, and one more for each neighbor. Joining two cliques of 8 across Chimera 120 takes 0.5 s, or under three times as long as one attempt with no shortening rounds or refinements, and gives a chain of 207 nodes where 206 would do. Each candidate grows it once more.
+**A chain that has come a long way through open room isn't regrown to shorten it,** since that would search all the room again. A long way is 20 nodes in the open, or 60 if other chains had to be moved, and one more for each neighbor. Joining two cliques of 8 across Chimera 120 takes 0.5 s, or under three times as long as one attempt with no shortening rounds or refinements, and gives a chain of 207 nodes where 206 would do. Each candidate grows it once more.
 
 If the first attempt fails and nothing is pinned, a search from nothing is made too. So a repair with no pins finds an embedding whenever `find` would, and with no old chains either it gives the same one.
 

@@ -11,7 +11,9 @@ const toll = 30.0
 const patience = 10
 
 // A chain has come a long way if it has this many nodes in the open, besides one for each link.
+// Where other chains can move it takes more, since a detour around them often gets shorter.
 const long_way = 20
+const long_detour = 60
 
 // A surcharge has to rise faster than the price of sharing, or it would never catch up. It has a
 // ceiling since only a closed node may cost infinitely much.
@@ -90,7 +92,7 @@ fn Mend.improve(edit self, effort: Effort, edit rng: random.Rng) {
 
     if not @untangle(effort.untangling_rounds, edit rng) { return }
     @shorten(effort.shortening_rounds, edit rng)
-    if @is_perfect() or @worth_regrowing().is_empty() { return }
+    if @is_perfect() { return }
   }
 }
 
@@ -106,16 +108,15 @@ fn Mend.worth_regrowing(self) -> List<Int> { @loose().filter(owner => not @has_c
 
 fn Mend.has_come_far(self, owner: Int) -> Bool {
   chain = @work.layout.chains[owner]
-  enough = long_way + @work.graphs.wanted[owner].size
+  way = if @start is :alone { long_way } else { long_detour }
+  enough = way + @work.graphs.wanted[owner].size
   chain.size() >= enough and chain.nodes().count(node => @is_in_the_open(owner, node)) >= enough
 }
 
-// A way through open room may run along the side of a wall. But a detour around chains that can
-// move doesn't count, since it often gets shorter as they do.
+// A way through open room may still run along the side of another chain.
 fn Mend.is_in_the_open(self, owner: Int, node: Int) -> Bool {
   occupants = @work.layout.occupants
-  taken = @work.graphs.host[node].count(other => occupants[other].any(user => user != owner))
-  taken == 0 or (taken == 1 and @start is :alone)
+  @work.graphs.host[node].count(other => occupants[other].any(user => user != owner)) <= 1
 }
 
 // Whether the wanted node has no edges, so that any host node will do for it.
