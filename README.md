@@ -97,7 +97,9 @@ These times are from bench/main.stet, on one core with the default effort. Chime
 
 A later attempt can be that slow even when the first has succeeded. Every second one begins by trying to avoid all overlaps, so its chains are often blocked. Four nodes that all meet take 34 s in the 1,000 by 1,000 grid, and half a second with `candidates: 1`.
 
-The search is weakest in flat hosts, where chains can't cross: it may miss a tree of 255 nodes in a 60 by 60 grid. It may also miss a design that needs nearly every node, or that suits only one of many small pieces of the host.
+The search is weakest in flat hosts, where chains can't cross: it may miss a tree of 255 nodes in a 60 by 60 grid. It may also miss a design that needs nearly every node, or that suits only some pieces of the host, however small it is: a triangle is usually missed among 20 paths and one triangle, unless you raise `attempts`.
+
+The time for a hub grows with the square of its neighbors. A star takes 2 s with 10,000 leaves, and four minutes with 100,000.
 
 ## Repairing an embedding
 When nodes break or the design grows, give `repair` the new problem and your old chains, in the order of your wanted nodes. They may hold unusable nodes, be in pieces, overlap or miss a neighbor. One that's empty, or missing from the end, belongs to a new node. The chain of a wanted node that's *pinned* never changes.
@@ -156,11 +158,11 @@ Each attempt makes up to four kinds of start, and stops at the first that succee
 
 A piece of the design is *undamaged* if its old chains are valid for it, are within any limit, and share no node with another old chain. Each attempt first holds those pieces in place, so **pinning them all yourself never changes fewer chains.** If that fails or has to move sound chains, it tries again with them free, and takes that result if it changes fewer. It goes on until `candidates` attempts have succeeded with them held, so where one has to move, it may use all its `attempts`.
 
-**A chain that has come a long way through open room isn't regrown to shorten it,** since that would search all the room again. A long way is 20 nodes in the open, or 60 if other chains had to be moved, and one more for each neighbor. Joining two cliques of 8 across Chimera 120 takes 0.5 s, or under three times as long as one attempt with no shortening rounds or refinements, and gives a chain of 207 nodes where 206 would do. Each candidate grows it once more.
+**A chain that has come a long way through open room isn't regrown to shorten it,** since that would search all the room again. A long way is 20 nodes in the open, or 60 if other chains had to be moved, and one more for each neighbor. Joining two cliques of 8 across Chimera 120 takes 0.5 s, or under three times as long as one attempt with no shortening rounds or refinements, and gives a chain of 207 nodes where 206 would do. Each candidate grows it once more. Shorter ways get every round, so in a small host they can take a hundred times as long as that one attempt.
 
 If the first attempt fails and nothing is pinned, a search from nothing is made too. So a repair with no pins finds an embedding whenever `find` would, and with no old chains either it gives the same one.
 
-**Giving up can take four times as long as `find` does.** Even the smallest repair reads the whole host, which is most of the time in Chimera 360. A repair is weakest in flat hosts, where chains can't cross: with every 37th node of a 30 by 30 grid broken, one damaged chain of an 8 by 8 grid moved about 38 of its 64. If nearly all the old chains are useless, `find` may be far faster.
+**Giving up can take four times as long as `find` does,** and twice that if some pieces are undamaged. Even the smallest repair reads the whole host, which is most of the time in Chimera 360. A repair is weakest in flat hosts, where chains can't cross: with every 37th node of a 30 by 30 grid broken, one damaged chain of an 8 by 8 grid moved about 38 of its 64. If nearly all the old chains are useless or have to move, `find` may be far faster: 2 s against a minute, for a path of 10,000 nodes in a ring that broke. And one broken node can give a repair that's far worse than a new search, in any host. With Chimera 8 laid node for node in Chimera 16, it changed 481 of the 512 chains and gave one of 43 nodes, where `find` gives single nodes in a sixteenth of the time.
 
 ## Limiting the chains' length
 Give `find` or `repair` a `limit`, and no chain that comes back has more host nodes than that. In the example above,
@@ -194,12 +196,14 @@ These figures are from bench/limit.stet, on one core with the default effort. Th
 | | 24 | 10 to 12 | 18 to 24 | 12 s |
 | | 16 | 12 to 18 | 15 to 16 | 18 s |
 | Repair 32 that all meet in Chimera 16, after two chains broke | none | 2 | 22 | 0.2 s |
-| | 16 | 7 to 12 | 14 to 16 | 80 s |
+| | 16 | 5 | 16 | 50 s |
 | Find 32 that all meet in Chimera 8 | none | | 13 | 4.9 s |
 | | 13 | | 13 | 4.9 s |
 | | 7 | | not found | 9 s |
 
-**A repair under a tight limit can take ten times as long as a new search,** which takes about 4 s for that grid and 10 s for the 32 in Chimera 16. That happens when it gives up, and in a dense design, where moving one chain tends to move them all before most are put back. Keep several `candidates` there: with one, and no refinements, four of those five repairs changed all 32 chains.
+**A repair under a tight limit can take five to ten times as long as a new search,** which takes about 4 s for that grid and 10 s for the 32 in Chimera 16. That happens when it gives up, and in a dense design, where moving one chain tends to move them all before most are put back. Keep several `candidates` there: with one, and no refinements, two of those five repairs changed all 32 chains.
+
+Under a limit, one broken node can change every chain even at the default effort, as it does for 20 nodes that all meet in Chimera 360 with a limit of 7. And giving up can take minutes: over two for 64 that all meet in Chimera 16, with one node broken and a limit of 24, where no limit takes a tenth of a second. Even a limit of 0 gets a full search.
 
 ## What's proved
 rules.stet defines a valid embedding. Every wanted node has a chain that's connected and not empty, no host node is used twice, none is unusable, and each wanted edge has a host edge between its two chains.
@@ -225,7 +229,7 @@ rules.stet defines a valid embedding. Every wanted node has a chain that's conne
 - `find` stops as soon as its attempts are used up, `candidates` of them have succeeded, or one that succeeded has given every chain a single node, and no sooner. When `repair` stops isn't proved.
 - `find` returns the result of its best attempt, judged by the longest chain, then the number of nodes, then which came first. It only says `:not_found` if every attempt failed.
 - While an attempt of `find` shortens its chains, it keeps the best embedding that any round has ended with. It passes over one that leaves no room for the wanted nodes that have no edges.
-- `repair` returns an embedding that's at least as good as each of its attempts' results, judged by the changed chains, then the longest chain, then the number of nodes.
+- `repair` returns an embedding that's at least as good as each of its attempts' results, judged by the changed chains, then the longest chain, then the number of nodes. Whether an attempt held the undamaged pieces in place or let them move, neither result changes fewer chains than the one that's returned.
 
 For both calls, it isn't proved that an attempt's result is the best that the attempt came across, or that any attempt succeeds. So `:not_found` can come back even when an embedding is easy to see.
 
@@ -242,7 +246,7 @@ The compiler also checks that `find` and `repair` can't reach the clock, the sys
 - That smaller pieces of the host never cost a connected design the embedding that it would get in the largest, that a design's pieces find host pieces that suit them, and that they're found end to end in a narrow host.
 - That raising `candidates` or `attempts` never gives a worse embedding or loses one, and that `candidates` never decides whether one is found. The proofs above are about one call, and these compare two.
 - That `repair` finds embeddings and doesn't panic, and that with no limit it changes only one chain if that's enough. On small problems, the tests compare these with trying every possibility.
-- That pinning the undamaged pieces never gives fewer changed chains. That compares two calls. Within one, it's proved that an attempt passes over no result with fewer changes.
+- That pinning the undamaged pieces never gives fewer changed chains. That compares two calls.
 - That only the long chains change if dropping spare nodes is sure to be enough. On small problems, the tests compare this with trying every order.
 - That a repair with no pins finds an embedding whenever `find` does, and the same one if it has no old chains. Also that the rules on raising `candidates` and `attempts` hold for it, and that the earliest wins a tie.
 - That a repair changes few chains, shortens them, and is quick. test/repair.stet bounds the changes and the time at a real chip's size, and test/long_way.stet the time for a chain that has far to go.
