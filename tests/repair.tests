@@ -379,7 +379,9 @@ test "more attempts or candidates never do worse, and candidates never change th
       expect (later is :found(_)) == (row[1] is :found(_))
       if candidates > 0 { expect is_same_or_better(later, row[candidates - 1]) }
       if attempts > 0 {
-        expect is_same_or_better(later, outcomes[attempts - 1][candidates])
+        earlier = outcomes[attempts - 1][candidates]
+        with_more = Job { ..job, effort: Effort { ..job.effort, attempts } }
+        expect is_same_or_better(later, earlier) or with_more.is_tie_won_by_search(later, earlier)
       }
     }
   }
@@ -516,6 +518,13 @@ fn Job.is_tie_won_by_search(self, later: RepairOutcome, earlier: RepairOutcome) 
   size_of(new) == size_of(previous)
     and find(problem, edit rng, Effort { ..@effort, candidates: 1 }, @limit)
       == :found(new.embedding)
+}
+
+test "a search from nothing wins a tie with a later attempt" {
+  job = damaged_job(5_148_350, pin_share: 0.0)
+  more = Job { ..job, effort: Effort { ..job.effort, attempts: 4 } }
+  earlier = Job { ..job, effort: Effort { ..job.effort, attempts: 3 } }.outcome()
+  expect more.outcome() != earlier and more.is_tie_won_by_search(more.outcome(), earlier)
 }
 
 fn expect_effort_never_harms(job: Job) {
