@@ -183,25 +183,25 @@ Each attempt first goes as it would with no limit. A chain that comes out too lo
 
 **A triangle is found in a ring whenever the limit is at least a third of the ring,** by a search or a repair, and so in a heavy-hex chip with a limit of 4. The same goes for any ring in a larger one, if its chains can have enough nodes between them. Allow at least two attempts, since the first may not get round a large ring. This only shares out the nodes that an attempt has already taken. It doesn't look for a shorter way round, or move a fork or a link that's in the middle of a chain, so a design with more edges may still be missed under a limit that it could just meet. With no limit, nothing is shared out, and a triangle in a ring of 30 has chains of 14, 8 and 8 nodes.
 
-These figures are from bench/limit.stet, on one core with the default effort. The machine was slower than for the tables above, so compare each row with the one that has no limit. The repairs are from seeds 1 to 5, with their mean time.
+These figures are from bench/limit.stet, on one core with the default effort. The repairs are from seeds 1 to 5, with their mean time.
 
 | Call | Limit | Chains changed | Longest chain | Time |
 |-|-:|-:|-:|-:|
-| Repair a 16 by 16 grid in Chimera 12, after every 37th node broke | none | 19 to 20 | 34 to 47 | 0.8 s |
-| | 16 | 21 to 22 | 8 to 16 | 1.5 s |
-| | 8 | 22 to 24 | 8 | 1.6 s |
-| | 4 | 35 to 42 | 4 | 4 s |
-| | 2 | | not found | 35 s |
-| Repair 24 that all meet in Chimera 8, after they gained 4 | none | 7 | 34 to 45 | 3.6 s |
-| | 24 | 10 to 12 | 18 to 24 | 12 s |
-| | 16 | 12 to 18 | 15 to 16 | 18 s |
-| Repair 32 that all meet in Chimera 16, after two chains broke | none | 2 | 22 | 0.2 s |
-| | 16 | 5 | 16 | 50 s |
-| Find 32 that all meet in Chimera 8 | none | | 13 | 4.9 s |
-| | 13 | | 13 | 4.9 s |
-| | 7 | | not found | 9 s |
+| Repair a 16 by 16 grid in Chimera 12, after every 37th node broke | none | 19 to 20 | 34 to 47 | 0.4 s |
+| | 16 | 21 to 22 | 8 to 16 | 0.8 s |
+| | 8 | 22 to 24 | 8 | 0.9 s |
+| | 4 | 35 to 42 | 4 | 2.3 s |
+| | 2 | | not found | 18 s |
+| Repair 24 that all meet in Chimera 8, after they gained 4 | none | 7 | 34 to 45 | 1.7 s |
+| | 24 | 10 to 12 | 18 to 24 | 5.3 s |
+| | 16 | 12 to 18 | 15 to 16 | 9 s |
+| Repair 32 that all meet in Chimera 16, after two chains broke | none | 2 | 22 | 0.1 s |
+| | 16 | 5 | 16 | 25 s |
+| Find 32 that all meet in Chimera 8 | none | | 13 | 1.9 s |
+| | 13 | | 13 | 2 s |
+| | 7 | | not found | 4 s |
 
-**A repair under a tight limit can take five to ten times as long as a new search,** which takes about 4 s for that grid and 10 s for the 32 in Chimera 16. That happens when it gives up, and in a dense design, where moving one chain tends to move them all before most are put back. Keep several `candidates` there: with one, and no refinements, two of those five repairs changed all 32 chains.
+**A repair under a tight limit can take ten times as long as a new search,** which takes about 1.7 s for that grid and 4 s for the 32 in Chimera 16. That happens when it gives up, and in a dense design, where moving one chain tends to move them all before most are put back. Keep several `candidates` there: with one, and no refinements, two of those five repairs changed all 32 chains.
 
 Under a limit, one broken node can change every chain even at the default effort, as it does for 20 nodes that all meet in Chimera 360 with a limit of 7. And giving up can take minutes: over two for 64 that all meet in Chimera 16, with one node broken and a limit of 24, where no limit takes a tenth of a second. Even a limit of 0 gets a full search.
 
