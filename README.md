@@ -176,7 +176,7 @@ gives `chains [[0], [3], [4]], changed [1, 2]`.
 - An attempt only succeeds if every chain is within the limit, and the best of those is chosen as usual. If the same call with no limit gives an embedding that's within it, you still get one.
 - A limit that can't be met gives `:not_found`, and never `:impossible` or `:pins_cannot_hold`. A limit of 0 fits only a design with no nodes. `check`, `link_chains` and `find_shortage` take no limit.
 - A repair cuts down or regrows every old chain that's over the limit, and lists it as changed. **If that chain is pinned, the answer is `:not_found`,** at once.
-- A node is *spare* if the embedding is still valid without it. If your old chains are valid, and dropping spare nodes from the long ones in any order brings them within the limit, only those chains change, given any attempt at all. It tries just one order, so it may miss a repair that takes a particular one.
+- A node is *spare* if the embedding is still valid without it. If your old chains are valid, and dropping spare nodes from the long ones, in whatever order, always brings them within the limit, only those chains change, given any attempt at all. It tries just one order, so it may miss a repair that takes a particular one.
 - Where the chains that stay leave no way that's short enough, a repair moves others, as few as it can manage. It may change several where one would have done.
 
 Each attempt first goes as it would with no limit. A chain that comes out too long then drops its spare nodes, and hands nodes from the tips of its branches to unpinned chains that have room, by way of full ones if need be. If that isn't enough, `find` passes over the attempt, and tries other pieces of the host if there are any. It doesn't shorten any harder, so raise `attempts` or `refinements` for a tight limit. A repair also starts again, and charges long chains more and more for their length, until they push others out of the way.
