@@ -28,6 +28,12 @@ test "each flaw in the chains is named" {
   expect check_triangle([[0, 2], [1], [3, 4]]) fails :disconnected_chain(0)
 }
 
+test "an unusable node is named first, then a shared one, and then each chain's shape in turn" {
+  expect check_triangle([[0, 2], [], [3, 5]], links: []) fails :unusable_node(2, 5)
+  expect check_triangle([[0, 2], [], [3, 2]], links: []) fails :shared_node(0, 2, 2)
+  expect check_triangle([[0, 2], [], [3, 4]], links: []) fails :disconnected_chain(0)
+}
+
 test "each flaw in the links is named" {
   chains: List<List<Int>> = [[0], [1], [3, 4]]
   expect check_triangle(chains, [(0, 1)]) fails :wrong_link_count(3, 1)

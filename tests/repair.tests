@@ -66,6 +66,13 @@ test "bad input is refused, with its place" {
   expect Job { ..job, pinned: [0, -1] }.outcome() fails :pin_out_of_range(-1)
 }
 
+test "too many chains are named first, then each chain's faults in turn, and then a bad pin" {
+  job = Job { wanted: path(3), old_chains: [], pinned: [3] }
+  expect Job { ..job, old_chains: [[9, 9], [], [], []] }.outcome() fails :too_many_chains(3, 4)
+  expect Job { ..job, old_chains: [[9, 9]] }.outcome() fails :node_not_in_host(0, 9)
+  expect Job { ..job, old_chains: [[0, 0], [9]] }.outcome() fails :repeated_node(0, 0)
+}
+
 test "bad input comes before a shortage, which needs no attempts" {
   job = Job { wanted: Graph { node_count: 10, edges: [] }, old_chains: [], effort: no_attempts }
   expect job.outcome() is :impossible(_)
@@ -87,6 +94,25 @@ test "a chain that misses a neighbor, is new or is in pieces is grown to the pin
   old_chains: List<List<Int>> = each([[0], [1], [2]], [[0], [1]], [[0], [1], [1, 8]])
   expect Job { wanted: ring(3), old_chains, pinned: [0, 1] }.chains_and_changes()
     == ([[0], [1], [3, 4]], [2])
+}
+
+test "an edge that's listed twice gets a link for each listing, in that listing's direction" {
+  found = Job {
+    wanted: Graph { node_count: 3, edges: [(0, 1), (1, 0), (1, 2)] },
+    old_chains: [[0], [1], [2]],
+    pinned: [0],
+    host: grid(3, 2),
+    unusable: [1],
+  }.repaired()
+
+  expect found.embedding.chains == [[0], [3, 4, 5], [2]] and found.changed == [1]
+  expect found.embedding.links == [(0, 3), (3, 0), (5, 2)]
+}
+
+test "a chain moves if the host edge that linked it has broken" {
+  host = Graph { node_count: 4, edges: [(1, 2), (2, 3), (3, 0)] }
+  job = Job { wanted: path(2), old_chains: [[0], [1]], pinned: [0], host }
+  expect job.chains_and_changes() == ([[0], [3]], [1])
 }
 
 test "new leaves take the nodes around a pinned center" {
@@ -152,6 +178,23 @@ test "pins can't hold on a chain that has a flaw, whatever the effort" {
 
 test "pins can't hold on a chain that's walled in, and a pin that's listed twice counts once" {
   job = Job { wanted: star(3), old_chains: [[0]], pinned: each([0], [0, 0]) }
+  expect job.pin_fault() == :walled_in(0, 3, 2)
+}
+
+test "a flaw in the pinned chains is named before a chain that's walled in" {
+  job = Job { wanted: star(4), old_chains: [[0], [8]] }
+  expect Job { ..job, pinned: [0, 1] }.pin_fault() == :flaw(:chains_do_not_touch(0))
+  expect Job { ..job, pinned: [0] }.pin_fault() == :walled_in(0, 4, 2)
+}
+
+test "of two chains that are walled in, the lower is named, however the pins are listed" {
+  job = Job {
+    wanted: apart([star(3), star(3)]),
+    old_chains: [[15], [], [], [], [0]],
+    pinned: each([4, 0], [0, 4]),
+    host: grid(4, 4),
+  }
+
   expect job.pin_fault() == :walled_in(0, 3, 2)
 }
 
@@ -738,6 +781,13 @@ test "an undamaged piece doesn't move if as many chains would change" (seed: u64
   wanted = apart([path(3), path(1)])
   job = Job { wanted, old_chains: [[0], [1], [2], [3]], pinned: [0], host, unusable: [1], seed }
   expect job.repaired().changed == [1, 2]
+}
+
+test "a long chain hands nodes to a neighbor that has room, but not to a pinned one" {
+  old_chains: List<List<Int>> = [[0], [1, 2, 3, 4, 5], [6], [7]]
+  job = Job { wanted: path(4), old_chains, pinned: [0, 3], host: path(8) }
+  expect Job { ..job, limit: 3 }.chains_and_changes() == ([[0], [1, 2, 3], [4, 5, 6], [7]], [1, 2])
+  expect Job { ..job, limit: 2 }.outcome() is :not_found
 }
 
 test "a triangle is repaired in a ring if the limit is a third of it" {
