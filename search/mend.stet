@@ -31,8 +31,7 @@ type Start =
   | packed
 
 type Mend {
-  // It has the layout and the prices, and takes the steps that any search does.
-  work: Attempt,
+  work: Workspace,
   damage: read Damage,
   start: Start,
   ground: Ground,
@@ -53,7 +52,7 @@ fn Mend.new(
 ) -> Mend {
   is_wall = if start is :alone { stays } else { damage.is_pinned[..] }
   ground = Ground.new(graphs.wanted, graphs.host, graphs.usable, damage.chains, is_wall)
-  var work = Attempt.new(graphs, edit rng)
+  var work = Workspace.new(graphs, edit rng)
   for owner, chain in damage.chains {
     if stays[owner] { work.layout.fix(owner, chain) }
     if is_wall[owner] {
@@ -96,11 +95,9 @@ fn Mend.improve(edit self, effort: Effort, edit rng: random.Rng) {
   }
 }
 
-fn Mend.loose(self) -> List<Int> {
-  List
-    .filled_by(@damage.chains.size, owner => owner)
-    .filter(owner => not @work.layout.is_fixed(owner))
-}
+fn Mend.owners(self) -> List<Int> { List.filled_by(@damage.chains.size, owner => owner) }
+
+fn Mend.loose(self) -> List<Int> { @owners().filter(owner => not @work.layout.is_fixed(owner)) }
 
 // Regrowing a chain that has come a long way through open room would search all that room again, to
 // save a node or two at best. So that's only done to untangle it.
@@ -195,7 +192,7 @@ fn Mend.place_first(edit self, members: [Int], home: Int, edit rng: random.Rng) 
     return owner
   }
 
-  node = starting_node(@work.layout, @ground.regions.members[home], edit rng)
+  node = @work.starting_node(@ground.regions.members[home], edit rng)
   @work.layout.add(members[0], node, attached_to: none)
   members[0]
 }
@@ -235,7 +232,7 @@ fn Mend.regrow(edit self, owner: Int, edit rng: random.Rng) {
     @grow(owner, home, edit rng)
   } else if @work.layout.chains[owner].size() == 0 or @work.layout.has_overlap(owner) {
     @tear_out(owner)
-    @work.layout.add(owner, starting_node(@work.layout, @open_nodes, edit rng), attached_to: none)
+    @work.layout.add(owner, @work.starting_node(@open_nodes, edit rng), attached_to: none)
   }
 }
 
@@ -284,7 +281,7 @@ fn Mend.untangle(edit self, rounds: Size, edit rng: random.Rng) -> Bool {
     long = @long_chains()
     for owner in long { @press(owner, edit rng) }
     @loosen_crossed(edit rng)
-    @work.prices.raise(@work.layout, edit rng)
+    @work.prices.raise(@work.layout, @owners(), edit rng)
     for owner in shuffled(@loose(), edit rng) {
       @regrow(owner, edit rng)
       if @work.layout.overlaps == 0 and not long.any(other => @is_too_long(other)) { break }

@@ -30,7 +30,7 @@ fn sweep_of(parts: [List<Int>]) -> List<Int> { parts.flat_map(part => part.rever
 // A *gap* is a connected set of nodes that are still open.
 type Packing {
   // A node is closed once a piece has it, or if it isn't in the sweep.
-  work: Attempt,
+  work: Workspace,
   sweep: [Int],
   // How many more chains may be tried again in the same gap. It starts at one for each, so that the
   // retries cost about as much as one start that fails.
@@ -41,7 +41,7 @@ type Packing {
 }
 
 fn Packing.new(graphs: Graphs, sweep: [Int], retries: Int, edit rng: random.Rng) -> Packing {
-  var packing = Packing { work: Attempt.new(graphs, edit rng), sweep, retries }
+  var packing = Packing { work: Workspace.new(graphs, edit rng), sweep, retries }
   var is_open = List.filled(graphs.host.size, false)
   for node in sweep { is_open[node] = true }
   for node in 0..graphs.host.size {
@@ -104,7 +104,6 @@ fn Packing.settle(
   untangling_rounds: Size,
   edit rng: random.Rng,
 ) -> Bool {
-  @work.owners = copy piece
   @work.prices.ease()
   end = piece[piece.size - 1]
   @work.layout.add(end, node, attached_to: none)
@@ -113,7 +112,7 @@ fn Packing.settle(
   // Without a short reach, each dead end of each piece would search the whole host.
   placed = @work.grow_apart(order, edit rng, reach: piece.size)
   for owner in order[placed..] { @work.grow(owner, edit rng) }
-  if not @work.untangle(untangling_rounds, edit rng) {
+  if not @work.untangle(piece, untangling_rounds, edit rng) {
     for owner in piece { @work.layout.tear_out(owner) }
     return false
   }

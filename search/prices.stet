@@ -46,12 +46,9 @@ pub fn Prices.at(self, layout: Layout, node: Int) -> F64 {
   (1.0 + @history[node] + noise) * (1.0 + @pressure * F64(layout.occupants[node].size)) + @surcharge
 }
 
-pub fn Prices.raise(edit self, layout: Layout, edit rng: random.Rng) {
-  @raise_for(layout, List.filled_by(layout.chains.size, owner => owner), edit rng)
-}
-
-// The same, when only these owners' chains can overlap.
-pub fn Prices.raise_for(edit self, layout: Layout, owners: [Int], edit rng: random.Rng) {
+// Makes sharing dearer for the next round. It only looks for overlaps in the owners' chains, since
+// a piece that's being packed may be a tiny part of the design.
+pub fn Prices.raise(edit self, layout: Layout, owners: [Int], edit rng: random.Rng) {
   for owner in owners {
     for node in layout.chains[owner].nodes() {
       if layout.occupants[node][0] != owner { @history[node] += 1.0 }

@@ -85,7 +85,7 @@ pub fn repair_chains(
 
   limited = limit.map(_ => Damage.new(problem, old_chains, pinned, limit))
   damage: read Damage = if limited is some(stricter) { stricter } else { plain }
-  graphs = Graphs.without_pieces(problem)
+  graphs = Graphs.new(problem)
   var unspent = copy rng
   var repairs = Repairs {
     graphs,

@@ -37,7 +37,7 @@ test "a chain shares a node at first, and goes around once that has become dear"
   expect router.grow(edit layout, 0, [1, 2], prices)
   expect layout.overlaps == 1
 
-  for _ in 0..3 { prices.raise(layout, edit rng) }
+  for _ in 0..3 { prices.raise(layout, [0, 1, 2, 3], edit rng) }
   layout.tear_out(0)
   expect router.grow(edit layout, 0, [1, 2], prices)
   expect used_nodes(layout) == [0, 1, 2, 3, 4, 5]

@@ -5,20 +5,16 @@ part repair, mend, pack
 
 import random
 import ../given
-import ../pieces { pieces_of }
 import ../problem { Problem }
 import ../rules { are_ascending, are_within }
 import ./damage { Damage }
+import ./graphs { Graphs, Pieces }
 import ./ground { Ground }
-import ./layout { Layout, Saved }
+import ./layout { Saved }
 import ./length { is_within }
 import ./plan { Stay }
-import ./prices { Prices, budget_for }
-import ./router { Router }
 import ./squeeze { squeezed }
-
-// A careful start takes about as long as this many rounds, at most.
-const careful_steps_per_chain = 50
+import ./workspace { Workspace, shuffled }
 
 // How hard to try. In one round, each chain is torn out and grown again once.
 pub data Effort {
@@ -36,31 +32,6 @@ pub data Effort {
   candidates: Size = 3,
 }
 
-// The problem, in the form that the search reads fastest.
-type Graphs {
-  wanted: List<List<Int>>,
-  host: List<List<Int>>,
-  // These leave out nodes that have no edges.
-  wanted_pieces: List<List<Int>> = [],
-  host_pieces: List<List<Int>> = [],
-  usable: List<Int>,
-}
-
-fn Graphs.new(problem: Problem) -> Graphs {
-  var graphs = Graphs.without_pieces(problem)
-  graphs.wanted_pieces = pieces_of(problem.wanted_neighbors).filter(piece => piece.size > 1)
-  graphs.host_pieces = pieces_of(problem.host_neighbors).filter(piece => piece.size > 1)
-  graphs
-}
-
-// A repair has no use for the pieces, since the chains that it keeps divide them further.
-fn Graphs.without_pieces(problem: Problem) -> Graphs {
-  wanted = problem.wanted_neighbors.map(neighbors => neighbors.keys())
-  host = problem.host_neighbors.map(neighbors => neighbors.keys())
-  usable = List.filled_by(host.size, node => node).filter(node => problem.is_usable(node))
-  Graphs { wanted, host, usable }
-}
-
 pub fn find_chains(
   problem: Problem,
   edit rng: random.Rng,
@@ -75,10 +46,11 @@ pub fn find_chains(
   claim has_tried_enough(effort)
 
   graphs = Graphs.new(problem)
+  pieces = Pieces.new(problem)
   seed = rng.next()
   var searches = Searches {
     limit,
-    plain: Search.new(graphs, seed),
+    plain: Search.new(graphs, pieces, seed),
     packing_seeds: random.stream(seed, 1),
   }
 
@@ -149,7 +121,7 @@ fn Searches.attempt(edit self, is_careful: Bool, effort: Effort, edit rng: rando
   fork = (Search { ..@plain, limit: @limit }, copy rng)
   if @plain.attempt(is_careful, effort, edit rng) is some(found) {
     if fitted(@plain.graphs, found, @limit) is some(short) { return short }
-    if @strict is none and @plain.graphs.host_pieces.size > 1 { @strict = fork }
+    if @strict is none and @plain.pieces.host.size > 1 { @strict = fork }
   }
 
   if edit @strict is some(strict) {
@@ -157,17 +129,21 @@ fn Searches.attempt(edit self, is_careful: Bool, effort: Effort, edit rng: rando
     if strict.0.attempt(is_careful, effort, edit strict.1) is some(found) { return found }
   }
 
-  fitted(@plain.graphs, start_packed(@plain.graphs, effort, edit packing_rng), @limit)
+  fitted(
+    @plain.graphs,
+    start_packed(@plain.graphs, @plain.pieces, effort, edit packing_rng),
+    @limit,
+  )
 }
 
 // A design in one piece has no need of this, since its careful start is much the same.
-fn start_packed(graphs: Graphs, effort: Effort, edit rng: random.Rng) -> Best? {
-  if graphs.wanted_pieces.size < 2 { return none }
+fn start_packed(graphs: Graphs, pieces: Pieces, effort: Effort, edit rng: random.Rng) -> Best? {
+  if pieces.wanted.size < 2 { return none }
 
-  sweep = sweep_of(graphs.host_pieces)
-  chains = try pack(graphs, graphs.wanted_pieces, sweep, effort.untangling_rounds, edit rng)
-  var attempt = Attempt.new(graphs, edit rng)
-  attempt.layout.restore(chains)
+  sweep = sweep_of(pieces.host)
+  chains = try pack(graphs, pieces.wanted, sweep, effort.untangling_rounds, edit rng)
+  var attempt = Attempt.new(graphs, pieces, edit rng)
+  attempt.work.layout.restore(chains)
   attempt.improve(effort, edit rng)
   attempt.best
 }
@@ -175,6 +151,7 @@ fn start_packed(graphs: Graphs, effort: Effort, edit rng: random.Rng) -> Best? {
 // What's carried from one attempt to the next.
 type Search {
   graphs: read Graphs,
+  pieces: read Pieces,
   // A start only succeeds if its chains are within this.
   limit: Size? = none,
   roomiest: List<Int>?,
@@ -189,9 +166,9 @@ type Search {
   good_homes: List<Int>? = none,
 }
 
-fn Search.new(graphs: Graphs, seed: u64) -> Search {
-  roomiest = plan.roomiest_homes(graphs.wanted_pieces, graphs.host_pieces)
-  Search { graphs, roomiest, seed, second_rng: random.new(seed) }
+fn Search.new(graphs: Graphs, pieces: Pieces, seed: u64) -> Search {
+  roomiest = plan.roomiest_homes(pieces.wanted, pieces.host)
+  Search { graphs, pieces, roomiest, seed, second_rng: random.new(seed) }
 }
 
 // What comes next mustn't depend on how many numbers the last attempt spent on refining, or more
@@ -212,7 +189,7 @@ fn Search.attempt(edit self, is_careful: Bool, effort: Effort, edit rng: random.
 
   var first_stays = List<Stay>()
   if @roomiest is some(homes) {
-    attempt = Attempt.run(@graphs, homes, is_careful, effort, edit rng)
+    attempt = Attempt.run(@graphs, @pieces, homes, is_careful, effort, edit rng)
     @has_refined = attempt.best is not none
     if fitted(@graphs, attempt.best, @limit) is some(best) { return best }
     first_stays = attempt.stays_in(homes, @limit)
@@ -220,11 +197,11 @@ fn Search.attempt(edit self, is_careful: Bool, effort: Effort, edit rng: random.
 
   // The host pieces with the most room may have the wrong shape, so others get a second start.
   homes = @good_homes.take()
-    else try plan.next_homes(@graphs.wanted_pieces, @graphs.host_pieces, @stays, edit @second_rng)
+    else try plan.next_homes(@pieces.wanted, @pieces.host, @stays, edit @second_rng)
   @stays = if @roomiest == homes {
     first_stays  // These homes have just been tried.
   } else {
-    attempt = Attempt.run(@graphs, homes, is_careful, effort, edit @second_rng)
+    attempt = Attempt.run(@graphs, @pieces, homes, is_careful, effort, edit @second_rng)
     if fitted(@graphs, attempt.best, @limit) is some(best) {
       @has_refined = true
       @good_homes = homes
@@ -252,13 +229,9 @@ fn fitted(graphs: Graphs, found: Best?, limit: Size?) -> Best? {
   Best { size: (lengths.max() else 0, lengths.sum()), chains }
 }
 
-type Attempt {
-  graphs: read Graphs,
-  layout: Layout,
-  router: Router,
-  prices: Prices,
-  // For the steps in which chains may only take free nodes.
-  free_prices: Prices,
+pub type Attempt {
+  pub work: Workspace,
+  pieces: read Pieces,
   // The wanted nodes that have edges. The others take whatever host nodes are left at the end.
   owners: List<Int>,
   best: Best? = none,
@@ -293,26 +266,24 @@ spec fn is_no_worse(best: Best?, lengths: [Int]) -> Bool {
       or lengths_of(kept.chains).sum() <= lengths.sum())
 }
 
-fn Attempt.new(graphs: Graphs, edit rng: random.Rng) -> Attempt {
+pub fn Attempt.new(graphs: Graphs, pieces: Pieces, edit rng: random.Rng) -> Attempt {
   Attempt {
-    graphs,
-    layout: Layout.new(graphs.wanted.size, graphs.host.size),
-    router: Router.new(graphs.host, graphs.wanted.size),
-    prices: Prices.new(graphs.host.size, edit rng),
-    free_prices: Prices.without_sharing(graphs.host.size, edit rng),
-    owners: graphs.wanted_pieces.flat_map(piece => piece),
+    work: Workspace.new(graphs, edit rng),
+    pieces,
+    owners: pieces.wanted.flat_map(piece => piece),
   }
 }
 
 // Starts from nothing, with each wanted piece in the host piece that's its home.
 fn Attempt.run(
   graphs: Graphs,
+  pieces: Pieces,
   homes: [Int],
   is_careful: Bool,
   effort: Effort,
   edit rng: random.Rng,
 ) -> Attempt {
-  var attempt = Attempt.new(graphs, edit rng)
+  var attempt = Attempt.new(graphs, pieces, edit rng)
   attempt.place(homes, is_careful, edit rng)
   attempt.improve(effort, edit rng)
   attempt
@@ -322,7 +293,7 @@ fn Attempt.run(
 fn Attempt.stays_in(self, homes: [Int], limit: Size?) -> List<Stay> {
   List.filled_by(homes.size, index => Stay {
     home: homes[index],
-    is_tangled: @graphs.wanted_pieces[index].any(owner => @layout.is_tangled(owner, limit)),
+    is_tangled: @pieces.wanted[index].any(owner => @work.layout.is_tangled(owner, limit)),
   })
 }
 
@@ -331,56 +302,20 @@ fn Attempt.stays_in(self, homes: [Int], limit: Size?) -> List<Stay> {
 // Letting chains overlap from the start suits most designs. A long, thin one does better with a
 // careful start: it may only fit if its end is at an end of the host, and once it has crossed
 // itself in a flat host, regrowing one chain at a time seldom undoes the knot.
-fn Attempt.place(edit self, homes: [Int], is_careful: Bool, edit rng: random.Rng) {
-  for index, piece in @graphs.wanted_pieces {
-    home = @graphs.host_pieces[homes[index]]
+pub fn Attempt.place(edit self, homes: [Int], is_careful: Bool, edit rng: random.Rng) {
+  for index, piece in @pieces.wanted {
+    home = @pieces.host[homes[index]]
     (first, node) = if is_careful and index == 0 {
       (piece[piece.size - 1], home[home.size - 1])
     } else {
-      (piece[rng.below(piece.size)], starting_node(@layout, home, edit rng))
+      (piece[rng.below(piece.size)], @work.starting_node(home, edit rng))
     }
 
-    @layout.add(first, node, attached_to: none)
-    order = plan.growing_order(@graphs.wanted, first, edit rng)
-    placed = if is_careful { @grow_apart(order, edit rng) } else { 1 }
-    for owner in order[placed..] { @grow(owner, edit rng) }
+    @work.layout.add(first, node, attached_to: none)
+    order = plan.growing_order(@work.graphs.wanted, first, edit rng)
+    placed = if is_careful { @work.grow_apart(order, edit rng) } else { 1 }
+    for owner in order[placed..] { @work.grow(owner, edit rng) }
   }
-}
-
-// Grows chains in order on free nodes, backing up at each dead end. The first owner has its chain
-// already. Returns how many have one when the steps run out. A path may have about `reach` nodes.
-fn Attempt.grow_apart(edit self, order: [Int], edit rng: random.Rng, reach: Size? = none) -> Size {
-  budget = budget_for(reach else @graphs.host.size)
-  var placed = 1
-  for _ in 0..order.size * careful_steps_per_chain {
-    if placed == order.size { break }
-
-    @free_prices.vary(edit rng)
-    neighbors = @placed_neighbors(order[placed], edit rng)
-    if @router.grow(edit @layout, order[placed], neighbors, @free_prices, budget) {
-      placed += 1
-    } else {
-      // This usually backs up by a chain or two, but now and then by enough to leave any trap.
-      kept = max(placed - placed / rng.between(1, placed), 1)
-      for owner in reverse order[kept..placed + 1] { @layout.tear_out(owner) }
-      placed = kept
-    }
-  }
-
-  placed
-}
-
-// The neighbors that have a chain, in a random order.
-fn Attempt.placed_neighbors(self, owner: Int, edit rng: random.Rng) -> List<Int> {
-  shuffled(@graphs.wanted[owner].filter(neighbor => @layout.chains[neighbor].size() > 0), edit rng)
-}
-
-// Returns a random node of the host piece, which is a free one if any is.
-fn starting_node(layout: Layout, home: [Int], edit rng: random.Rng) -> Int {
-  at = rng.below(home.size)
-  home[at..].first_where(node => layout.is_free(node))
-    else home[..at].first_where(node => layout.is_free(node))
-    else home[at]
 }
 
 fn Attempt.improve(edit self, effort: Effort, edit rng: random.Rng) {
@@ -388,68 +323,18 @@ fn Attempt.improve(edit self, effort: Effort, edit rng: random.Rng) {
 
   for pass in 0..=effort.refinements {
     if pass > 0 {
-      @prices.ease()
-      for owner in shuffled(@owners, edit rng) { @regrow(owner, edit rng) }
+      @work.prices.ease()
+      for owner in shuffled(@owners, edit rng) { @work.regrow(owner, edit rng) }
     }
 
-    if not @untangle(effort.untangling_rounds, edit rng) { return }
+    if not @work.untangle(@owners, effort.untangling_rounds, edit rng) { return }
     @shorten(effort.shortening_rounds, edit rng)
     if @is_perfect() { return }
   }
 }
 
 // Whether each chain is a single node.
-fn Attempt.is_perfect(self) -> Bool { @layout.total_size == @owners.size }
-
-// Returns whether the overlaps were gone within that many rounds.
-fn Attempt.untangle(edit self, rounds: Size, edit rng: random.Rng) -> Bool {
-  for _ in 0..rounds {
-    if @layout.overlaps == 0 { break }
-
-    @prices.raise_for(@layout, @owners, edit rng)
-    for owner in shuffled(@owners, edit rng) {
-      @regrow(owner, edit rng)
-      if @layout.overlaps == 0 { break }
-    }
-  }
-
-  @layout.overlaps == 0
-}
-
-fn Attempt.regrow(edit self, owner: Int, edit rng: random.Rng) {
-  @layout.tear_out(owner)
-  @grow(owner, edit rng)
-}
-
-// Grows a chain to the neighbors that have one, overlapping others if it has to.
-fn Attempt.grow(edit self, owner: Int, edit rng: random.Rng) {
-  neighbors = @placed_neighbors(owner, edit rng)
-  for neighbor in neighbors {
-    @widen_if_cramped(neighbor, @graphs.wanted[neighbor].size, edit rng)
-  }
-
-  if not @router.grow(edit @layout, owner, neighbors, @prices) {
-    panic("a wanted piece's chains are all in one host piece, so there's always a path")
-  }
-}
-
-// Adds a node to a chain that has fewer host nodes around it than its neighbors need. Without this,
-// those neighbors would stay piled on each other, as none of them gains by moving farther off.
-fn Attempt.widen_if_cramped(edit self, owner: Int, needed: Size, edit rng: random.Rng) {
-  chain = @layout.chains[owner]
-  var border = Map<Int, Int>()  // Each node around the chain, and a member that it's next to.
-  for member in chain.nodes() {
-    for node in @graphs.host[member] {
-      if not chain.has(node) and not @prices.is_closed(node) { border[node] = member }
-    }
-
-    if border.size >= needed { return }
-  }
-
-  node = border.keys().min_by(each_node => @prices.at(@layout, each_node) * (1.0 + rng.float()))
-    else return
-  @layout.add(owner, node, attached_to: border[node])
-}
+fn Attempt.is_perfect(self) -> Bool { @work.layout.total_size == @owners.size }
 
 fn Attempt.shorten(edit self, rounds: Size, edit rng: random.Rng) {
   claim is_kept_or_beaten(old @best, @best) and @has_been_weighed()
@@ -461,60 +346,27 @@ fn Attempt.shorten(edit self, rounds: Size, edit rng: random.Rng) {
 
     if @is_perfect() { return }
 
-    @shorten_each(@owners, is_early: round < rounds / 2, edit rng)
+    @work.shorten_each(@owners, is_early: round < rounds / 2, edit rng)
     @keep_if_best()
   }
 }
 
-// Makes one round of shortening.
-fn Attempt.shorten_each(edit self, take owners: List<Int>, is_early: Bool, edit rng: random.Rng) {
-  @free_prices.vary(edit rng)
-  longest = @layout.longest_chain()
-  for owner in shuffled(owners, edit rng) {
-    // Early on, a chain may sometimes take one node more, which gets it out of dead ends.
-    slack = Int(is_early and rng.below(3) == 0)
-    @regrow_if_shorter(owner, slack, longest, edit rng)
-  }
-}
-
-// Regrows a chain on free nodes. It's put back as it was if the layout would gain more than `slack`
-// nodes, or a chain longer than `longest`.
-fn Attempt.regrow_if_shorter(
-  edit self,
-  owner: Int,
-  slack: Int,
-  longest: Size,
-  edit rng: random.Rng,
-) {
-  neighbors = shuffled(@graphs.wanted[owner], edit rng)
-  affected = neighbors + [owner]
-  saved = @layout.save(affected)
-  allowed_size = @layout.total_size + slack
-  @layout.tear_out(owner)
-  budget = budget_for(allowed_size - @layout.total_size)
-  is_kept = @router.grow(edit @layout, owner, neighbors, @free_prices, budget)
-    and @layout.total_size <= allowed_size
-    and affected.all(other => @layout.chains[other].size() <= longest)
-
-  if not is_kept { @layout.restore(saved) }
-}
-
 // The layout is no use if it leaves too few nodes for the wanted nodes that have no edges.
 fn Attempt.keep_if_best(edit self) {
-  require @layout.overlaps == 0
+  require @work.layout.overlaps == 0
   claim is_kept_or_beaten(old @best, @best) and @has_been_weighed()
 
   // A wanted node that has no chain yet will get a single node.
-  lengths = @layout.chains.map(chain => max(chain.size(), 1))
+  lengths = @work.layout.chains.map(chain => max(chain.size(), 1))
   size = (lengths.max() else 0, lengths.sum())
   if @best is some(best) and best.size <= size { return }
 
-  var spare = @graphs.usable.filter(node => @layout.is_free(node)).reversed()
+  var spare = @work.graphs.usable.filter(node => @work.layout.is_free(node)).reversed()
   var chains = List<List<Int>>()
-  for done, chain in @layout.chains {
+  for done, chain in @work.layout.chains {
     invariant lengths_of(chains) == lengths[..done]
-    invariant spare.size + @layout.chains[..done].count(other => other.size() == 0)
-      == @graphs.usable.count(node => @layout.is_free(node))
+    invariant spare.size + @work.layout.chains[..done].count(other => other.size() == 0)
+      == @work.graphs.usable.count(node => @work.layout.is_free(node))
 
     chains.push(if chain.size() > 0 { chain.nodes().sorted() } else { [spare.pop() else return] })
   }
@@ -524,12 +376,7 @@ fn Attempt.keep_if_best(edit self) {
 
 // Whether the best is at least as good as the layout, if that has room for the nodes with no edges.
 spec fn Attempt.has_been_weighed(self) -> Bool {
-  @graphs.usable.count(node => @layout.is_free(node))
-      < @layout.chains.count(chain => chain.size() == 0)
-    or is_no_worse(@best, @layout.chains.map(chain => max(chain.size(), 1)))
-}
-
-fn shuffled(take items: List<Int>, edit rng: random.Rng) -> List<Int> {
-  rng.shuffle(edit items)
-  items
+  @work.graphs.usable.count(node => @work.layout.is_free(node))
+      < @work.layout.chains.count(chain => chain.size() == 0)
+    or is_no_worse(@best, @work.layout.chains.map(chain => max(chain.size(), 1)))
 }
