@@ -5,6 +5,7 @@ import ../checker
 import ../pieces { pieces_of }
 import ../problem { Problem }
 import ./length { is_within }
+import ./score { Found }
 
 pub type Damage {
   // Each wanted node's old chain, in ascending order.
@@ -117,23 +118,18 @@ fn Damage.keep_in_order(self, order: [Int]) -> List<Bool> {
   stays
 }
 
-// Whether nothing could be gained on these chains: each one that has changed is a single node, and
+// Whether nothing could be gained on this repair: each chain that has changed is a single node, and
 // no fewer could have changed.
-pub fn Damage.is_perfect_repair(self, chains: [List<Int>]) -> Bool {
-  @changed_in(chains).all(owner => chains[owner].size == 1) and @has_fewest_changes(chains)
+pub fn Damage.is_perfect_repair(self, found: Found) -> Bool {
+  found.changed.all(owner => found.chains[owner].size == 1) and @has_fewest_changes(found)
 }
 
-// Whether it's plain that no repair could change fewer chains than these do.
-pub fn Damage.has_fewest_changes(self, chains: [List<Int>]) -> Bool {
-  changed = @changed_in(chains)
-  changed.size == 1 or not changed.any(owner => @is_sound[owner])
+// Whether it's plain that no repair could change fewer chains than this one does.
+pub fn Damage.has_fewest_changes(self, found: Found) -> Bool {
+  found.changed.size == 1 or not found.changed.any(owner => @is_sound[owner])
 }
 
 // Whether a chain that had nothing wrong with it has changed.
-pub fn Damage.has_made_room(self, chains: [List<Int>]) -> Bool {
-  @changed_in(chains).any(owner => @is_blameless(owner))
-}
-
-fn Damage.changed_in(self, chains: [List<Int>]) -> List<Int> {
-  List.filled_by(chains.size, owner => owner).filter(owner => chains[owner] != @chains[owner])
+pub fn Damage.has_made_room(self, found: Found) -> Bool {
+  found.changed.any(owner => @is_blameless(owner))
 }

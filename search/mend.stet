@@ -39,7 +39,7 @@ type Mend {
   open_nodes: List<Int>,
   // For each chain that has been over the limit in this pass, what it pays on top for each node.
   surcharges: Map<Int, F64> = Map(),
-  best: Mended? = none,
+  best: Found? = none,
 }
   claim is_counted(@best, @damage.chains) and keeps_limit(@best, @damage.limit)
 
@@ -119,9 +119,7 @@ fn Mend.is_in_the_open(self, owner: Int, node: Int) -> Bool {
 // Whether the wanted node has no edges, so that any host node will do for it.
 fn Mend.is_lone(self, owner: Int) -> Bool { @work.graphs.wanted[owner].is_empty() }
 
-fn Mend.is_perfect(self) -> Bool {
-  @best is some(best) and @damage.is_perfect_repair(best.chains)
-}
+fn Mend.is_perfect(self) -> Bool { @best is some(best) and @damage.is_perfect_repair(best) }
 
 // Grows each loose chain for the first time. Returns false if the walls rule that out.
 fn Mend.place(edit self, effort: Effort, edit rng: random.Rng) -> Bool {
@@ -425,13 +423,13 @@ fn Mend.grow_on_free_nodes(edit self, owner: Int, edit rng: random.Rng) -> Bool 
 fn Mend.keep_if_best(edit self) {
   require @work.layout.overlaps == 0
 
-  // The chains are only copied if they're better, since most of them may be fixed.
-  layout = @work.layout
-  changed_count =
-    @loose().count(owner => layout.chains[owner].nodes().sorted() != @damage.chains[owner])
-  size = (changed_count, Int(layout.longest_chain()), layout.total_size)
-  if not is_within(size.1, @damage.limit) { return }
-  if @best is some(best) and best.size <= size { return }
+  // This runs in every round, and most chains may be fixed. So for speed it counts the changes
+  // among the loose ones itself, and only a layout that's better is copied and goes to
+  // `given.changes`.
+  chains = @work.layout.chains
+  changes = @loose().count(owner => chains[owner].nodes().sorted() != @damage.chains[owner])
+  score = Score.new(chains.map(chain => chain.size()), changes)
+  if not is_within(score.longest, @damage.limit) or not would_replace(score, @best) { return }
 
-  @best = Mended.new(@damage.chains, layout.chains.map(chain => chain.nodes().sorted()))
+  @best = Found.by_repair(@damage.chains, chains.map(chain => chain.nodes().sorted()))
 }

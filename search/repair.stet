@@ -2,41 +2,6 @@
 
 part of search
 
-// Chains that don't overlap. The size is how many have changed, then the size of the longest, and
-// then that of them all. Less is better.
-type Mended { size: (Int, Int, Int), chains: List<List<Int>> }
-  claim are_ascending(@chains)
-  claim @size.1 == longest_of(lengths_of(@chains)) and @size.2 == lengths_of(@chains).sum()
-
-// Whether its count of changes, if there is one, was made against these old chains.
-spec fn is_counted(found: Mended?, old_chains: [List<Int>]) -> Bool {
-  if found is some(mended) {
-    mended.size.0 == given.changes(old_chains, mended.chains).size
-  }
-}
-
-spec fn keeps_limit(found: Mended?, limit: Size?) -> Bool {
-  if found is some(mended) { are_within(mended.chains, limit) }
-}
-
-fn Mended.new(old_chains: [List<Int>], take chains: List<List<Int>>) -> Mended {
-  proved require are_ascending(chains)
-  claim result.chains == old chains and is_counted(result, old_chains)
-
-  lengths = chains.map(chain => chain.size)
-  changed_count = given.changes(old_chains, chains).size
-  Mended { size: (changed_count, lengths.max() else 0, lengths.sum()), chains }
-}
-
-// The earlier wins a tie.
-fn better_of(take earlier: Mended?, take later: Mended?) -> Mended? {
-  if later is some(found) and not (earlier is some(kept) and kept.size <= found.size) {
-    later
-  } else {
-    earlier
-  }
-}
-
 // There's an old chain for each wanted node, in ascending order, and the pins have no fault.
 pub fn repair_chains(
   problem: Problem,
@@ -95,14 +60,14 @@ pub fn repair_chains(
     seed: rng.next(),
   }
 
-  var best: Mended? = none, successes = 0
+  var best: Found? = none, successes = 0
   for number in 0..effort.attempts {
     invariant is_counted(best, old_chains) and keeps_limit(best, limit)
     invariant repairs.damage.chains == old_chains and repairs.damage.limit == limit
     invariant every count in repairs.held_changes { changes_at_most(best, count) }
     invariant every mend_within_limit returned found {
       is_counted(found, old_chains)
-        and if found is some(other) { changes_at_most(best, other.size.0) }
+        and if found is some(other) { changes_at_most(best, other.score.changes) }
     }
 
     invariant every Repairs.attempt returned found { is_as_good(best, found, old_chains) }
@@ -122,26 +87,26 @@ pub fn repair_chains(
     }
 
     successes += 1
-    is_perfect = damage.is_perfect_repair(found.chains)
+    is_perfect = damage.is_perfect_repair(found)
     best = better_of(best, found)
 
     // The call with the undamaged pieces pinned would go on until it had its own candidates, so
     // this one has to as well, for as long as that could change fewer chains.
     is_safe = repairs.held_changes.size >= max(effort.candidates, 1)
-      or (best is some(kept) and damage.has_fewest_changes(kept.chains))
+      or (best is some(kept) and damage.has_fewest_changes(kept))
     if is_perfect or (successes >= effort.candidates and is_safe) { break }
   }
 
   (try best).chains
 }
 
-spec fn changes_at_most(found: Mended?, count: Int) -> Bool {
-  found is some(mended) and mended.size.0 <= count
+spec fn changes_at_most(found: Found?, count: Int) -> Bool {
+  found is some(mended) and mended.score.changes <= count
 }
 
-spec fn is_as_good(best: Mended?, found: Mended?, old_chains: [List<Int>]) -> Bool {
+spec fn is_as_good(best: Found?, found: Found?, old_chains: [List<Int>]) -> Bool {
   if found is some(other) {
-    is_counted(found, old_chains) and best is some(kept) and kept.size <= other.size
+    is_counted(found, old_chains) and best is some(kept) and kept.score <= other.score
   }
 }
 
@@ -168,8 +133,8 @@ fn start_from_nothing(
   edit rng: random.Rng,
   effort: Effort,
   limit: Size?,
-) -> Mended? {
-  Mended.new(
+) -> Found? {
+  Found.by_repair(
     old_chains,
     try find_chains(problem, edit rng, Effort { ..effort, candidates: 1 }, limit),
   )
@@ -191,19 +156,19 @@ type Repairs {
 
 // An attempt first goes just as it would with the undamaged pieces pinned, so that pinning them
 // can't change fewer chains. Then it may move them, but only if that changes fewer.
-fn Repairs.attempt(edit self, number: Int, effort: Effort) -> Mended? {
+fn Repairs.attempt(edit self, number: Int, effort: Effort) -> Found? {
   var held_rng = random.stream(@seed, number), free_rng = random.stream(@seed, number)
   (plain, damage) = (@plain.pinning(@undamaged), @damage.pinning(@undamaged))
   held = mend_within_limit(@graphs, plain, damage, number, effort, edit held_rng)
   if held is some(found) {
-    @held_changes.push(found.size.0)
-    if not @damage.has_made_room(found.chains) { return held }
+    @held_changes.push(found.score.changes)
+    if not @damage.has_made_room(found) { return held }
   }
 
   if @undamaged.is_empty() { return held }
 
   free = mend_within_limit(@graphs, @plain, @damage, number, effort, edit free_rng) else return held
-  if @held_changes.all(count => free.size.0 < count) { free } else { held }
+  if @held_changes.all(count => free.score.changes < count) { free } else { held }
 }
 
 // This first goes just as it would with no limit, so that a limit can't cost a repair that's within
@@ -215,7 +180,7 @@ fn mend_within_limit(
   number: Int,
   effort: Effort,
   edit rng: random.Rng,
-) -> Mended? {
+) -> Found? {
   proved require plain.chains == damage.chains
   claim is_counted(result, damage.chains) and keeps_limit(result, damage.limit)
 
@@ -226,13 +191,13 @@ fn mend_within_limit(
 
   found = try try_mending(graphs, plain, number, effort, edit rng)
   limit = damage.limit else return found
-  if found.size.1 <= limit { return found }
+  if found.score.longest <= limit { return found }
 
   shrunk = squeezed(graphs.wanted, graphs.host, found.chains, damage.is_pinned, limit)
-    .map(chains => Mended.new(damage.chains, chains))
+    .map(chains => Found.by_repair(damage.chains, chains))
 
   // Regrowing may give shorter chains, but if no fewer could change, it's no use moving others.
-  regrown = if shrunk is some(short) and damage.has_fewest_changes(short.chains) {
+  regrown = if shrunk is some(short) and damage.has_fewest_changes(short) {
     mend_alone(graphs, damage, damage.ways_to_keep(edit rng), effort, edit rng)
   } else {
     try_mending(graphs, damage, number, effort, edit rng)
@@ -249,7 +214,7 @@ fn try_mending(
   number: Int,
   effort: Effort,
   edit rng: random.Rng,
-) -> Mended? {
+) -> Found? {
   claim is_counted(result, damage.chains) and keeps_limit(result, damage.limit)
 
   ways = damage.ways_to_keep(edit rng)
@@ -277,10 +242,10 @@ fn mend_alone(
   ways: [List<Bool>],
   effort: Effort,
   edit rng: random.Rng,
-) -> Mended? {
+) -> Found? {
   claim is_counted(result, damage.chains) and keeps_limit(result, damage.limit)
 
-  var best: Mended? = none
+  var best: Found? = none
   for stays in ways {
     best = better_of(best, Mend.run(graphs, damage, stays, :alone, effort, edit rng).best)
   }

@@ -13,6 +13,10 @@ import ./ground { Ground }
 import ./layout { Saved }
 import ./length { is_within }
 import ./plan { Stay }
+import ./score {
+  Found, Score, better_of, is_counted, is_from_nothing, is_no_worse, keeps_limit, lengths_of,
+  longest_of, would_replace,
+}
 import ./squeeze { squeezed }
 import ./workspace { Workspace, shuffled }
 
@@ -54,17 +58,17 @@ pub fn find_chains(
     packing_seeds: random.stream(seed, 1),
   }
 
-  var best: Best? = none, successes = 0
+  var best: Found? = none, successes = 0
   for number in 0..effort.attempts {
     invariant Searches.attempt.calls.size == number and candidates_so_far().size == successes
-    invariant best == earliest_best(candidates_so_far())
-    invariant searches.limit == limit and if best is some(kept) { are_within(kept.chains, limit) }
+    invariant best == earliest_best(candidates_so_far()) and is_from_nothing(best)
+    invariant searches.limit == limit and keeps_limit(best, limit)
     invariant number == effort.attempts or not has_tried_enough(effort)
 
     if searches.attempt(is_careful: number % 2 == 1, effort, edit rng) is some(found) {
       successes += 1
-      is_perfect = found.size.0 <= 1
-      if not (best is some(kept) and kept.size <= found.size) { best = found }
+      is_perfect = found.score.longest <= 1
+      best = better_of(best, found)
       if is_perfect or successes >= effort.candidates { break }
     }
 
@@ -75,7 +79,9 @@ pub fn find_chains(
 }
 
 // What each attempt that succeeded found, in order.
-spec fn candidates_so_far() -> [Best] { Searches.attempt.calls.filter_map(call => try call.result) }
+spec fn candidates_so_far() -> [Found] {
+  Searches.attempt.calls.filter_map(call => try call.result)
+}
 
 spec fn has_tried_enough(effort: Effort) -> Bool {
   Searches.attempt.calls.size >= effort.attempts
@@ -83,7 +89,7 @@ spec fn has_tried_enough(effort: Effort) -> Bool {
     or candidates_so_far().any(found => found.chains.all(chain => chain.size <= 1))
 }
 
-spec fn earliest_best(candidates: [Best]) -> Best? {
+spec fn earliest_best(candidates: [Found]) -> Found? {
   // Nothing that was found is better, and a search that found something never ends with nothing.
   claim every candidate in candidates { is_no_worse(result, lengths_of(candidate.chains)) }
 
@@ -105,8 +111,8 @@ type Searches {
 }
   claim if @strict is some((search, _)) { search.limit == @limit }
 
-fn Searches.attempt(edit self, is_careful: Bool, effort: Effort, edit rng: random.Rng) -> Best? {
-  claim if result is some(found) { are_within(found.chains, @limit) }
+fn Searches.attempt(edit self, is_careful: Bool, effort: Effort, edit rng: random.Rng) -> Found? {
+  claim keeps_limit(result, @limit) and is_from_nothing(result)
   claim @limit == old @limit
 
   // Whatever either search finds within the limit is passed on.
@@ -137,7 +143,7 @@ fn Searches.attempt(edit self, is_careful: Bool, effort: Effort, edit rng: rando
 }
 
 // A design in one piece has no need of this, since its careful start is much the same.
-fn start_packed(graphs: Graphs, pieces: Pieces, effort: Effort, edit rng: random.Rng) -> Best? {
+fn start_packed(graphs: Graphs, pieces: Pieces, effort: Effort, edit rng: random.Rng) -> Found? {
   if pieces.wanted.size < 2 { return none }
 
   sweep = sweep_of(pieces.host)
@@ -183,8 +189,8 @@ fn Search.renew_numbers(edit self, edit rng: random.Rng) {
 }
 
 // Makes a start in the roomiest pieces of the host, and if that fails, a second one in others.
-fn Search.attempt(edit self, is_careful: Bool, effort: Effort, edit rng: random.Rng) -> Best? {
-  claim if result is some(found) { are_within(found.chains, @limit) }
+fn Search.attempt(edit self, is_careful: Bool, effort: Effort, edit rng: random.Rng) -> Found? {
+  claim keeps_limit(result, @limit) and is_from_nothing(result)
   claim @limit == old @limit
 
   var first_stays = List<Stay>()
@@ -215,18 +221,16 @@ fn Search.attempt(edit self, is_careful: Bool, effort: Effort, edit rng: random.
 }
 
 // What was found, if it's within the limit or can be squeezed into it.
-fn fitted(graphs: Graphs, found: Best?, limit: Size?) -> Best? {
-  claim if result is some(short) { are_within(short.chains, limit) }
+fn fitted(graphs: Graphs, found: Found?, limit: Size?) -> Found? {
+  claim keeps_limit(result, limit) and if is_from_nothing(found) { is_from_nothing(result) }
   claim if found is some(best) and are_within(best.chains, limit) { result == best }
 
   best = try found
   most = limit else return best
-  if best.size.0 <= most { return best }
+  if best.score.longest <= most { return best }
 
   no_pins = List.filled(best.chains.size, false)
-  chains = try squeezed(graphs.wanted, graphs.host, best.chains, no_pins, most)
-  lengths = chains.map(chain => chain.size)
-  Best { size: (lengths.max() else 0, lengths.sum()), chains }
+  Found.new(try squeezed(graphs.wanted, graphs.host, best.chains, no_pins, most))
 }
 
 pub type Attempt {
@@ -234,36 +238,12 @@ pub type Attempt {
   pieces: read Pieces,
   // The wanted nodes that have edges. The others take whatever host nodes are left at the end.
   owners: List<Int>,
-  best: Best? = none,
+  best: Found? = none,
 }
+  claim is_from_nothing(@best)
 
-// Chains that don't overlap. The size is that of the longest and then of them all, and less is
-// better.
-type Best { size: (Int, Int), chains: List<List<Int>> }
-  claim are_ascending(@chains)
-  claim @size.0 == longest_of(lengths_of(@chains)) and @size.1 == lengths_of(@chains).sum()
-
-spec fn lengths_of(chains: [List<Int>]) -> [Int] { chains.map(chain => chain.size) }
-
-spec fn longest_of(lengths: [Int]) -> Int {
-  claim every length in lengths { length <= result }
-  claim result >= 0 and (result == 0 or lengths.has(result))
-
-  last = lengths.last() else return 0
-  max(longest_of(lengths[..lengths.size - 1]), last)
-}
-
-spec fn is_kept_or_beaten(before: Best?, after: Best?) -> Bool {
+spec fn is_kept_or_beaten(before: Found?, after: Found?) -> Bool {
   if before is some(earlier) { is_no_worse(after, lengths_of(earlier.chains)) }
-}
-
-// Whether there's a best, and chains of these lengths wouldn't beat it. The longest chain decides,
-// and the number of nodes only breaks a tie.
-spec fn is_no_worse(best: Best?, lengths: [Int]) -> Bool {
-  best is some(kept)
-    and longest_of(lengths_of(kept.chains)) <= longest_of(lengths)
-    and (longest_of(lengths_of(kept.chains)) < longest_of(lengths)
-      or lengths_of(kept.chains).sum() <= lengths.sum())
 }
 
 pub fn Attempt.new(graphs: Graphs, pieces: Pieces, edit rng: random.Rng) -> Attempt {
@@ -357,9 +337,8 @@ fn Attempt.keep_if_best(edit self) {
   claim is_kept_or_beaten(old @best, @best) and @has_been_weighed()
 
   // A wanted node that has no chain yet will get a single node.
-  lengths = @work.layout.chains.map(chain => max(chain.size(), 1))
-  size = (lengths.max() else 0, lengths.sum())
-  if @best is some(best) and best.size <= size { return }
+  lengths: List<Size> = @work.layout.chains.map(chain => max(chain.size(), 1))
+  if not would_replace(Score.new(lengths), @best) { return }
 
   var spare = @work.graphs.usable.filter(node => @work.layout.is_free(node)).reversed()
   var chains = List<List<Int>>()
@@ -371,7 +350,7 @@ fn Attempt.keep_if_best(edit self) {
     chains.push(if chain.size() > 0 { chain.nodes().sorted() } else { [spare.pop() else return] })
   }
 
-  @best = Best { size, chains }
+  @best = Found.new(chains)
 }
 
 // Whether the best is at least as good as the layout, if that has room for the nodes with no edges.
