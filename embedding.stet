@@ -10,7 +10,9 @@ import ./given
 import ./pins
 import ./problem as problems
 import ./rules
+import ./search/effort as efforts
 import ./search/length { is_within }
+import ./search/repair as repairs
 import ./search/search
 
 pub type Graph = problems.Graph
@@ -20,7 +22,7 @@ pub type Embedding = rules.Embedding
 pub type Flaw = flaws.Flaw
 pub type Shortage = counting.Shortage
 pub type Resource = counting.Resource
-pub type Effort = search.Effort
+pub type Effort = efforts.Effort
 pub type InvalidRepair = given.InvalidRepair
 pub type PinFault = pins.PinFault
 
@@ -146,13 +148,13 @@ pub fn repair(
   }
 
   // Otherwise the answer is the search's.
-  claim every search.repair_chains returned chains {
+  claim every repairs.repair_chains returned chains {
     succeeds
       and if result is :found(found) { chains == found.embedding.chains } else { chains is none }
   }
 
   claim not (succeeds and result is :not_found)
-    or search.repair_chains(effort: effort, limit: limit) returned none
+    or repairs.repair_chains(effort: effort, limit: limit) returned none
 
   given.check(problem, old_chains, pinned)
   if find_shortage(problem) is some(shortage) { return :impossible(shortage) }
@@ -175,7 +177,7 @@ pub fn repair(
     valid
   } else {
     chains =
-      search.repair_chains(problem, before, pinned, edit rng, effort, limit) else return :not_found
+      repairs.repair_chains(problem, before, pinned, edit rng, effort, limit) else return :not_found
     link_chains(problem, chains) catch flaw { panic("the search made a mistake: {flaw}") }
   }
 

@@ -1,7 +1,16 @@
 // One start of a repair. The old chains that stay are fixed, and the others are *loose*. Those are
 // grown, untangled and shortened as in a search from nothing.
 
-part of search
+import random
+import ./damage { Damage }
+import ./effort { Effort }
+import ./graphs { Graphs }
+import ./ground { Ground }
+import ./length { is_within }
+import ./pack { pack, sweep_of }
+import ./plan
+import ./score { Found, Score, is_counted, keeps_limit, would_replace }
+import ./workspace { Workspace, shuffled }
 
 // What a fixed chain's node costs beyond a free one, so about the longest way round that's taken to
 // avoid it. A higher toll moves hardly any fewer chains, and each blocked path searches farther.
@@ -20,7 +29,8 @@ const long_detour = 60
 const surcharge_growth = 1.5
 const max_surcharge = 1_000_000.0
 
-type Start =
+// How a start treats the chains that stay.
+pub type Tactic =
   // Every chain that stays is a wall.
   | alone
   // Only the pinned chains are walls. The others come loose if they're in the way.
@@ -30,16 +40,16 @@ type Start =
   // The same, but the damaged groups that touch no wall are laid end to end.
   | packed
 
-type Mend {
+pub type Mend {
   work: Workspace,
   damage: read Damage,
-  start: Start,
-  ground: Ground,
+  tactic: Tactic,
+  pub readonly ground: Ground,
   // The usable host nodes that are in no wall.
   open_nodes: List<Int>,
   // For each chain that has been over the limit in this pass, what it pays on top for each node.
   surcharges: Map<Int, F64> = Map(),
-  best: Found? = none,
+  pub readonly best: Found? = none,
 }
   claim is_counted(@best, @damage.chains) and keeps_limit(@best, @damage.limit)
 
@@ -47,10 +57,10 @@ fn Mend.new(
   graphs: Graphs,
   damage: Damage,
   stays: [Bool],
-  start: Start,
+  tactic: Tactic,
   edit rng: random.Rng,
 ) -> Mend {
-  is_wall = if start is :alone { stays } else { damage.is_pinned[..] }
+  is_wall = if tactic is :alone { stays } else { damage.is_pinned[..] }
   ground = Ground.new(graphs.wanted, graphs.host, graphs.usable, damage.chains, is_wall)
   var work = Workspace.new(graphs, edit rng)
   for owner, chain in damage.chains {
@@ -63,20 +73,20 @@ fn Mend.new(
   }
 
   open_nodes = graphs.usable.filter(node => not work.prices.is_closed(node))
-  Mend { work, damage, start, ground, open_nodes }
+  Mend { work, damage, tactic, ground, open_nodes }
 }
 
-fn Mend.run(
+pub fn Mend.run(
   graphs: Graphs,
   damage: Damage,
   stays: [Bool],
-  start: Start,
+  tactic: Tactic,
   effort: Effort,
   edit rng: random.Rng,
 ) -> Mend {
   claim is_counted(result.best, damage.chains) and keeps_limit(result.best, damage.limit)
 
-  var mend = Mend.new(graphs, damage, stays, start, edit rng)
+  var mend = Mend.new(graphs, damage, stays, tactic, edit rng)
   if mend.place(effort, edit rng) { mend.improve(effort, edit rng) }
   mend
 }
@@ -105,7 +115,7 @@ fn Mend.worth_regrowing(self) -> List<Int> { @loose().filter(owner => not @has_c
 
 fn Mend.has_come_far(self, owner: Int) -> Bool {
   chain = @work.layout.chains[owner]
-  way = if @start is :alone { long_way } else { long_detour }
+  way = if @tactic is :alone { long_way } else { long_detour }
   enough = way + @work.graphs.wanted[owner].size
   chain.size() >= enough and chain.nodes().count(node => @is_in_the_open(owner, node)) >= enough
 }
@@ -131,14 +141,14 @@ fn Mend.place(edit self, effort: Effort, edit rng: random.Rng) -> Bool {
   for group, members in copy @ground.groups.members {
     held = members.filter(owner => @work.layout.is_fixed(owner))
     if held.size == members.size or @is_lone(members[0]) { continue }
-    if @start is :packed and @can_pack(members) {
+    if @tactic is :packed and @can_pack(members) {
       for owner in held { @tear_out(owner) }
       to_pack.push(members)
       continue
     }
 
     home = @fullest_home(group, held)
-      else @ground.draw_home(group, rooms, is_even: @start is :afresh(_), edit rng)
+      else @ground.draw_home(group, rooms, is_even: @tactic is :afresh(_), edit rng)
       else return false
     for owner in held {
       if @region_of(owner) != home { @tear_out(owner) }
@@ -160,7 +170,7 @@ fn Mend.place(edit self, effort: Effort, edit rng: random.Rng) -> Bool {
 }
 
 // Whether the group is a whole piece of the design that has edges, and isn't the only piece.
-fn Mend.can_pack(self, members: [Int]) -> Bool {
+pub fn Mend.can_pack(self, members: [Int]) -> Bool {
   1 < members.size < @damage.chains.size
     and not members.any(owner => @ground.is_next_to_wall[owner])
 }
@@ -175,7 +185,7 @@ fn Mend.fullest_home(self, group: Int, held: [Int]) -> Int? {
 fn Mend.place_group(edit self, members: [Int], home: Int, edit rng: random.Rng) {
   first = @place_first(shuffled(members, edit rng), home, edit rng)
   order = plan.growing_order(@ground.inner_neighbors, first, edit rng)
-  is_careful = @start is :afresh(true) and not members.any(owner => @work.layout.is_fixed(owner))
+  is_careful = @tactic is :afresh(true) and not members.any(owner => @work.layout.is_fixed(owner))
   placed = if is_careful { @work.grow_apart(order, edit rng) } else { 1 }
   for owner in order[placed..] {
     if not @work.layout.is_fixed(owner) { @grow(owner, home, edit rng) }
@@ -195,7 +205,7 @@ fn Mend.place_first(edit self, members: [Int], home: Int, edit rng: random.Rng) 
   members[0]
 }
 
-fn Mend.tangled_groups(self) -> List<List<Int>> {
+pub fn Mend.tangled_groups(self) -> List<List<Int>> {
   @ground.groups.members.filter(group => group.any(owner => @is_tangled(owner)))
 }
 
@@ -267,7 +277,7 @@ fn Mend.untangle(edit self, rounds: Size, edit rng: random.Rng) -> Bool {
 
     if faults < fewest { idle_rounds = 0 } else { idle_rounds += 1 }
     fewest = min(fewest, faults)
-    if @start is :alone {
+    if @tactic is :alone {
       // The next start can move what's in the way. But many loose chains take longer to settle.
       if idle_rounds > patience + @loose().size { break }
     } else if idle_rounds > patience {

@@ -3,11 +3,15 @@
 // Other starts put each piece at a random place, and leave the overlaps to be untangled. But in a
 // narrow host no chain can pass another, so pieces that land on each other may never come apart.
 
-part of search
+import random
+import ./graphs { Graphs }
+import ./layout { Saved }
+import ./plan
+import ./workspace { Workspace }
 
 // Returns chains that don't overlap for all the pieces, which have to be largest first. They only
 // take nodes of the `sweep`, and each piece begins at the first that's left.
-fn pack(
+pub fn pack(
   graphs: Graphs,
   pieces: [List<Int>],
   sweep: [Int],
@@ -25,7 +29,7 @@ fn pack(
 }
 
 // The nodes of each part in turn, from its far ends inward. Each part is in breadth-first order.
-fn sweep_of(parts: [List<Int>]) -> List<Int> { parts.flat_map(part => part.reversed()) }
+pub fn sweep_of(parts: [List<Int>]) -> List<Int> { parts.flat_map(part => part.reversed()) }
 
 // A *gap* is a connected set of nodes that are still open.
 type Packing {

@@ -1,6 +1,17 @@
 // Makes a repair's attempts, and keeps the best.
 
-part of search
+import random
+import ../given
+import ../problem { Problem }
+import ../rules { are_ascending, are_within }
+import ./damage { Damage }
+import ./effort { Effort, is_careful_attempt }
+import ./graphs { Graphs }
+import ./length { is_within }
+import ./mend { Mend }
+import ./score { Found, better_of, is_counted, keeps_limit, lengths_of, longest_of }
+import ./search { find_chains }
+import ./squeeze { squeezed }
 
 // There's an old chain for each wanted node, in ascending order, and the pins have no fault.
 pub fn repair_chains(
@@ -227,7 +238,7 @@ fn try_mending(
   // the others start again too, since they may have the only home that would do for it.
   var stays = if number % 3 == 2 { copy damage.is_pinned } else { copy ways[0] }
   for owner in pushed.tangled_groups().flat_map(group => group) { stays[owner] = false }
-  fresh = Mend.run(graphs, damage, stays, :afresh(is_careful: number % 2 == 1), effort, edit rng)
+  fresh = Mend.run(graphs, damage, stays, :afresh(is_careful_attempt(number)), effort, edit rng)
   if fresh.best is not none { return fresh.best }
 
   loose_groups = fresh.ground.groups.members.filter(group => group.any(owner => not stays[owner]))

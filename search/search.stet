@@ -1,40 +1,15 @@
-// Looks for an embedding. Chains may overlap at first, and are torn out and grown again until they
-// don't. Nothing here is trusted: the checker has to accept the chains that it returns.
-
-part repair, mend, pack
+// Makes the attempts of a search from nothing, and keeps the best. Nothing in this folder is
+// trusted: the checker has to accept the chains that it returns.
 
 import random
-import ../given
 import ../problem { Problem }
 import ../rules { are_ascending, are_within }
-import ./damage { Damage }
+import ./effort { Effort, is_careful_attempt }
 import ./graphs { Graphs, Pieces }
-import ./ground { Ground }
-import ./layout { Saved }
-import ./length { is_within }
 import ./plan { Stay }
-import ./score {
-  Found, Score, better_of, is_counted, is_from_nothing, is_no_worse, keeps_limit, lengths_of,
-  longest_of, would_replace,
-}
+import ./score { Found, better_of, is_from_nothing, is_no_worse, keeps_limit, lengths_of }
 import ./squeeze { squeezed }
-import ./workspace { Workspace, shuffled }
-
-// How hard to try. In one round, each chain is torn out and grown again once.
-pub data Effort {
-  // The most times to try from nothing. In a host of several pieces, an attempt may make a second
-  // start in other pieces.
-  attempts: Size = 6,
-  // How many rounds an attempt gets, to be rid of its overlaps.
-  untangling_rounds: Size = 300,
-  // How many rounds are then spent on shortening the chains, with no overlaps allowed.
-  shortening_rounds: Size = 30,
-  // How many more times to let the chains overlap, and then untangle and shorten them again. That
-  // lets them pass each other, which shortening alone can't.
-  refinements: Size = 2,
-  // How many attempts have to succeed before the search stops and returns the best. 0 is like 1.
-  candidates: Size = 3,
-}
+import ./start { Start, start_packed }
 
 pub fn find_chains(
   problem: Problem,
@@ -65,7 +40,7 @@ pub fn find_chains(
     invariant searches.limit == limit and keeps_limit(best, limit)
     invariant number == effort.attempts or not has_tried_enough(effort)
 
-    if searches.attempt(is_careful: number % 2 == 1, effort, edit rng) is some(found) {
+    if searches.attempt(is_careful_attempt(number), effort, edit rng) is some(found) {
       successes += 1
       is_perfect = found.score.longest <= 1
       best = better_of(best, found)
@@ -142,18 +117,6 @@ fn Searches.attempt(edit self, is_careful: Bool, effort: Effort, edit rng: rando
   )
 }
 
-// A design in one piece has no need of this, since its careful start is much the same.
-fn start_packed(graphs: Graphs, pieces: Pieces, effort: Effort, edit rng: random.Rng) -> Found? {
-  if pieces.wanted.size < 2 { return none }
-
-  sweep = sweep_of(pieces.host)
-  chains = try pack(graphs, pieces.wanted, sweep, effort.untangling_rounds, edit rng)
-  var attempt = Attempt.new(graphs, pieces, edit rng)
-  attempt.work.layout.restore(chains)
-  attempt.improve(effort, edit rng)
-  attempt.best
-}
-
 // What's carried from one attempt to the next.
 type Search {
   graphs: read Graphs,
@@ -195,10 +158,10 @@ fn Search.attempt(edit self, is_careful: Bool, effort: Effort, edit rng: random.
 
   var first_stays = List<Stay>()
   if @roomiest is some(homes) {
-    attempt = Attempt.run(@graphs, @pieces, homes, is_careful, effort, edit rng)
-    @has_refined = attempt.best is not none
-    if fitted(@graphs, attempt.best, @limit) is some(best) { return best }
-    first_stays = attempt.stays_in(homes, @limit)
+    start = Start.run(@graphs, @pieces, homes, is_careful, effort, edit rng)
+    @has_refined = start.best is not none
+    if fitted(@graphs, start.best, @limit) is some(best) { return best }
+    first_stays = start.stays_in(homes, @limit)
   }
 
   // The host pieces with the most room may have the wrong shape, so others get a second start.
@@ -207,14 +170,14 @@ fn Search.attempt(edit self, is_careful: Bool, effort: Effort, edit rng: random.
   @stays = if @roomiest == homes {
     first_stays  // These homes have just been tried.
   } else {
-    attempt = Attempt.run(@graphs, @pieces, homes, is_careful, effort, edit @second_rng)
-    if fitted(@graphs, attempt.best, @limit) is some(best) {
+    start = Start.run(@graphs, @pieces, homes, is_careful, effort, edit @second_rng)
+    if fitted(@graphs, start.best, @limit) is some(best) {
       @has_refined = true
       @good_homes = homes
       return best
     }
 
-    attempt.stays_in(homes, @limit)
+    start.stays_in(homes, @limit)
   }
 
   none
@@ -231,131 +194,4 @@ fn fitted(graphs: Graphs, found: Found?, limit: Size?) -> Found? {
 
   no_pins = List.filled(best.chains.size, false)
   Found.new(try squeezed(graphs.wanted, graphs.host, best.chains, no_pins, most))
-}
-
-pub type Attempt {
-  pub work: Workspace,
-  pieces: read Pieces,
-  // The wanted nodes that have edges. The others take whatever host nodes are left at the end.
-  owners: List<Int>,
-  best: Found? = none,
-}
-  claim is_from_nothing(@best)
-
-spec fn is_kept_or_beaten(before: Found?, after: Found?) -> Bool {
-  if before is some(earlier) { is_no_worse(after, lengths_of(earlier.chains)) }
-}
-
-pub fn Attempt.new(graphs: Graphs, pieces: Pieces, edit rng: random.Rng) -> Attempt {
-  Attempt {
-    work: Workspace.new(graphs, edit rng),
-    pieces,
-    owners: pieces.wanted.flat_map(piece => piece),
-  }
-}
-
-// Starts from nothing, with each wanted piece in the host piece that's its home.
-fn Attempt.run(
-  graphs: Graphs,
-  pieces: Pieces,
-  homes: [Int],
-  is_careful: Bool,
-  effort: Effort,
-  edit rng: random.Rng,
-) -> Attempt {
-  var attempt = Attempt.new(graphs, pieces, edit rng)
-  attempt.place(homes, is_careful, edit rng)
-  attempt.improve(effort, edit rng)
-  attempt
-}
-
-// How each wanted piece fared in its home.
-fn Attempt.stays_in(self, homes: [Int], limit: Size?) -> List<Stay> {
-  List.filled_by(homes.size, index => Stay {
-    home: homes[index],
-    is_tangled: @pieces.wanted[index].any(owner => @work.layout.is_tangled(owner, limit)),
-  })
-}
-
-// Grows every chain for the first time.
-//
-// Letting chains overlap from the start suits most designs. A long, thin one does better with a
-// careful start: it may only fit if its end is at an end of the host, and once it has crossed
-// itself in a flat host, regrowing one chain at a time seldom undoes the knot.
-pub fn Attempt.place(edit self, homes: [Int], is_careful: Bool, edit rng: random.Rng) {
-  for index, piece in @pieces.wanted {
-    home = @pieces.host[homes[index]]
-    (first, node) = if is_careful and index == 0 {
-      (piece[piece.size - 1], home[home.size - 1])
-    } else {
-      (piece[rng.below(piece.size)], @work.starting_node(home, edit rng))
-    }
-
-    @work.layout.add(first, node, attached_to: none)
-    order = plan.growing_order(@work.graphs.wanted, first, edit rng)
-    placed = if is_careful { @work.grow_apart(order, edit rng) } else { 1 }
-    for owner in order[placed..] { @work.grow(owner, edit rng) }
-  }
-}
-
-fn Attempt.improve(edit self, effort: Effort, edit rng: random.Rng) {
-  claim is_kept_or_beaten(old @best, @best)
-
-  for pass in 0..=effort.refinements {
-    if pass > 0 {
-      @work.prices.ease()
-      for owner in shuffled(@owners, edit rng) { @work.regrow(owner, edit rng) }
-    }
-
-    if not @work.untangle(@owners, effort.untangling_rounds, edit rng) { return }
-    @shorten(effort.shortening_rounds, edit rng)
-    if @is_perfect() { return }
-  }
-}
-
-// Whether each chain is a single node.
-fn Attempt.is_perfect(self) -> Bool { @work.layout.total_size == @owners.size }
-
-fn Attempt.shorten(edit self, rounds: Size, edit rng: random.Rng) {
-  claim is_kept_or_beaten(old @best, @best) and @has_been_weighed()
-
-  @keep_if_best()
-  for round in 0..rounds {
-    // A round may make things worse, so the layout is weighed after each, and not just the last.
-    invariant is_kept_or_beaten(old @best, @best) and @has_been_weighed()
-
-    if @is_perfect() { return }
-
-    @work.shorten_each(@owners, is_early: round < rounds / 2, edit rng)
-    @keep_if_best()
-  }
-}
-
-// The layout is no use if it leaves too few nodes for the wanted nodes that have no edges.
-fn Attempt.keep_if_best(edit self) {
-  require @work.layout.overlaps == 0
-  claim is_kept_or_beaten(old @best, @best) and @has_been_weighed()
-
-  // A wanted node that has no chain yet will get a single node.
-  lengths: List<Size> = @work.layout.chains.map(chain => max(chain.size(), 1))
-  if not would_replace(Score.new(lengths), @best) { return }
-
-  var spare = @work.graphs.usable.filter(node => @work.layout.is_free(node)).reversed()
-  var chains = List<List<Int>>()
-  for done, chain in @work.layout.chains {
-    invariant lengths_of(chains) == lengths[..done]
-    invariant spare.size + @work.layout.chains[..done].count(other => other.size() == 0)
-      == @work.graphs.usable.count(node => @work.layout.is_free(node))
-
-    chains.push(if chain.size() > 0 { chain.nodes().sorted() } else { [spare.pop() else return] })
-  }
-
-  @best = Found.new(chains)
-}
-
-// Whether the best is at least as good as the layout, if that has room for the nodes with no edges.
-spec fn Attempt.has_been_weighed(self) -> Bool {
-  @work.graphs.usable.count(node => @work.layout.is_free(node))
-      < @work.layout.chains.count(chain => chain.size() == 0)
-    or is_no_worse(@best, @work.layout.chains.map(chain => max(chain.size(), 1)))
 }

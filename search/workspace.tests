@@ -1,7 +1,7 @@
 import ../problem { Problem }
 import ../tests/shapes { chimera, complete, grid, path, star }
 import ./graphs { Pieces }
-import ./search { Attempt }
+import ./start { Start }
 
 // Recounts what the layout keeps track of, and looks at each link.
 fn Workspace.expect_consistent(self) {
@@ -28,9 +28,9 @@ fn crowded() -> (Graphs, Pieces) {
 
 // A workspace in which every chain has been grown once.
 fn placed(graphs: Graphs, pieces: Pieces, is_careful: Bool, edit rng: random.Rng) -> Workspace {
-  var attempt = Attempt.new(graphs, pieces, edit rng)
-  attempt.place([0], is_careful, edit rng)
-  attempt.work
+  var start = Start.new(graphs, pieces, edit rng)
+  start.place([0], is_careful, edit rng)
+  start.work
 }
 
 test "regrowing keeps the layout consistent, and leaves no branch that leads nowhere" (
