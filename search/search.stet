@@ -1,5 +1,11 @@
 // Makes the attempts of a search from nothing, and keeps the best. Nothing in this folder is
 // trusted: the checker has to accept the chains that it returns.
+//
+// Each of these calls the one below it:
+//   find_chains         makes attempts until it has tried enough
+//   Finder.attempt      searches with no limit, then with it, and then packs the design's pieces
+//   Search.make_starts  tries the roomiest pieces of the host, and then others
+//   Start.run           makes one start, in start.stet
 
 import random
 import ../problem { Problem }
@@ -21,45 +27,43 @@ pub fn find_chains(
   claim result == earliest_best(candidates_so_far())?.chains
 
   // It stops as soon as it has tried enough, and no sooner.
-  claim before Searches.attempt(_) { not has_tried_enough(effort) }
+  claim before Finder.attempt(_) { not has_tried_enough(effort) }
   claim has_tried_enough(effort)
 
   graphs = Graphs.new(problem)
   pieces = Pieces.new(problem)
   seed = rng.next()
-  var searches = Searches {
+  var finder = Finder {
     limit,
-    plain: Search.new(graphs, pieces, seed),
+    unlimited: Search.new(graphs, pieces, seed),
     packing_seeds: random.stream(seed, 1),
   }
 
   var best: Found? = none, successes = 0
   for number in 0..effort.attempts {
-    invariant Searches.attempt.calls.size == number and candidates_so_far().size == successes
+    invariant Finder.attempt.calls.size == number and candidates_so_far().size == successes
     invariant best == earliest_best(candidates_so_far()) and is_from_nothing(best)
-    invariant searches.limit == limit and keeps_limit(best, limit)
+    invariant finder.limit == limit and keeps_limit(best, limit)
     invariant number == effort.attempts or not has_tried_enough(effort)
 
-    if searches.attempt(is_careful_attempt(number), effort, edit rng) is some(found) {
+    if finder.attempt(is_careful_attempt(number), effort, edit rng) is some(found) {
       successes += 1
       is_perfect = found.score.longest <= 1
       best = better_of(best, found)
       if is_perfect or successes >= effort.candidates { break }
     }
 
-    searches.plain.renew_numbers(edit rng)
+    finder.unlimited.renew_numbers(edit rng)
   }
 
   (try best).chains
 }
 
 // What each attempt that succeeded found, in order.
-spec fn candidates_so_far() -> [Found] {
-  Searches.attempt.calls.filter_map(call => try call.result)
-}
+spec fn candidates_so_far() -> [Found] { Finder.attempt.calls.filter_map(call => try call.result) }
 
 spec fn has_tried_enough(effort: Effort) -> Bool {
-  Searches.attempt.calls.size >= effort.attempts
+  Finder.attempt.calls.size >= effort.attempts
     or candidates_so_far().size >= max(effort.candidates, 1)
     or candidates_so_far().any(found => found.chains.all(chain => chain.size <= 1))
 }
@@ -73,25 +77,30 @@ spec fn earliest_best(candidates: [Found]) -> Found? {
   if is_no_worse(earlier, lengths_of(latest.chains)) { earlier } else { latest }
 }
 
-// The plain search knows nothing of the limit, so a limit can't cost an embedding that's within it.
-// But that search is content with any pieces of the host that the design fits in, however long the
+// All that's carried from one attempt to the next.
+//
+// One search knows nothing of the limit, so a limit can't cost an embedding that's within it. But
+// that search is content with any pieces of the host that the design fits in, however long the
 // chains are there. Once it has come out over the limit, a strict one tries other pieces beside it.
-type Searches {
+type Finder {
   limit: Size?,
-  plain: Search,
-  strict: (Search, random.Rng)? = none,
+  unlimited: Search,
+  strict: StrictSearch? = none,
   // If both fail, the design's pieces are packed. Each attempt draws a seed for that, needed or
   // not.
   packing_seeds: random.Rng,
 }
-  claim if @strict is some((search, _)) { search.limit == @limit }
+  claim if @strict is some(strict) { strict.search.limit == @limit }
 
-fn Searches.attempt(edit self, is_careful: Bool, effort: Effort, edit rng: random.Rng) -> Found? {
+// It draws its own numbers, so that it can't change what the unlimited search finds.
+type StrictSearch { search: Search, rng: random.Rng }
+
+fn Finder.attempt(edit self, is_careful: Bool, effort: Effort, edit rng: random.Rng) -> Found? {
   claim keeps_limit(result, @limit) and is_from_nothing(result)
   claim @limit == old @limit
 
   // Whatever either search finds within the limit is passed on.
-  claim every Search.attempt returned outcome {
+  claim every Search.make_starts returned outcome {
     if outcome is some(found) and are_within(found.chains, @limit) { result == found }
   }
 
@@ -99,25 +108,24 @@ fn Searches.attempt(edit self, is_careful: Bool, effort: Effort, edit rng: rando
 
   // The strict search begins by making this attempt again, so that its first starts are those that
   // the roomiest pieces would get with no others beside them.
-  fork = (Search { ..@plain, limit: @limit }, copy rng)
-  if @plain.attempt(is_careful, effort, edit rng) is some(found) {
-    if fitted(@plain.graphs, found, @limit) is some(short) { return short }
-    if @strict is none and @plain.pieces.host.size > 1 { @strict = fork }
+  fork = StrictSearch { search: Search { ..@unlimited, limit: @limit }, rng: copy rng }
+  if @unlimited.make_starts(is_careful, effort, edit rng) is some(found) {
+    if fitted(@unlimited.graphs, found, @limit) is some(short) { return short }
+    if @strict is none and @unlimited.pieces.host.size > 1 { @strict = fork }
   }
 
   if edit @strict is some(strict) {
-    strict.0.renew_numbers(edit strict.1)
-    if strict.0.attempt(is_careful, effort, edit strict.1) is some(found) { return found }
+    strict.search.renew_numbers(edit strict.rng)
+    if strict.search.make_starts(is_careful, effort, edit strict.rng) is some(found) {
+      return found
+    }
   }
 
-  fitted(
-    @plain.graphs,
-    start_packed(@plain.graphs, @plain.pieces, effort, edit packing_rng),
-    @limit,
-  )
+  packed = start_packed(@unlimited.graphs, @unlimited.pieces, effort, edit packing_rng)
+  fitted(@unlimited.graphs, packed, @limit)
 }
 
-// What's carried from one attempt to the next.
+// Chooses the pieces of the host to start in, and learns from how the earlier starts there went.
 type Search {
   graphs: read Graphs,
   pieces: read Pieces,
@@ -152,7 +160,7 @@ fn Search.renew_numbers(edit self, edit rng: random.Rng) {
 }
 
 // Makes a start in the roomiest pieces of the host, and if that fails, a second one in others.
-fn Search.attempt(edit self, is_careful: Bool, effort: Effort, edit rng: random.Rng) -> Found? {
+fn Search.make_starts(edit self, is_careful: Bool, effort: Effort, edit rng: random.Rng) -> Found? {
   claim keeps_limit(result, @limit) and is_from_nothing(result)
   claim @limit == old @limit
 

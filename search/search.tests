@@ -8,10 +8,10 @@ test "once a second start has succeeded, later attempts go back to the same home
   var search = Search.new(graphs, pieces, rng.next())
   effort = Effort { untangling_rounds: 30 }
   for _ in 0..200 {
-    if search.attempt(is_careful: false, effort, edit rng) is not none { break }
+    if search.make_starts(is_careful: false, effort, edit rng) is not none { break }
   }
 
   for _ in 0..3 {
-    expect search.attempt(is_careful: false, effort, edit rng) is not none
+    expect search.make_starts(is_careful: false, effort, edit rng) is not none
   }
 }
