@@ -4,7 +4,6 @@ import random
 import ../checker
 import ../pieces { pieces_of }
 import ../problem { Problem }
-import ./length { is_within }
 import ./score { Found }
 
 pub type Damage {
@@ -12,11 +11,15 @@ pub type Damage {
   pub readonly chains: [List<Int>],
   pub readonly is_pinned: List<Bool>,
   pub readonly limit: Size?,
-  // Whether the chain would do by itself: it's usable, in one piece, within the limit and not
-  // empty. Any other has to change.
-  pub readonly is_sound: List<Bool>,
-  // For each sound chain, its neighbors whose chains are sound but don't touch it.
-  pub readonly missed: List<List<Int>>,
+  // These are shared, since each attempt asks for the same damage with other pins or no limit.
+  diagnosis: Frozen<Diagnosis>,
+  unlimited_diagnosis: Frozen<Diagnosis>,
+}
+
+// What's wrong with each old chain.
+type Diagnosis {
+  is_sound: List<Bool>,
+  missed: List<List<Int>>,
   // For each sound chain, how often it misses or overlaps another.
   clashes: List<Int>,
 }
@@ -30,7 +33,19 @@ pub fn Damage.new(
   var is_pinned = List.filled(chains.size, false)
   for pin in pinned { is_pinned[pin] = true }
 
-  is_sound = chains.map(chain => is_within(chain.size, limit) and is_sound_chain(problem, chain))
+  unlimited = diagnose(problem, chains, chains.map(chain => is_sound_chain(problem, chain)))
+  diagnosis = if limit is some(most) {
+    is_sound =
+      List.filled_by(chains.size, owner => unlimited.is_sound[owner] and chains[owner].size <= most)
+    diagnose(problem, chains, is_sound)
+  } else {
+    unlimited
+  }
+
+  Damage { chains, is_pinned, limit, diagnosis, unlimited_diagnosis: unlimited }
+}
+
+fn diagnose(problem: Problem, chains: [List<Int>], take is_sound: List<Bool>) -> Frozen<Diagnosis> {
   var users = Map<Int, Int>()
   for owner, chain in chains {
     if not is_sound[owner] { continue }
@@ -46,7 +61,7 @@ pub fn Damage.new(
     clashes[owner] = missed[owner].size + chain.sum(node => users[node] - 1)
   }
 
-  Damage { chains, is_pinned, limit, is_sound, missed, clashes }
+  Frozen.of(Diagnosis { is_sound, missed, clashes })
 }
 
 fn is_sound_chain(problem: Problem, chain: [Int]) -> Bool {
@@ -66,6 +81,15 @@ fn touch(problem: Problem, first: [Int], second: [Int]) -> Bool {
   }))
 }
 
+// Whether the chain would do by itself: it's usable, in one piece, within the limit and not empty.
+// Any other has to change.
+pub fn Damage.is_sound(self, owner: Int) -> Bool { @diagnosis.is_sound[owner] }
+
+pub fn Damage.has_sound_chain(self) -> Bool { @diagnosis.is_sound.has(true) }
+
+// For a sound chain, its neighbors whose chains are sound but don't touch it.
+pub fn Damage.missed_by(self, owner: Int) -> [Int] { @diagnosis.missed[owner] }
+
 // The wanted nodes that aren't pinned, and whose piece of the design is *undamaged*: its chains are
 // sound, touch where they should, and share no node with any other, even one that isn't sound.
 pub fn Damage.undamaged(self, problem: Problem) -> List<Int> {
@@ -79,7 +103,9 @@ pub fn Damage.undamaged(self, problem: Problem) -> List<Int> {
 }
 
 // Whether the chain would only have to change to make room for another.
-fn Damage.is_blameless(self, owner: Int) -> Bool { @is_sound[owner] and @clashes[owner] == 0 }
+fn Damage.is_blameless(self, owner: Int) -> Bool {
+  @is_sound(owner) and @diagnosis.clashes[owner] == 0
+}
 
 // The same damage, with more pins.
 pub fn Damage.pinning(self, owners: [Int]) -> Damage {
@@ -90,6 +116,11 @@ pub fn Damage.pinning(self, owners: [Int]) -> Damage {
   Damage { ..self, is_pinned }
 }
 
+// The same damage, as a call with no limit would see it.
+pub fn Damage.without_limit(self) -> Damage {
+  Damage { ..self, limit: none, diagnosis: @unlimited_diagnosis }
+}
+
 // Returns one or two ways to keep chains that don't clash with each other, each of which says
 // whether each chain stays. The pinned ones always do.
 //
@@ -97,7 +128,7 @@ pub fn Damage.pinning(self, owners: [Int]) -> Damage {
 // clash, so it has more than any other and comes last. The exception is if it has just one rival.
 // Then the two tie, and each comes last in one of the ways.
 pub fn Damage.ways_to_keep(self, edit rng: random.Rng) -> List<List<Bool>> {
-  var order = List.filled_by(@chains.size, owner => owner).filter(owner => @is_sound[owner])
+  var order = List.filled_by(@chains.size, owner => owner).filter(owner => @is_sound(owner))
   rng.shuffle(edit order)
   var ways: List<List<Bool>> = [@keep_in_order(order)]
   ways.push_unique(@keep_in_order(order.reversed()))
@@ -107,9 +138,9 @@ pub fn Damage.ways_to_keep(self, edit rng: random.Rng) -> List<List<Bool>> {
 // Keeps each chain that fits beside those before it. The given order only breaks ties.
 fn Damage.keep_in_order(self, order: [Int]) -> List<Bool> {
   var stays = List.filled(@chains.size, false), taken = Set<Int>()
-  for owner in order.sorted_by(owner => (not @is_pinned[owner], @clashes[owner])) {
+  for owner in order.sorted_by(owner => (not @is_pinned[owner], @diagnosis.clashes[owner])) {
     if @chains[owner].any(node => taken.has(node)) { continue }
-    if @missed[owner].any(neighbor => stays[neighbor]) { continue }
+    if @missed_by(owner).any(neighbor => stays[neighbor]) { continue }
 
     stays[owner] = true
     taken.extend(@chains[owner])
@@ -126,7 +157,7 @@ pub fn Damage.is_perfect_repair(self, found: Found) -> Bool {
 
 // Whether it's plain that no repair could change fewer chains than this one does.
 pub fn Damage.has_fewest_changes(self, found: Found) -> Bool {
-  found.changed.size == 1 or not found.changed.any(owner => @is_sound[owner])
+  found.changed.size == 1 or not found.changed.any(owner => @is_sound(owner))
 }
 
 // Whether a chain that had nothing wrong with it has changed.

@@ -34,3 +34,13 @@ test "a piece is damaged if it shares a node with any old chain, even one that h
   expect Damage.new(problem, chains, pinned: []).undamaged(problem) == [0, 1]
   expect Damage.new(problem, chains, pinned: [1]).undamaged(problem) == [0]
 }
+
+test "without its limit, the damage is what a call with none would have" {
+  // The long chain misses its neighbor, which only counts while it's sound.
+  problem = Problem.new(path(3), grid(3, 3))
+  chains: List<List<Int>> = [[0, 3, 6], [2], [5]]
+  damage = Damage.new(problem, chains, pinned: [2], limit: 2)
+  expect not damage.is_sound(0) and damage.missed_by(1).is_empty()
+  expect damage.without_limit() == Damage.new(problem, chains, pinned: [2])
+  expect damage.without_limit().missed_by(1) == [0]
+}

@@ -367,8 +367,8 @@ fn Mend.share_long_ways(edit self) -> Bool {
 // Whether the owner's old chain is sound, and clashes with none that's fixed.
 fn Mend.can_go_back(self, owner: Int) -> Bool {
   layout = @work.layout
-  @damage.is_sound[owner]
-    and not @damage.missed[owner].any(neighbor => layout.is_fixed(neighbor))
+  @damage.is_sound(owner)
+    and not @damage.missed_by(owner).any(neighbor => layout.is_fixed(neighbor))
     and not @damage.chains[owner].any(
       node => layout.occupants[node].any(other => layout.is_fixed(other))
     )

@@ -54,22 +54,14 @@ pub fn repair_chains(
   if pinned.any(pin => not is_within(old_chains[pin].size, limit)) { return none }
 
   // Under a limit of 0, no chain could stay however the others were mended.
-  plain = Damage.new(problem, old_chains, pinned)
-  if limit == 0 or not plain.is_sound.has(true) {
+  damage = Damage.new(problem, old_chains, pinned, limit)
+  if limit == 0 or not damage.without_limit().has_sound_chain() {
     return find_chains(problem, edit rng, effort, limit)
   }
 
-  limited = limit.map(_ => Damage.new(problem, old_chains, pinned, limit))
-  damage: read Damage = if limited is some(stricter) { stricter } else { plain }
   graphs = Graphs.new(problem)
   var unspent = copy rng
-  var repairs = Repairs {
-    graphs,
-    plain,
-    damage,
-    undamaged: damage.undamaged(problem),
-    seed: rng.next(),
-  }
+  var repairs = Repairs { graphs, damage, undamaged: damage.undamaged(problem), seed: rng.next() }
 
   var best: Found? = none, successes = 0
   for number in 0..effort.attempts {
@@ -154,8 +146,6 @@ fn start_from_nothing(
 // What's carried from one attempt to the next.
 type Repairs {
   graphs: read Graphs,
-  // The damage as it would be with no limit, and as it is.
-  plain: read Damage,
   damage: read Damage,
   // The unpinned wanted nodes of the pieces that are undamaged.
   undamaged: List<Int>,
@@ -163,14 +153,12 @@ type Repairs {
   // How many chains changed, each time that it succeeded with those pieces held in place.
   held_changes: List<Int> = [],
 }
-  claim @plain.chains == @damage.chains
 
 // An attempt first goes just as it would with the undamaged pieces pinned, so that pinning them
 // can't change fewer chains. Then it may move them, but only if that changes fewer.
 fn Repairs.attempt(edit self, number: Int, effort: Effort) -> Found? {
   var held_rng = random.stream(@seed, number), free_rng = random.stream(@seed, number)
-  (plain, damage) = (@plain.pinning(@undamaged), @damage.pinning(@undamaged))
-  held = mend_within_limit(@graphs, plain, damage, number, effort, edit held_rng)
+  held = mend_within_limit(@graphs, @damage.pinning(@undamaged), number, effort, edit held_rng)
   if held is some(found) {
     @held_changes.push(found.score.changes)
     if not @damage.has_made_room(found) { return held }
@@ -178,21 +166,19 @@ fn Repairs.attempt(edit self, number: Int, effort: Effort) -> Found? {
 
   if @undamaged.is_empty() { return held }
 
-  free = mend_within_limit(@graphs, @plain, @damage, number, effort, edit free_rng) else return held
+  free = mend_within_limit(@graphs, @damage, number, effort, edit free_rng) else return held
   if @held_changes.all(count => free.score.changes < count) { free } else { held }
 }
 
 // This first goes just as it would with no limit, so that a limit can't cost a repair that's within
-// it. `plain` is the damage as that sees it.
+// it.
 fn mend_within_limit(
   graphs: Graphs,
-  plain: Damage,
   damage: Damage,
   number: Int,
   effort: Effort,
   edit rng: random.Rng,
 ) -> Found? {
-  proved require plain.chains == damage.chains
   claim is_counted(result, damage.chains) and keeps_limit(result, damage.limit)
 
   // Whatever is found within the limit is passed on, unless something as good is.
@@ -200,7 +186,7 @@ fn mend_within_limit(
     if keeps_limit(outcome, damage.limit) { is_as_good(result, outcome, damage.chains) }
   }
 
-  found = try try_mending(graphs, plain, number, effort, edit rng)
+  found = try try_mending(graphs, damage.without_limit(), number, effort, edit rng)
   limit = damage.limit else return found
   if found.score.longest <= limit { return found }
 
