@@ -135,54 +135,68 @@ fn Mend.is_perfect(self) -> Bool { @best is some(best) and @damage.is_perfect_re
 fn Mend.place(edit self, effort: Effort, edit rng: random.Rng) -> Bool {
   if @open_nodes.size < @ground.groups.members.sum(group => group.size) { return false }
 
-  var rooms =
-    @ground.regions.members.map(region => region.count(node => @work.layout.is_free(node)))
-  var to_pack = List<List<Int>>()
-  for group, members in copy @ground.groups.members {
-    held = members.filter(owner => @work.layout.is_fixed(owner))
-    if held.size == members.size or @is_lone(members[0]) { continue }
-    if @tactic is :packed and @can_pack(members) {
-      for owner in held { @tear_out(owner) }
-      to_pack.push(members)
-      continue
-    }
-
-    home = @fullest_home(group, held)
-      else @ground.draw_home(group, rooms, is_even: @tactic is :afresh(_), edit rng)
-      else return false
-    for owner in held {
-      if @region_of(owner) != home { @tear_out(owner) }
-    }
-
-    rooms[home] -= members.count(owner => not @work.layout.is_fixed(owner))
-    @place_group(members, home, edit rng)
+  is_placed = if @tactic is :packed {
+    @pack_groups(effort, edit rng)
+  } else {
+    @place_groups(edit rng)
   }
 
-  if not to_pack.is_empty() {
-    sweep = sweep_of(@ground.regions.members).filter(node => @work.layout.is_free(node))
-    chains =
-      pack(@work.graphs, to_pack, sweep, effort.untangling_rounds, edit rng) else return false
-    @work.layout.restore(chains)
-  }
+  if not is_placed { return false }
 
   for owner in @loose().filter(owner => @is_lone(owner)) { @regrow(owner, edit rng) }
   true
 }
 
-// Whether the group is a whole piece of the design that has edges, and isn't the only piece.
-pub fn Mend.can_pack(self, members: [Int]) -> Bool {
-  1 < members.size < @damage.chains.size
-    and not members.any(owner => @ground.is_next_to_wall[owner])
+fn Mend.place_groups(edit self, edit rng: random.Rng) -> Bool {
+  var rooms = @rooms()
+  for group in @groups_to_place() {
+    if not @place_group(group, edit rooms, edit rng) { return false }
+  }
+
+  true
+}
+
+// The groups that have an edge and a loose chain, largest first.
+fn Mend.groups_to_place(self) -> List<Int> {
+  List.filled_by(@ground.groups.members.size, group => group).filter(group => {
+    members = @ground.groups.members[group]
+    not @is_lone(members[0]) and not members.all(owner => @work.layout.is_fixed(owner))
+  })
+}
+
+// How many free nodes each region has.
+fn Mend.rooms(self) -> List<Int> {
+  @ground.regions.members.map(region => region.count(node => @work.layout.is_free(node)))
+}
+
+fn Mend.fixed_among(self, owners: [Int]) -> List<Int> {
+  owners.filter(owner => @work.layout.is_fixed(owner))
+}
+
+// Gives the group a home, and grows its loose chains there. Returns false if no region suits it.
+fn Mend.place_group(edit self, group: Int, edit rooms: List<Int>, edit rng: random.Rng) -> Bool {
+  members = @ground.groups.members[group]
+  fixed = @fixed_among(members)
+  home = @fullest_home(group, fixed)
+    else @ground.draw_home(group, rooms, is_even: @tactic is :afresh(_), edit rng)
+    else return false
+  for owner in fixed {
+    if @region_of(owner) != home { @tear_out(owner) }
+  }
+
+  rooms[home] -= members.count(owner => not @work.layout.is_fixed(owner))
+  @grow_group(members, home, edit rng)
+  true
 }
 
 // Of the regions that suit the group, the one that has the most of these chains, if any has one.
-fn Mend.fullest_home(self, group: Int, held: [Int]) -> Int? {
+fn Mend.fullest_home(self, group: Int, fixed: [Int]) -> Int? {
   var counts = Map<Int, Int>()
-  for owner in held { counts.increment(@region_of(owner)) }
+  for owner in fixed { counts.increment(@region_of(owner)) }
   counts.keys().filter(region => @ground.suits(group, region)).max_by(region => counts[region])
 }
 
-fn Mend.place_group(edit self, members: [Int], home: Int, edit rng: random.Rng) {
+fn Mend.grow_group(edit self, members: [Int], home: Int, edit rng: random.Rng) {
   first = @place_first(shuffled(members, edit rng), home, edit rng)
   order = plan.growing_order(@ground.inner_neighbors, first, edit rng)
   is_careful = @tactic is :afresh(true) and not members.any(owner => @work.layout.is_fixed(owner))
@@ -203,6 +217,32 @@ fn Mend.place_first(edit self, members: [Int], home: Int, edit rng: random.Rng) 
   node = @work.starting_node(@ground.regions.members[home], edit rng)
   @work.layout.add(members[0], node, attached_to: none)
   members[0]
+}
+
+// Tears out each group that can be packed, and places any other as usual. Then it lays those that
+// it tore out end to end, in the room that's left.
+fn Mend.pack_groups(edit self, effort: Effort, edit rng: random.Rng) -> Bool {
+  var rooms = @rooms(), to_pack = List<List<Int>>()
+  for group in @groups_to_place() {
+    members = @ground.groups.members[group]
+    if @can_pack(members) {
+      for owner in @fixed_among(members) { @tear_out(owner) }
+      to_pack.push(members)
+    } else if not @place_group(group, edit rooms, edit rng) {
+      return false
+    }
+  }
+
+  sweep = sweep_of(@ground.regions.members).filter(node => @work.layout.is_free(node))
+  chains = pack(@work.graphs, to_pack, sweep, effort.untangling_rounds, edit rng) else return false
+  @work.layout.restore(chains)
+  true
+}
+
+// Whether the group is a whole piece of the design that has edges, and isn't the only piece.
+pub fn Mend.can_pack(self, members: [Int]) -> Bool {
+  1 < members.size < @damage.chains.size
+    and not members.any(owner => @ground.is_next_to_wall[owner])
 }
 
 pub fn Mend.tangled_groups(self) -> List<List<Int>> {
@@ -324,8 +364,8 @@ fn Mend.loosen_crossed(edit self, edit rng: random.Rng) {
 // room around it, or be too far off, and then crossing other chains wouldn't help.
 fn Mend.loosen_neighbors(edit self, edit rng: random.Rng) {
   for owner in @loose().filter(owner => @is_tangled(owner)) {
-    held = @ground.inner_neighbors[owner].filter(neighbor => @work.layout.is_fixed(neighbor))
-    if rng.choice(held) is some(neighbor) { @regrow(neighbor, edit rng) }
+    fixed = @fixed_among(@ground.inner_neighbors[owner])
+    if rng.choice(fixed) is some(neighbor) { @regrow(neighbor, edit rng) }
   }
 }
 
