@@ -9,6 +9,8 @@ import ./ground { Ground }
 import ./length { is_within }
 import ./pack { pack, sweep_of }
 import ./plan
+import ./prices { any_open_path }
+import ./router { Terms }
 import ./score { Found, Score, is_counted, keeps_limit, would_replace }
 import ./workspace { Workspace, shuffled }
 
@@ -293,16 +295,14 @@ fn Mend.grow(edit self, owner: Int, home: Int, edit rng: random.Rng) {
     }
   }
 
-  @work.prices.surcharge = @surcharge_of(owner)
+  terms = Terms { prices: @work.prices, budget: any_open_path, surcharge: @surcharge_of(owner) }
   is_grown = @work.router.grow_where(
     edit @work.layout,
     owner,
     neighbors,
-    @work.prices,
-    F64.max_value(),
+    terms,
     node => @ground.may_start_at(owner, node, home),
   )
-  @work.prices.surcharge = 0.0
   if not is_grown {
     panic("a group's home touches all its walls, so there's always a path")
   }

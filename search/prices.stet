@@ -22,9 +22,6 @@ pub type Prices {
   // How much each occupant adds to a node's price, as a share of what it costs when it's free.
   pressure: F64,
   salt: u64,
-  // What each node costs on top, whether it's taken or not. The more that is, the less a chain goes
-  // out of its way to avoid others.
-  pub surcharge: F64 = 0.0,
 }
 
 pub fn Prices.new(host_size: Size, edit rng: random.Rng) -> Prices {
@@ -39,11 +36,15 @@ pub fn Prices.without_sharing(host_size: Size, edit rng: random.Rng) -> Prices {
 // The most that this many free nodes cost at those prices.
 pub fn budget_for(node_count: Int) -> F64 { F64(node_count) * (1.0 + max_noise) }
 
+// Allows any path, however dear, that takes no closed node. An infinite budget would allow those
+// too, since that's just what they cost.
+pub const any_open_path = F64.max_value()
+
 pub fn Prices.at(self, layout: Layout, node: Int) -> F64 {
   // The top bits of this product look random enough, and need no table.
   hash = ((u64.wrap(node) ^ @salt) *% 0x9e37_79b9_7f4a_7c15) >> 48
   noise = max_noise * F64(hash) / 65536.0
-  (1.0 + @history[node] + noise) * (1.0 + @pressure * F64(layout.occupants[node].size)) + @surcharge
+  (1.0 + @history[node] + noise) * (1.0 + @pressure * F64(layout.occupants[node].size))
 }
 
 // Makes sharing dearer for the next round. It only looks for overlaps in the owners' chains, since

@@ -23,6 +23,17 @@ type Step { cost: F64, node: Int, guide: u8 = 0 }
 
 fn is_cheaper(a: Step, b: Step) -> Bool { a.cost < b.cost }
 
+// What one chain pays for its nodes, and the most that a path of them may cost.
+pub data Terms {
+  prices: read Prices,
+  budget: F64,
+  // What each node costs on top, whether it's taken or not. The more that is, the less the chain
+  // goes out of its way to avoid others.
+  surcharge: F64 = 0.0,
+}
+
+fn Terms.price_of(self, layout: Layout, node: Int) -> F64 { @prices.at(layout, node) + @surcharge }
+
 pub type Router {
   // Each host node's neighbors.
   host: [List<Int>],
@@ -53,26 +64,24 @@ pub fn Router.grow(
   prices: Prices,
   budget: F64 = F64.infinity(),
 ) -> Bool {
-  @grow_where(edit layout, owner, neighbors, prices, budget, _ => true)
+  @grow_where(edit layout, owner, neighbors, Terms { prices, budget }, _ => true)
 }
 
-// The same, but the chain only starts from a node that may be its root.
+// The same, but on any terms, and the chain only starts from a node that may be its root.
 pub fn Router.grow_where(
   edit self,
   edit layout: Layout,
   owner: Int,
   neighbors: [Int],
-  prices: Prices,
-  budget: F64,
+  terms: Terms,
   may_be_root: fn(Int) -> Bool,
 ) -> Bool {
   require not neighbors.is_empty()
 
-  root = @find_root(layout, neighbors.first_items(max_guides), prices, budget, may_be_root)
-    else return false
+  root = @find_root(layout, neighbors.first_items(max_guides), terms, may_be_root) else return false
   for neighbor in neighbors { @is_awaited[neighbor] = true }
   layout.add(owner, root, attached_to: none)
-  is_linked = @spread(edit layout, owner, root, neighbors.size, prices, budget)
+  is_linked = @spread(edit layout, owner, root, neighbors.size, terms)
   for neighbor in neighbors { @is_awaited[neighbor] = false }
   if not is_linked { return false }
 
@@ -87,14 +96,13 @@ fn Router.find_root(
   edit self,
   layout: Layout,
   guides: [Int],
-  prices: Prices,
-  budget: F64,
+  terms: Terms,
   may_be_root: fn(Int) -> Bool,
 ) -> Int? {
   @begin_search()
   for guide, neighbor in guides {
     for node in layout.chains[neighbor].nodes() {
-      @guide_onward(layout, Step { cost: 0.0, node, guide: u8(guide) }, prices, budget)
+      @guide_onward(layout, Step { cost: 0.0, node, guide: u8(guide) }, terms)
     }
   }
 
@@ -103,14 +111,14 @@ fn Router.find_root(
 
     @visits[step.node].arrivals += 1
     if @visits[step.node].arrivals == guides.size and may_be_root(step.node) { return step.node }
-    @guide_onward(layout, step, prices, budget)
+    @guide_onward(layout, step, terms)
   }
 
   none
 }
 
 // Nodes have prices and edges don't, so the first way that's found to a node is the cheapest.
-fn Router.guide_onward(edit self, layout: Layout, from: Step, prices: Prices, budget: F64) {
+fn Router.guide_onward(edit self, layout: Layout, from: Step, terms: Terms) {
   claim @guiding_left() <= (old self).guiding_left()
 
   bit = u8(1) << from.guide
@@ -122,8 +130,8 @@ fn Router.guide_onward(edit self, layout: Layout, from: Step, prices: Prices, bu
     if (visit.reached_by & bit) != 0 { continue }
 
     visit.reached_by |= bit
-    cost = from.cost + prices.at(layout, node)
-    if cost <= budget {
+    cost = from.cost + terms.price_of(layout, node)
+    if cost <= terms.budget {
       @frontier.push(Step { cost, node, guide: from.guide }, is_cheaper)
     }
   }
@@ -137,8 +145,7 @@ fn Router.spread(
   owner: Int,
   root: Int,
   awaited_count: Int,
-  prices: Prices,
-  budget: F64,
+  terms: Terms,
 ) -> Bool {
   @begin_search()
   @start_from(root)
@@ -160,19 +167,19 @@ fn Router.spread(
     }
 
     if left == 0 { return true }
-    if step.cost == @visits[step.node].cost { @step_onward(layout, step, prices, budget) }
+    if step.cost == @visits[step.node].cost { @step_onward(layout, step, terms) }
   }
 
   false
 }
 
-fn Router.step_onward(edit self, layout: Layout, from: Step, prices: Prices, budget: F64) {
+fn Router.step_onward(edit self, layout: Layout, from: Step, terms: Terms) {
   claim @spreading_left() <= (old self).spreading_left()
 
   for node in @host[from.node] {
-    cost = from.cost + prices.at(layout, node)
+    cost = from.cost + terms.price_of(layout, node)
     edit visit = @visits[node]
-    if cost <= budget and (visit.search != @search or cost < visit.cost) {
+    if cost <= terms.budget and (visit.search != @search or cost < visit.cost) {
       visit = Visit { search: @search, cost, previous: from.node }
       @frontier.push(Step { cost, node }, is_cheaper)
     }

@@ -1,4 +1,5 @@
 import random
+import ./prices { any_open_path }
 
 fn lists_of(node_count: Size, edges: [(Int, Int)]) -> List<List<Int>> {
   var lists = List.filled(node_count, List<Int>())
@@ -69,17 +70,33 @@ test "a chain goes around a closed node, and fails if it can't" (seed: u64) {
   var rng = random.new(seed), layout = layout_with(6, [0, 2]), router = Router.new(two_ways, 3)
   var prices = Prices.new(6, edit rng)
   for node in [0, 1, 2] { prices.close(node) }
-  expect router.grow(edit layout, 0, [1, 2], prices, F64.max_value())
+  expect router.grow(edit layout, 0, [1, 2], prices, any_open_path)
   expect used_nodes(layout) == [0, 2, 3, 4, 5]
 
   layout = layout_with(6, [0, 2])
   prices.close(4)
-  expect not router.grow(edit layout, 0, [1, 2], prices, F64.max_value())
+  expect not router.grow(edit layout, 0, [1, 2], prices, any_open_path)
 }
 
 test "a chain starts from a node that may be its root" (seed: u64) {
   var rng = random.new(seed), layout = layout_with(6, [0]), router = Router.new(two_ways, 2)
   prices = Prices.new(6, edit rng)
-  expect router.grow_where(edit layout, 0, [1], prices, F64.max_value(), node => node == 3)
+  expect router.grow_where(
+    edit layout,
+    0,
+    [1],
+    Terms { prices, budget: any_open_path },
+    node => node == 3,
+  )
   expect layout.chains[0].nodes() == [3]
+}
+
+test "a surcharge makes a chain share a node that it would have gone around" (seed: u64) {
+  var rng = random.new(seed), layout = layout_with(6, [0, 2, 1]), router = Router.new(two_ways, 4)
+  var prices = Prices.new(6, edit rng)
+  prices.add_toll([0, 1, 2], 10.0)
+  (surcharge, overlaps) = each((0.0, 0), (100.0, 1))
+  terms = Terms { prices, budget: any_open_path, surcharge }
+  expect router.grow_where(edit layout, 0, [1, 2], terms, _ => true)
+  expect layout.overlaps == overlaps
 }
