@@ -70,8 +70,8 @@ pub fn Ground.may_start_at(self, owner: Int, node: Int, home: Int) -> Bool {
     and (region == home or (@groups.members[group].size == 1 and @suits(group, region)))
 }
 
-// Draws a home that suits the group, if any does. `rooms` has the nodes that each region has to
-// spare, and one that has enough is preferred. Among those, the roomier are likelier, unless the
+// Draws a home that suits the group, if any does. `rooms` says how many nodes each region has
+// left, and one that has enough is preferred. Among those, the roomier are likelier, unless the
 // draw `is_even`.
 pub fn Ground.draw_home(
   self,

@@ -1,8 +1,6 @@
 // Gives the owner a chain that runs through the nodes in order.
 fn Layout.lay(edit self, owner: Int, nodes: [Int]) {
-  for at, node in nodes {
-    @add(owner, node, attached_to: nodes.get(at - 1).map(before => before))
-  }
+  for at, node in nodes { @add(owner, node, attached_to: nodes.get(at - 1)) }
 }
 
 fn Layout.nodes(self) -> List<List<Int>> { @chains.map(chain => chain.nodes().sorted()) }

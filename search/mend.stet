@@ -7,7 +7,7 @@ import ./effort { Effort }
 import ./graphs { Graphs }
 import ./ground { Ground }
 import ./length { is_within }
-import ./pack { pack, sweep_of }
+import ./pack { pack, from_far_ends }
 import ./plan
 import ./prices { any_open_path }
 import ./router { Terms }
@@ -235,8 +235,9 @@ fn Mend.pack_groups(edit self, effort: Effort, edit rng: random.Rng) -> Bool {
     }
   }
 
-  sweep = sweep_of(@ground.regions.members).filter(node => @work.layout.is_free(node))
-  chains = pack(@work.graphs, to_pack, sweep, effort.untangling_rounds, edit rng) else return false
+  offered = from_far_ends(@ground.regions.members).filter(node => @work.layout.is_free(node))
+  chains =
+    pack(@work.graphs, to_pack, offered, effort.untangling_rounds, edit rng) else return false
   @work.layout.restore(chains)
   true
 }

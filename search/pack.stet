@@ -10,15 +10,15 @@ import ./plan
 import ./workspace { Workspace }
 
 // Returns chains that don't overlap for all the pieces, which have to be largest first. They only
-// take nodes of the `sweep`, and each piece begins at the first that's left.
+// take the host nodes that are `offered`, and each piece begins at the first that's left.
 pub fn pack(
   graphs: Graphs,
   pieces: [List<Int>],
-  sweep: [Int],
+  offered: [Int],
   untangling_rounds: Size,
   edit rng: random.Rng,
 ) -> Saved? {
-  var packing = Packing.new(graphs, sweep, pieces.sum(piece => piece.size), edit rng)
+  var packing = Packing.new(graphs, offered, pieces.sum(piece => piece.size), edit rng)
   for index, piece in pieces {
     // It may fit in a gap that was too small for those before it.
     if index > 0 and piece.size < pieces[index - 1].size { packing.rewind() }
@@ -29,25 +29,25 @@ pub fn pack(
 }
 
 // The nodes of each part in turn, from its far ends inward. Each part is in breadth-first order.
-pub fn sweep_of(parts: [List<Int>]) -> List<Int> { parts.flat_map(part => part.reversed()) }
+pub fn from_far_ends(parts: [List<Int>]) -> List<Int> { parts.flat_map(part => part.reversed()) }
 
 // A *gap* is a connected set of nodes that are still open.
 type Packing {
-  // A node is closed once a piece has it, or if it isn't in the sweep.
+  // A node is closed once a piece has it, or if it wasn't offered.
   work: Workspace,
-  sweep: [Int],
+  offered: [Int],
   // How many more chains may be tried again in the same gap. It starts at one for each, so that the
   // retries cost about as much as one start that fails.
   retries: Int,
-  // How far along the sweep it has got, and the nodes that it has given up on beginning from.
+  // How far it has got through those offered, and the nodes that it has given up on beginning from.
   at: Size = 0,
   passed: Set<Int> = Set(),
 }
 
-fn Packing.new(graphs: Graphs, sweep: [Int], retries: Int, edit rng: random.Rng) -> Packing {
-  var packing = Packing { work: Workspace.new(graphs, edit rng), sweep, retries }
+fn Packing.new(graphs: Graphs, offered: [Int], retries: Int, edit rng: random.Rng) -> Packing {
+  var packing = Packing { work: Workspace.new(graphs, edit rng), offered, retries }
   var is_open = List.filled(graphs.host.size, false)
-  for node in sweep { is_open[node] = true }
+  for node in offered { is_open[node] = true }
   for node in 0..graphs.host.size {
     if not is_open[node] { packing.close(node) }
   }
@@ -67,9 +67,9 @@ fn Packing.rewind(edit self) {
 
 // Puts the piece in the first gap where it can be made to fit. Returns false if there's none.
 fn Packing.add(edit self, piece: [Int], untangling_rounds: Size, edit rng: random.Rng) -> Bool {
-  for at in @at..@sweep.size {
+  for at in @at..@offered.size {
     @at = at
-    node = @sweep[at]
+    node = @offered[at]
     if @work.prices.is_closed(node) or @passed.has(node) { continue }
 
     var nearby = @gap_from(node, enough: piece.size)
@@ -78,7 +78,7 @@ fn Packing.add(edit self, piece: [Int], untangling_rounds: Size, edit rng: rando
 
       // The pieces before it may have left this end of the gap too ragged, so it moves on a little.
       @retries -= piece.size
-      if @retries <= 0 { nearby = @gap_from(node, enough: @sweep.size) }
+      if @retries <= 0 { nearby = @gap_from(node, enough: @offered.size) }
     }
 
     @passed.add_all(nearby)

@@ -15,7 +15,7 @@ type Wish { piece: Int, home: Int? = none }
 
 // Where a wanted piece was in a start that failed, and whether its chains were left overlapping or
 // too long.
-pub data Stay { home: Int, is_tangled: Bool }
+pub data Placement { home: Int, is_tangled: Bool }
 
 // Gives each wanted piece the host piece with the most room left, which is usually the best.
 pub fn roomiest_homes(wanted: [List<Int>], host: [List<Int>]) -> List<Int>? {
@@ -27,18 +27,19 @@ pub fn roomiest_homes(wanted: [List<Int>], host: [List<Int>]) -> List<Int>? {
 pub fn next_homes(
   wanted: [List<Int>],
   host: [List<Int>],
-  stays: [Stay],
+  placements: [Placement],
   edit rng: random.Rng,
 ) -> List<Int>? {
-  tangled_homes = Set.of(stays.filter(stay => stay.is_tangled).map(stay => stay.home))
+  tangled_homes =
+    Set.of(placements.filter(placement => placement.is_tangled).map(placement => placement.home))
   var moving = List<Wish>(), staying = List<Wish>()
   for piece, owners in wanted {
-    if not tangled_homes.is_empty() and not stays[piece].is_tangled {
+    if not tangled_homes.is_empty() and not placements[piece].is_tangled {
       // It may have crowded out a piece in its home, so now and then it moves anyway. Elsewhere
       // that's rarer, and is just so that no plan is ever ruled out.
-      odds = if tangled_homes.has(stays[piece].home) { wanted.size } else { 10 * wanted.size }
+      odds = if tangled_homes.has(placements[piece].home) { wanted.size } else { 10 * wanted.size }
       if rng.below(odds) > 0 {
-        staying.push(Wish { piece, home: stays[piece].home })
+        staying.push(Wish { piece, home: placements[piece].home })
         continue
       }
     }
@@ -48,7 +49,7 @@ pub fn next_homes(
 
     // The last home is made less likely but isn't ruled out, as it may just have been crowded.
     var home = rng.below(large_enough)
-    if stays.get(piece)?.home == home { home = rng.below(large_enough) }
+    if placements.get(piece)?.home == home { home = rng.below(large_enough) }
     moving.push(Wish { piece, home })
   }
 
@@ -93,9 +94,9 @@ fn roomiest(edit vacancies: Heap<Vacancy>, rooms: [Int]) -> Int? {
   }
 }
 
-type Candidate { owner: Int, placed_neighbors: Int, arrival: Int }
+type Waiting { owner: Int, placed_neighbors: Int, arrival: Int }
 
-fn goes_first(a: Candidate, b: Candidate) -> Bool {
+fn goes_first(a: Waiting, b: Waiting) -> Bool {
   (a.placed_neighbors, b.arrival) > (b.placed_neighbors, a.arrival)
 }
 
@@ -104,11 +105,11 @@ fn goes_first(a: Candidate, b: Candidate) -> Bool {
 pub fn growing_order(wanted: [List<Int>], first: Int, edit rng: random.Rng) -> List<Int> {
   var order = Set<Int>()
   var placed_neighbors = Map<Int, Int>()
-  var candidates = Heap<Candidate>()
+  var queue = Heap<Waiting>()
   var arrival = 0
-  candidates.push(Candidate { owner: first, placed_neighbors: 0, arrival }, goes_first)
-  while candidates.pop(goes_first) is some(next) {
-    decreases (wanted.size - order.size, candidates.size)
+  queue.push(Waiting { owner: first, placed_neighbors: 0, arrival }, goes_first)
+  while queue.pop(goes_first) is some(next) {
+    decreases (wanted.size - order.size, queue.size)
 
     proof pigeonhole_in_range(order.keys(), owner => owner, 0, wanted.size)
     if order.has(next.owner) { continue }
@@ -119,10 +120,7 @@ pub fn growing_order(wanted: [List<Int>], first: Int, edit rng: random.Rng) -> L
     for owner in waiting {
       placed_neighbors.increment(owner)
       arrival += 1
-      candidates.push(
-        Candidate { owner, placed_neighbors: placed_neighbors[owner], arrival },
-        goes_first,
-      )
+      queue.push(Waiting { owner, placed_neighbors: placed_neighbors[owner], arrival }, goes_first)
     }
   }
 

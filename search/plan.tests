@@ -19,33 +19,36 @@ test "choosing at random finds a packing that the most room misses" {
   expect found.keys() == [[1, 0, 0]]
 }
 
-// The plans that follow these stays in a thousand draws, for two pieces of three nodes.
-fn plans_after(stays: [Stay], host_sizes: [Size]) -> List<List<Int>> {
+// The plans that follow these placements in a thousand draws, for two pieces of three nodes.
+fn plans_after(placements: [Placement], host_sizes: [Size]) -> List<List<Int>> {
   var rng = random.new(1)
   host = of_sizes(host_sizes)
-  List.filled_by(1000, _ => next_homes(of_sizes([3, 3]), host, stays, edit rng) else panic("full"))
+  List.filled_by(
+    1000,
+    _ => next_homes(of_sizes([3, 3]), host, placements, edit rng) else panic("full"),
+  )
 }
 
 test "a tangled piece usually moves, and one that fitted usually stays" {
-  stays = [Stay { home: 1, is_tangled: false }, Stay { home: 0, is_tangled: true }]
-  plans = plans_after(stays, [6, 6])
+  placements = [Placement { home: 1, is_tangled: false }, Placement { home: 0, is_tangled: true }]
+  plans = plans_after(placements, [6, 6])
   expect plans.count(homes => homes[0] == 1) > 750 and plans.count(homes => homes[1] == 1) > 700
 }
 
 test "a tangled piece takes its new home from one that fitted there" {
-  stays = [Stay { home: 1, is_tangled: false }, Stay { home: 0, is_tangled: true }]
-  expect plans_after(stays, [3, 3]).count(homes => homes == [0, 1]) > 700
+  placements = [Placement { home: 1, is_tangled: false }, Placement { home: 0, is_tangled: true }]
+  expect plans_after(placements, [3, 3]).count(homes => homes == [0, 1]) > 700
 }
 
 test "a small piece that moves doesn't take a large one's only home" (seed: u64) {
   var rng = random.new(seed)
-  stays = [Stay { home: 0, is_tangled: false }, Stay { home: 1, is_tangled: true }]
-  expect next_homes(of_sizes([9, 3]), of_sizes([9, 3]), stays, edit rng) == [0, 1]
+  placements = [Placement { home: 0, is_tangled: false }, Placement { home: 1, is_tangled: true }]
+  expect next_homes(of_sizes([9, 3]), of_sizes([9, 3]), placements, edit rng) == [0, 1]
 }
 
 test "no plan is ruled out, however the last start ended" {
-  stays = List.filled_by(2, _ => Stay { home: each(0, 1), is_tangled: each(false, true) })
-  expect Set.of(plans_after(stays, [6, 6])).size == 4
+  placements = List.filled_by(2, _ => Placement { home: each(0, 1), is_tangled: each(false, true) })
+  expect Set.of(plans_after(placements, [6, 6])).size == 4
 }
 
 test "a node with two placed neighbors goes before a node with one" (seed: u64) {

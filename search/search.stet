@@ -12,7 +12,7 @@ import ../problem { Problem }
 import ../rules { are_ascending, are_within }
 import ./effort { Effort, is_careful_attempt }
 import ./graphs { Graphs, Pieces }
-import ./plan { Stay }
+import ./plan { Placement }
 import ./score { Found, better_of, is_from_nothing, is_no_worse, keeps_limit, lengths_of }
 import ./squeeze { squeezed }
 import ./start { Start, start_packed }
@@ -138,7 +138,7 @@ type Search {
   // Second starts draw their own numbers, so that they can't change what the first starts find.
   second_rng: random.Rng,
   // How the homes that were last drawn turned out.
-  stays: List<Stay> = [],
+  placements: List<Placement> = [],
   // If the last second start succeeded, its homes. A fresh draw would seldom do as well.
   good_homes: List<Int>? = none,
 }
@@ -164,19 +164,19 @@ fn Search.make_starts(edit self, is_careful: Bool, effort: Effort, edit rng: ran
   claim keeps_limit(result, @limit) and is_from_nothing(result)
   claim @limit == old @limit
 
-  var first_stays = List<Stay>()
+  var first_placements = List<Placement>()
   if @roomiest is some(homes) {
     start = Start.run(@graphs, @pieces, homes, is_careful, effort, edit rng)
     @has_refined = start.best is not none
     if fitted(@graphs, start.best, @limit) is some(best) { return best }
-    first_stays = start.stays_in(homes, @limit)
+    first_placements = start.placements_in(homes, @limit)
   }
 
   // The host pieces with the most room may have the wrong shape, so others get a second start.
   homes = @good_homes.take()
-    else try plan.next_homes(@pieces.wanted, @pieces.host, @stays, edit @second_rng)
-  @stays = if @roomiest == homes {
-    first_stays  // These homes have just been tried.
+    else try plan.next_homes(@pieces.wanted, @pieces.host, @placements, edit @second_rng)
+  @placements = if @roomiest == homes {
+    first_placements  // These homes have just been tried.
   } else {
     start = Start.run(@graphs, @pieces, homes, is_careful, effort, edit @second_rng)
     if fitted(@graphs, start.best, @limit) is some(best) {
@@ -185,7 +185,7 @@ fn Search.make_starts(edit self, is_careful: Bool, effort: Effort, edit rng: ran
       return best
     }
 
-    start.stays_in(homes, @limit)
+    start.placements_in(homes, @limit)
   }
 
   none

@@ -91,11 +91,11 @@ fn Squeeze.edges_needing(self, owner: Int, node: Int) -> List<(Int, Int)> {
   counts.keys().filter(edge => counts[edge] == @link_counts[edge])
 }
 
-// Stops when the chain is that short or has no spare node. A sweep keeps its root and the way to
-// it, so the second is made from a node that the first found to be needed.
+// Stops when the chain is that short or has no spare node. Pruning keeps its root and the way to
+// it, so the second time, the root is a node that the first found to be needed.
 fn Squeeze.drop_spare_nodes(edit self, owner: Int, down_to: Size) {
-  needed = @sweep(owner, @chains[owner].keys()[0], down_to) else return
-  _ = @sweep(owner, needed, down_to)
+  needed = @prune(owner, @chains[owner].keys()[0], down_to) else return
+  _ = @prune(owner, needed, down_to)
 }
 
 // Drops each node that's spare when its turn comes, starting with the farthest from the root.
@@ -103,7 +103,7 @@ fn Squeeze.drop_spare_nodes(edit self, owner: Int, down_to: Size) {
 //
 // The nodes that are still to come are always connected. Each cluster of kept ones hangs from those
 // by the parent of its nearest node, so no other node can cut the chain in two.
-fn Squeeze.sweep(edit self, owner: Int, root: Int, down_to: Size) -> Int? {
+fn Squeeze.prune(edit self, owner: Int, root: Int, down_to: Size) -> Int? {
   parents = @parents_from(owner, root)
   order = parents.keys()
   var kept = Map<Int, Size>(), clusters = UnionFind.new()
@@ -121,7 +121,7 @@ fn Squeeze.sweep(edit self, owner: Int, root: Int, down_to: Size) -> Int? {
     }
   }
 
-  kept.keys().first().map(node => node)
+  kept.keys().first()
 }
 
 // The chain's nodes in breadth-first order, each with the one that it was reached from.

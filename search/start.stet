@@ -6,8 +6,8 @@
 import random
 import ./effort { Effort }
 import ./graphs { Graphs, Pieces }
-import ./pack { pack, sweep_of }
-import ./plan { Stay }
+import ./pack { pack, from_far_ends }
+import ./plan { Placement }
 import ./score { Found, Score, is_from_nothing, is_no_worse, lengths_of, would_replace }
 import ./workspace { Workspace, shuffled }
 
@@ -54,7 +54,7 @@ pub fn start_packed(
   if pieces.wanted.size < 2 { return none }
 
   chains =
-    try pack(graphs, pieces.wanted, sweep_of(pieces.host), effort.untangling_rounds, edit rng)
+    try pack(graphs, pieces.wanted, from_far_ends(pieces.host), effort.untangling_rounds, edit rng)
   var start = Start.new(graphs, pieces, edit rng)
   start.work.layout.restore(chains)
   start.improve(effort, edit rng)
@@ -62,8 +62,8 @@ pub fn start_packed(
 }
 
 // How each wanted piece fared in its home.
-pub fn Start.stays_in(self, homes: [Int], limit: Size?) -> List<Stay> {
-  List.filled_by(homes.size, index => Stay {
+pub fn Start.placements_in(self, homes: [Int], limit: Size?) -> List<Placement> {
+  List.filled_by(homes.size, index => Placement {
     home: homes[index],
     is_tangled: @pieces.wanted[index].any(owner => @work.layout.is_tangled(owner, limit)),
   })
@@ -132,14 +132,16 @@ fn Start.keep_if_best(edit self) {
   lengths: List<Size> = @work.layout.chains.map(chain => max(chain.size(), 1))
   if not would_replace(Score.new(lengths), @best) { return }
 
-  var spare = @work.graphs.usable.filter(node => @work.layout.is_free(node)).reversed()
+  var free_nodes = @work.graphs.usable.filter(node => @work.layout.is_free(node)).reversed()
   var chains = List<List<Int>>()
   for done, chain in @work.layout.chains {
     invariant lengths_of(chains) == lengths[..done]
-    invariant spare.size + @work.layout.chains[..done].count(other => other.size() == 0)
+    invariant free_nodes.size + @work.layout.chains[..done].count(other => other.size() == 0)
       == @work.graphs.usable.count(node => @work.layout.is_free(node))
 
-    chains.push(if chain.size() > 0 { chain.nodes().sorted() } else { [spare.pop() else return] })
+    chains.push(
+      if chain.size() > 0 { chain.nodes().sorted() } else { [free_nodes.pop() else return] }
+    )
   }
 
   @best = Found.new(chains)
