@@ -13,7 +13,9 @@ import ../rules { are_ascending, are_within }
 import ./effort { Effort, is_careful_attempt }
 import ./graphs { Graphs, Pieces }
 import ./plan { Placement }
-import ./score { Found, better_of, is_from_nothing, is_no_worse, keeps_limit, lengths_of }
+import ./score {
+  Found, better_of, is_from_nothing, is_no_worse, keeps_limit, lengths_of, would_replace,
+}
 import ./squeeze { squeezed }
 import ./start { Start, start_packed }
 
@@ -49,7 +51,9 @@ pub fn find_chains(
     if finder.attempt(is_careful_attempt(number), effort, edit rng) is some(found) {
       successes += 1
       is_perfect = found.score.longest <= 1
+      prove would_replace(found.score, best) != is_no_worse(best, lengths_of(found.chains))
       best = better_of(best, found)
+      prove best == earliest_best(candidates_so_far())
       if is_perfect or successes >= effort.candidates { break }
     }
 
