@@ -1,39 +1,10 @@
 import embedding { Effort, Embedding, Graph, Outcome, Problem, Shortage, find }
 import random
+import ./calls { embedded, outcome, size_of }
+import ./drawn { hasty_case }
 import ./model
 import ./shapes {
   apart, chimera, complete, end_to_end, grid, path, random_piece, ring, scrambled, star,
-}
-
-fn outcome(
-  wanted: Graph,
-  host: Graph,
-  unusable: [Int] = [],
-  seed: u64 = 1,
-  effort: Effort = Effort {},
-  limit: Size? = none,
-) -> Outcome {
-  var rng = random.new(seed)
-  find(Problem.new(wanted, host, unusable), edit rng, effort, limit)
-}
-
-// Expects an embedding to be found, the model to accept it, and its chains and links to be in
-// order.
-fn embedded(
-  wanted: Graph,
-  host: Graph,
-  unusable: [Int] = [],
-  seed: u64 = 1,
-  effort: Effort = Effort {},
-  limit: Size? = none,
-) -> Embedding {
-  :found(embedding) =
-    outcome(wanted, host, unusable, seed, effort, limit) else panic("none was found")
-  expect model.are_within(embedding.chains, limit)
-  expect model.is_valid(wanted, host, unusable, embedding)
-  expect embedding.chains.all(chain => chain.is_sorted())
-  for i, (u, _) in wanted.edges { expect embedding.chains[u].has(embedding.links[i].0) }
-  embedding
 }
 
 test "a triangle goes around a broken node" (seed: u64) {
@@ -44,13 +15,6 @@ test "a triangle goes around a broken node" (seed: u64) {
 
 test "a complete graph fits a sparse host with broken nodes" {
   _ = embedded(complete(12), chimera(4), [3, 20, 41, 77, 100], seed: each(1, 2, 3))
-}
-
-fn size_of(embedding: Embedding) -> (Int, Int) {
-  (
-    embedding.chains.map(chain => chain.size).max() else 0,
-    embedding.chains.sum(chain => chain.size),
-  )
 }
 
 test "chains come out as short as they can be, in some cases where that's known" {
@@ -460,28 +424,6 @@ test "an attempt that's over the limit isn't a candidate" {
   effort = Effort { candidates: 1 }
   expect size_of(embedded(grid(10, 10), grid(40, 40), [], 4, effort, limit: 19)).0 == 19
   _ = embedded(grid(10, 10), grid(40, 40), [], 4, effort, limit: 18)
-}
-
-// Graphs that may be in pieces, and so few rounds that attempts differ a good deal.
-fn hasty_case(seed: u64) -> (Graph, Graph, Effort) {
-  var rng = random.new(seed)
-  wanted = apart(List.filled_by(rng.between(1, 2), _ => {
-    random_piece(rng.between(1, 7), rng.below(10), edit rng)
-  }))
-
-  host = apart(List.filled_by(rng.between(1, 3), _ => {
-    random_piece(rng.between(6, 24), rng.below(30), edit rng)
-  }))
-
-  effort = Effort {
-    attempts: rng.between(1, 6),
-    untangling_rounds: rng.below(20),
-    shortening_rounds: rng.below(2),
-    refinements: rng.below(2),
-    candidates: rng.below(7),
-  }
-
-  (wanted, host, effort)
 }
 
 test "a limit never costs an embedding that's within it, and a loose one changes nothing" (

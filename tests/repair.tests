@@ -2,52 +2,10 @@ import embedding {
   Effort, Graph, InvalidRepair, PinFault, Problem, Repair, RepairOutcome, find, repair,
 }
 import random
+import ./calls { Job, cost_of, least, no_attempts }
+import ./drawn { damaged_job, overgrown_job, small_job, tiled_job }
 import ./model
 import ./shapes { apart, chimera, complete, end_to_end, grid, path, random_piece, ring, star }
-
-// What a repair is given. Unless it says otherwise, the host is a 3 by 3 grid.
-data Job {
-  wanted: Graph,
-  old_chains: List<List<Int>>,
-  pinned: List<Int> = [],
-  host: Graph = grid(3, 3),
-  unusable: List<Int> = [],
-  seed: u64 = 1,
-  effort: Effort = Effort {},
-  limit: Size? = none,
-}
-
-fn Job.outcome(self) -> RepairOutcome {
-  var rng = random.new(@seed)
-  repair(Problem.new(@wanted, @host, @unusable), @old_chains, edit rng, @effort, @pinned, @limit)
-}
-
-// Expects an embedding to be found, and to keep every rule that holds for any repair.
-fn Job.repaired(self) -> Repair {
-  :found(found) = @outcome() else panic("none was found")
-  @expect_sound(found)
-  found
-}
-
-fn Job.expect_sound(self, found: Repair) {
-  chains = found.embedding.chains
-  expect model.is_valid(@wanted, @host, @unusable, found.embedding)
-  expect chains.all(chain => chain.is_sorted())
-  expect model.are_within(chains, @limit)
-  for i, (u, _) in @wanted.edges { expect chains[u].has(found.embedding.links[i].0) }
-  expect found.changed == model.changed(@old_chains, chains)
-  expect @pinned.all(pin => chains[pin] == @old_chains[pin].sorted())
-}
-
-const no_attempts = Effort { attempts: 0 }
-
-const least = Effort {
-  attempts: 1,
-  untangling_rounds: 0,
-  shortening_rounds: 0,
-  refinements: 0,
-  candidates: 0,
-}
 
 test "valid chains come back unchanged, with links, even with no attempts" {
   effort = each(Effort {}, no_attempts)
@@ -77,11 +35,6 @@ test "bad input comes before a shortage, which needs no attempts" {
   job = Job { wanted: Graph { node_count: 10, edges: [] }, old_chains: [], effort: no_attempts }
   expect job.outcome() is :impossible(_)
   expect Job { ..job, old_chains: [[0, 0]] }.outcome() fails :repeated_node(0, 0)
-}
-
-fn Job.chains_and_changes(self) -> (List<List<Int>>, List<Int>) {
-  found = @repaired()
-  (found.embedding.chains, found.changed)
 }
 
 test "one longer chain is better than moving two, but it takes an attempt" {
@@ -159,11 +112,6 @@ test "a shortage comes before pins that can't hold" {
   expect Job { wanted: lone, old_chains: [[0], [0]], pinned: [0, 1] }.outcome() is :impossible(_)
 }
 
-fn Job.pin_fault(self) -> PinFault {
-  :pins_cannot_hold(fault) = @outcome() else panic("the pins weren't refused")
-  fault
-}
-
 test "pins can't hold on a chain that has a flaw, whatever the effort" {
   job = Job { wanted: path(3), old_chains: [[0], [1], [2]], effort: each(Effort {}, no_attempts) }
   expect Job { ..job, unusable: [1], pinned: [1] }.pin_fault() == :flaw(:unusable_node(1, 1))
@@ -207,27 +155,6 @@ test "a refusal says what's wrong, and where" {
   expect "{PinFault.flaw(:empty_chain(2))}" == "chain 2 is empty"
   expect "{PinFault.walled_in(0, 3, 2)}"
     == "chain 0 is walled in: it needs 3 nodes next to it, and has 2"
-}
-
-// A job that's small enough to solve by trying everything, and all of its problem's embeddings. The
-// old chains are usually one of those, with some damage.
-fn small_job(seed: u64) -> (Job, List<List<List<Int>>>) {
-  var rng = random.new(seed)
-  model.SmallProblem { wanted, host, unusable } = model.small_problem(edit rng)
-  embeddings = model.all_chains(wanted.node_count, host.node_count)
-    .filter(chains => model.chains_fit(wanted, host, unusable, chains))
-  var old_chains = rng.choice(embeddings) else List.filled(wanted.node_count, List<Int>())
-  nodes = List.filled_by(host.node_count, node => node)
-  for edit chain in old_chains {
-    if rng.chance(0.4) { chain = rng.sample(nodes, rng.below(min(nodes.size, 2) + 1)) }
-  }
-
-  pinned = List.filled_by(wanted.node_count, owner => owner).filter(_ => rng.chance(0.25))
-  (Job { wanted, old_chains, pinned, host, unusable, seed }, embeddings)
-}
-
-fn Job.keeps_pins(self, chains: [List<Int>]) -> Bool {
-  not model.changed(@old_chains, chains).any(owner => @pinned.has(owner))
 }
 
 test "on small problems, pins are refused just as the model says, and only if nothing keeps them" (
@@ -348,60 +275,10 @@ test "a long path winds through a flat host from a pinned end" {
   _ = job.repaired()
 }
 
-// A job whose graphs may be in pieces. Its old chains are an embedding if a short search finds one.
-// Then some host nodes break, some chains are spoiled, and the design may gain an edge.
-fn damaged_job(seed: u64, pin_share: F64) -> Job {
-  var rng = random.new(seed)
-  var wanted = apart(
-    List.filled_by(rng.between(1, 3), _ => random_piece(rng.between(1, 6), rng.below(6), edit rng))
-  )
-  host = apart(
-    List.filled_by(
-      rng.between(1, 3),
-      _ => random_piece(rng.between(8, 24), rng.below(30), edit rng),
-    )
-  )
-  hasty = Effort { attempts: 2, untangling_rounds: 20, shortening_rounds: 0, refinements: 0 }
-  var old_chains = match find(Problem.new(wanted, host), edit rng, hasty) {
-    :found(embedding) => embedding.chains
-    else => List.filled(wanted.node_count, List<Int>())
-  }
-
-  nodes = List.filled_by(host.node_count, node => node)
-  unusable = rng.sample(nodes, rng.below(4))
-  var pinned = List<Int>()
-  for owner in 0..wanted.node_count {
-    if old_chains[owner].is_empty() or rng.chance(0.15) {
-      old_chains[owner] = rng.sample(nodes, rng.below(3))
-    } else if rng.chance(pin_share) {
-      pinned.push(owner)
-    }
-  }
-
-  (a, b) = (rng.below(wanted.node_count), rng.below(wanted.node_count))
-  if a != b { wanted.edges.push((a, b)) }
-
-  // With so few rounds, attempts that succeed are mixed with ones that fail.
-  effort = Effort {
-    attempts: rng.between(1, 4),
-    untangling_rounds: rng.below(3) * rng.below(15),
-    shortening_rounds: rng.below(3),
-    refinements: rng.below(2),
-    candidates: rng.below(4),
-  }
-
-  Job { wanted, old_chains, pinned, host, unusable, seed, effort }
-}
-
-fn size_of(found: Repair) -> (Int, Int, Int) {
-  lengths = found.embedding.chains.map(chain => chain.size)
-  (found.changed.size, lengths.max() else 0, lengths.sum())
-}
-
 // Whether the later outcome is the earlier one, or else a repair that's strictly better.
 fn is_same_or_better(later: RepairOutcome, earlier: RepairOutcome) -> Bool {
   later == earlier or match (later, earlier) {
-    (:found(new), :found(previous)) => size_of(new) < size_of(previous)
+    (:found(new), :found(previous)) => cost_of(new) < cost_of(previous)
     (:found(_), :not_found) => true
     else => false
   }
@@ -434,7 +311,7 @@ test "more candidates don't trade a search from nothing for a shorter one that c
   // These are rare jobs that can't be mended, and whose later searches move more chains.
   job = damaged_job(each(60, 306, 1025, 5848, 6575), pin_share: 0.0)
   sizes = [1, 3].map(
-    candidates => size_of(
+    candidates => cost_of(
       Job { ..job, effort: Effort { ..job.effort, attempts: 4, candidates } }.repaired()
     )
   )
@@ -488,7 +365,7 @@ test "a changed chain gets shorter with shortening rounds" {
     shortening_rounds => List
       .filled_by(8, seed => {
         effort = Effort { ..least, shortening_rounds }
-        size_of(
+        cost_of(
           Job { wanted: complete(11), old_chains, host, seed: u64(seed), effort }.repaired()
         ).2
       })
@@ -548,7 +425,7 @@ test "a limit never costs a repair that's within it, and a loose one changes not
     job = Job { ..hasty, effort: Effort { ..hasty.effort, candidates: 4 } }
     unlimited = job.outcome()
     expect Job { ..job, limit: job.host.node_count }.outcome() == unlimited
-    if unlimited is :found(found) { _ = Job { ..hasty, limit: size_of(found).1 }.repaired() }
+    if unlimited is :found(found) { _ = Job { ..hasty, limit: cost_of(found).1 }.repaired() }
   }
 }
 
@@ -558,7 +435,7 @@ fn Job.is_tie_won_by_search(self, later: RepairOutcome, earlier: RepairOutcome) 
   (:found(new), :found(previous)) = (later, earlier) else return false
   var rng = random.new(@seed)
   problem = Problem.new(@wanted, @host, @unusable)
-  size_of(new) == size_of(previous)
+  cost_of(new) == cost_of(previous)
     and find(problem, edit rng, Effort { ..@effort, candidates: 1 }, @limit)
       == :found(new.embedding)
 }
@@ -681,39 +558,6 @@ test "three spare nodes over the limit cost just their own chains" {
   expect job.repaired().changed == [5, 9, 13]
 }
 
-// A job whose old chains are valid, and have up to four nodes in all beyond the limit. The chains
-// are grown at random, so they have cycles and forks, and the design has most of the edges that
-// they happen to serve.
-fn overgrown_job(seed: u64) -> Job {
-  var rng = random.new(seed)
-  host = random_piece(rng.between(8, 24), rng.below(24), edit rng)
-  roots = rng.sample(List.filled_by(host.node_count, node => node), rng.between(1, 6))
-  var old_chains: List<List<Int>> = roots.map(root => [root])
-  limit = rng.between(1, 4)
-  var excess = 0
-  for _ in 0..400 {
-    (a, b) = host.edges[rng.below(host.edges.size)]
-    (from, to) = if rng.chance(0.5) { (a, b) } else { (b, a) }
-    owner = old_chains.find_where(chain => chain.has(from)) else continue
-    if old_chains.any(chain => chain.has(to)) { continue }
-    if old_chains[owner].size >= limit {
-      if excess == 4 { continue }
-      excess += 1
-    }
-
-    old_chains[owner].push(to)
-  }
-
-  edges = complete(roots.size).edges.filter(((u, v)) => {
-    old_chains[u].any(a => old_chains[v].any(b => model.joins(host, a, b))) and rng.chance(0.9)
-  })
-
-  pinned = List
-    .filled_by(roots.size, owner => owner)
-    .filter(owner => old_chains[owner].size <= limit and rng.chance(0.25))
-  Job { wanted: Graph { node_count: roots.size, edges }, old_chains, pinned, host, seed, limit }
-}
-
 test "if dropping spare nodes is sure to be enough, only the long chains change" (seed: u64) {
   for offset in 0..5 {
     job = overgrown_job(seed +% u64(offset))
@@ -732,26 +576,7 @@ test "if dropping spare nodes is sure to be enough, only the long chains change"
 test "new chains share a long way evenly" {
   old_chains: List<List<Int>> = [[0], [], [], [], [], [3599]]
   job = Job { wanted: path(6), old_chains, host: grid(60, 60), seed: each(1, 2, 3) }
-  expect size_of(job.repaired()) == (4, 30, 119)
-}
-
-// A job like `damaged_job`, but the design has many small pieces, which crowd part of the host.
-fn tiled_job(seed: u64) -> Job {
-  var rng = random.new(seed)
-  (width, rows) = (2 * rng.between(2, 3), rng.between(2, 3))
-  var edges = List<(Int, Int)>()
-  for node in 1..width * rows {
-    if node % width > 0 and rng.chance(0.6) { edges.push((node - 1, node)) }
-  }
-
-  host = grid(width, rows + rng.between(1, 3))
-  var old_chains: List<List<Int>> = List.filled_by(width * rows, node => [node])
-  if rng.chance(0.3) { old_chains[rng.below(width * rows)].push(width * rows) }
-  unusable = List.filled_by(rng.between(1, 2), _ => rng.below(width * rows))
-  pinned =
-    List.filled_by(width * rows, owner => owner).filter(_ => seed % 2 == 1 and rng.chance(0.1))
-  wanted = Graph { node_count: width * rows, edges }
-  Job { wanted, old_chains, pinned, host, unusable, seed, effort: damaged_job(seed, 0.0).effort }
+  expect cost_of(job.repaired()) == (4, 30, 119)
 }
 
 test "pinning the undamaged pieces never gives a repair with fewer changes" (seed: u64) {
