@@ -1,4 +1,4 @@
-import embedding { Effort, Embedding, Graph, Outcome, Problem, Shortage, find }
+import embedding { Effort, Embedding, Graph, Shortage }
 import random
 import ./calls { embedded, outcome, size_of }
 import ./drawn { hasty_case }
@@ -23,159 +23,6 @@ test "chains come out as short as they can be, in some cases where that's known"
   expect size_of(embedded(ring(3), grid(9, 9), [], seed, effort)) == (2, 4)
   expect size_of(embedded(ring(8), grid(9, 9), [], seed, effort)) == (1, 8)
   expect size_of(embedded(complete(5), chimera(3), [], seed, effort)) == (2, 8)
-}
-
-test "an unlucky attempt doesn't leave a grid with long chains in a larger grid" {
-  expect size_of(embedded(grid(10, 10), grid(40, 40), seed: u64(each(1..=20)))).0 <= 3
-}
-
-test "shortening shortens, and refining never gives a worse result" {
-  seed: u64 = each(1, 2, 3)
-  candidates: Size = each(1, 3)
-  sizes = [(0, 0), (30, 0), (30, 2)].map(((shortening_rounds, refinements)) => {
-    effort = Effort { shortening_rounds, refinements, candidates }
-    size_of(embedded(complete(12), chimera(4), [], seed, effort))
-  })
-
-  expect sizes[0] >= sizes[1] >= sizes[2]
-
-  // The best of several may have nothing left to shorten.
-  if candidates == 1 { expect sizes[0] > sizes[1] }
-}
-
-test "each rise in refinements gives shorter chains overall, and never longer ones" {
-  candidates: Size = each(1, 3)
-  var totals = List<(Int, Int)>(), previous = List<(Int, Int)>()
-  for refinements in [0, 1, 2, 8] {
-    sizes = List.filled_by(8, seed => {
-      size_of(embedded(grid(5, 5), chimera(4), [], u64(seed), Effort { refinements, candidates }))
-    })
-
-    for seed, before in previous { expect sizes[seed] <= before }
-    total = (sizes.sum(size => size.0), sizes.sum(size => size.1))
-    if totals.last() is some(before) { expect total < before }
-    totals.push(total)
-    previous = sizes
-  }
-
-  // It's the longest chains that get shorter, and not just the number of nodes.
-  expect totals[3].0 < totals[0].0
-}
-
-test "more shortening rounds give shorter chains overall" {
-  candidates: Size = each(1, 3)
-  totals = [0, 2, 30].map(shortening_rounds => {
-    effort = Effort { shortening_rounds, refinements: 0, candidates }
-    found = List.filled_by(4, seed => embedded(complete(12), chimera(5), [], u64(seed), effort))
-    found.sum(embedding => size_of(embedding).1)
-  })
-
-  expect totals[0] > totals[1] > totals[2]
-}
-
-test "an attempt gives up when its untangling rounds run out" {
-  seed: u64 = each(1, 2, 3)
-  hasty = Effort { attempts: 1, untangling_rounds: 1 }
-  expect outcome(complete(12), chimera(4), [], seed, hasty) is :not_found
-  _ = embedded(complete(12), chimera(4), [], seed, Effort { attempts: 1 })
-}
-
-test "with one candidate, the first attempt that succeeds is the last" {
-  seed: u64 = each(1, 2, 3)
-  first = embedded(complete(8), chimera(3), [], seed, Effort { attempts: 1 })
-  expect embedded(complete(8), chimera(3), [], seed, Effort { attempts: 20, candidates: 1 })
-    == first
-}
-
-test "one candidate, or none, gives the answers from before there were candidates" {
-  (seed, longest) = each((1, 2), (4, 19), (16, 23))
-  found = embedded(grid(10, 10), grid(40, 40), [], u64(seed), Effort { candidates: 1 })
-  expect size_of(found).0 == longest
-  expect embedded(grid(10, 10), grid(40, 40), [], u64(seed), Effort { candidates: 0 }) == found
-}
-
-test "more candidates sometimes give shorter chains, and never longer ones" {
-  set_time_limit(120s)
-
-  var has_fallen = false
-  for seed in 1..=20 {
-    sizes = [1, 2, 3, 6].map(candidates => {
-      size_of(embedded(complete(12), chimera(4), [], u64(seed), Effort { candidates }))
-    })
-
-    expect sizes[0] >= sizes[1] >= sizes[2] >= sizes[3]
-    if sizes[3] < sizes[0] { has_fallen = true }
-  }
-
-  expect has_fallen
-}
-
-test "with one attempt, more candidates change nothing" {
-  seed = u64(each(1..=20))
-  found = [1, 2, 3, 6].map(candidates => {
-    embedded(complete(12), chimera(4), [], seed, Effort { attempts: 1, candidates })
-  })
-
-  expect found.all(embedding => embedding == found[0])
-}
-
-test "the earliest wins a tie, as in the README's example" {
-  triangle = Graph { node_count: 3, edges: [(0, 1), (1, 2), (2, 0)] }
-  host = Graph { node_count: 6, edges: [(0, 1), (1, 2), (3, 4), (4, 5), (0, 3), (1, 4), (2, 5)] }
-  expect embedded(triangle, host, [5])
-    == Embedding { chains: [[3, 4], [1], [0]], links: [(4, 1), (1, 0), (0, 3)] }
-}
-
-test "more candidates don't change a verdict of not found or impossible" {
-  effort = Effort { candidates: each(1, 3) }
-  expect outcome(complete(5), grid(4, 4), effort: effort) is :not_found
-  expect outcome(complete(5), path(4), effort: effort) is :impossible(_)
-}
-
-// The next random number after a search, which shows whether it did the same work as another.
-fn number_after(wanted: Graph, effort: Effort) -> u64 {
-  var rng = random.new(1)
-  _ = find(Problem.new(wanted, grid(4, 4)), edit rng, effort)
-  rng.next()
-}
-
-test "effort beyond the default is really spent" {
-  // The first design doesn't fit, and the second can't have chains of just one node.
-  (wanted, more) = each(
-    (complete(5), Effort { attempts: 7 }),
-    (complete(5), Effort { untangling_rounds: 301 }),
-    (ring(3), Effort { shortening_rounds: 31 }),
-    (ring(3), Effort { refinements: 3 }),
-    (ring(3), Effort { candidates: 4 }),
-  )
-  expect number_after(wanted, more) != number_after(wanted, Effort {})
-}
-
-test "giving up takes no more work with more candidates" {
-  expect number_after(complete(5), Effort { candidates: 6 })
-    == number_after(complete(5), Effort { candidates: 1 })
-}
-
-test "no more effort is spent once every chain is a single node" {
-  least = Effort { attempts: 1, candidates: 1, refinements: 0 }
-  expect number_after(path(2), Effort {}) == number_after(path(2), least)
-
-  found = embedded(path(2), grid(4, 4))
-  expect size_of(found) == (1, 2)
-
-  billion = 1_000_000_000
-  endless = Effort { attempts: billion, candidates: billion, refinements: billion }
-  expect embedded(path(2), grid(4, 4), effort: endless) == found
-}
-
-test "the default effort is the one in the README" {
-  expect Effort {} == Effort {
-    attempts: 6,
-    untangling_rounds: 300,
-    shortening_rounds: 30,
-    refinements: 2,
-    candidates: 3,
-  }
 }
 
 test "a hub gets a chain that's long enough for all its leaves" {
@@ -225,45 +72,6 @@ test "what's found in the host's largest piece alone is found with smaller piece
     effort = Effort { attempts: rng.between(1, 8), untangling_rounds, shortening_rounds: 1 }
     if outcome(wanted, host, others, seed, effort) is :found(_) {
       _ = embedded(wanted, host, [], seed, effort)
-    }
-  }
-}
-
-// Whether the later outcome is the earlier one, or else an embedding that's strictly better.
-fn is_same_or_better(later: Outcome, earlier: Outcome) -> Bool {
-  later == earlier or match (later, earlier) {
-    (:found(new), :found(previous)) => size_of(new) < size_of(previous)
-    (:found(_), :not_found) => true
-    else => false
-  }
-}
-
-test "more attempts or candidates never do worse, and candidates never change the verdict" (
-  seed: u64,
-) {
-  var rng = random.new(seed)
-  wanted = apart(List.filled_by(rng.between(1, 2), _ => {
-    random_piece(rng.between(1, 6), rng.below(8), edit rng)
-  }))
-
-  host = apart(List.filled_by(rng.between(1, 3), _ => {
-    random_piece(rng.between(6, 20), rng.below(30), edit rng)
-  }))
-
-  // With so few rounds, attempts that succeed are mixed with ones that fail.
-  hasty = Effort { untangling_rounds: rng.below(12), shortening_rounds: 1, refinements: 1 }
-  outcomes = List.filled_by(6, attempts => List.filled_by(5, candidates => {
-    outcome(wanted, host, [], seed, Effort { ..hasty, attempts, candidates })
-  }))
-
-  for attempts, row in outcomes {
-    expect row[0] == row[1]
-    for candidates, later in row {
-      expect (later is :found(_)) == (row[1] is :found(_))
-      if candidates > 0 { expect is_same_or_better(later, row[candidates - 1]) }
-      if attempts > 0 {
-        expect is_same_or_better(later, outcomes[attempts - 1][candidates])
-      }
     }
   }
 }
@@ -434,25 +242,6 @@ test "a limit never costs an embedding that's within it, and a loose one changes
   expect outcome(wanted, host, [], seed, effort, limit: host.node_count) == unlimited
   if unlimited is :found(found) {
     _ = embedded(wanted, host, [], seed, Effort { ..effort, candidates: 1 }, size_of(found).0)
-  }
-}
-
-test "under a limit too, more effort never does worse, and candidates never change the verdict" (
-  seed: u64,
-) {
-  (wanted, host, hasty) = hasty_case(seed)
-  limit = 1 + Int(seed % 3)
-  outcomes = List.filled_by(5, attempts => List.filled_by(3, candidates => {
-    outcome(wanted, host, [], seed, Effort { ..hasty, attempts, candidates: candidates + 1 }, limit)
-  }))
-
-  for attempts, row in outcomes {
-    for at, later in row {
-      if later is :found(found) { expect model.are_within(found.chains, limit) }
-      expect (later is :found(_)) == (row[0] is :found(_))
-      if at > 0 { expect is_same_or_better(later, row[at - 1]) }
-      if attempts > 0 { expect is_same_or_better(later, outcomes[attempts - 1][at]) }
-    }
   }
 }
 

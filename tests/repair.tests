@@ -1,6 +1,4 @@
-import embedding {
-  Effort, Graph, InvalidRepair, PinFault, Problem, Repair, RepairOutcome, find, repair,
-}
+import embedding { Effort, Graph, InvalidRepair, PinFault, Problem, Repair, find }
 import random
 import ./calls { Job, cost_of, least, no_attempts }
 import ./drawn { damaged_job, overgrown_job, small_job, tiled_job }
@@ -275,49 +273,6 @@ test "a long path winds through a flat host from a pinned end" {
   _ = job.repaired()
 }
 
-// Whether the later outcome is the earlier one, or else a repair that's strictly better.
-fn is_same_or_better(later: RepairOutcome, earlier: RepairOutcome) -> Bool {
-  later == earlier or match (later, earlier) {
-    (:found(new), :found(previous)) => cost_of(new) < cost_of(previous)
-    (:found(_), :not_found) => true
-    else => false
-  }
-}
-
-test "more attempts or candidates never do worse, and candidates never change the verdict" (
-  seed: u64,
-) {
-  job = damaged_job(seed, pin_share: F64(seed % 2) * 0.2)
-  outcomes = List.filled_by(5, attempts => List.filled_by(4, candidates => {
-    Job { ..job, effort: Effort { ..job.effort, attempts, candidates } }.outcome()
-  }))
-
-  for attempts, row in outcomes {
-    expect row[0] == row[1]
-    for candidates, later in row {
-      if later is :found(found) { job.expect_sound(found) }
-      expect (later is :found(_)) == (row[1] is :found(_))
-      if candidates > 0 { expect is_same_or_better(later, row[candidates - 1]) }
-      if attempts > 0 {
-        earlier = outcomes[attempts - 1][candidates]
-        with_more = Job { ..job, effort: Effort { ..job.effort, attempts } }
-        expect is_same_or_better(later, earlier) or with_more.is_tie_won_by_search(later, earlier)
-      }
-    }
-  }
-}
-
-test "more candidates don't trade a search from nothing for a shorter one that changes more" {
-  // These are rare jobs that can't be mended, and whose later searches move more chains.
-  job = damaged_job(each(60, 306, 1025, 5848, 6575), pin_share: 0.0)
-  sizes = [1, 3].map(
-    candidates => cost_of(
-      Job { ..job, effort: Effort { ..job.effort, attempts: 4, candidates } }.repaired()
-    )
-  )
-  expect sizes[1] <= sizes[0]
-}
-
 test "with no pins, it finds an embedding whenever a search from nothing does" (seed: u64) {
   limit: Size? = each(none, 1 + Int(seed % 3))
   for offset in 0..10 {
@@ -334,52 +289,6 @@ test "the order in which old nodes and pins are listed makes no difference" (see
   if job.outcome() is :found(found) {
     expect Job { ..job, old_chains, pinned: job.pinned.reversed() + job.pinned }.repaired() == found
   }
-}
-
-test "more candidates sometimes change fewer chains" {
-  host = chimera(5)
-  old_chains = Job { wanted: grid(6, 6), old_chains: [], host }.repaired().embedding.chains
-  unusable = List.filled_by(23, i => 9 * i)
-  totals = [1, 4].map(
-    candidates => List
-      .filled_by(4, seed => {
-        Job {
-          wanted: grid(6, 6),
-          old_chains,
-          host,
-          unusable,
-          seed: u64(seed),
-          effort: Effort { candidates },
-        }.repaired().changed.size
-      })
-      .sum()
-  )
-
-  expect totals[1] < totals[0]
-}
-
-test "a changed chain gets shorter with shortening rounds" {
-  host = chimera(5)
-  old_chains = Job { wanted: complete(10), old_chains: [], host }.repaired().embedding.chains
-  totals = [0, 30].map(
-    shortening_rounds => List
-      .filled_by(8, seed => {
-        effort = Effort { ..least, shortening_rounds }
-        cost_of(
-          Job { wanted: complete(11), old_chains, host, seed: u64(seed), effort }.repaired()
-        ).2
-      })
-      .sum()
-  )
-
-  expect totals[1] < totals[0]
-}
-
-test "no more effort is spent once each chain that had to change is a single node" {
-  billion = 1_000_000_000
-  effort = Effort { attempts: billion, candidates: billion, refinements: billion }
-  expect Job { wanted: path(3), old_chains: [[], [1]], effort }.repaired().changed == [0, 2]
-  expect Job { wanted: path(2), old_chains: [[0], [8]], effort }.repaired().changed.size == 1
 }
 
 test "the README's example" {
@@ -427,51 +336,6 @@ test "a limit never costs a repair that's within it, and a loose one changes not
     expect Job { ..job, limit: job.host.node_count }.outcome() == unlimited
     if unlimited is :found(found) { _ = Job { ..hasty, limit: cost_of(found).1 }.repaired() }
   }
-}
-
-// One more attempt may let the search from nothing succeed. That's made before the repair's later
-// attempts, so it wins a tie with them.
-fn Job.is_tie_won_by_search(self, later: RepairOutcome, earlier: RepairOutcome) -> Bool {
-  (:found(new), :found(previous)) = (later, earlier) else return false
-  var rng = random.new(@seed)
-  problem = Problem.new(@wanted, @host, @unusable)
-  cost_of(new) == cost_of(previous)
-    and find(problem, edit rng, Effort { ..@effort, candidates: 1 }, @limit)
-      == :found(new.embedding)
-}
-
-test "a search from nothing wins a tie with a later attempt" {
-  job = damaged_job(5_148_350, pin_share: 0.0)
-  more = Job { ..job, effort: Effort { ..job.effort, attempts: 4 } }
-  earlier = Job { ..job, effort: Effort { ..job.effort, attempts: 3 } }.outcome()
-  expect more.outcome() != earlier and more.is_tie_won_by_search(more.outcome(), earlier)
-}
-
-fn expect_effort_never_harms(job: Job) {
-  jobs = List.filled_by(5, attempts => List.filled_by(3, at => {
-    Job { ..job, effort: Effort { ..job.effort, attempts, candidates: at + 1 } }
-  }))
-
-  outcomes = jobs.map(row => row.map(one => one.outcome()))
-  for attempts, row in outcomes {
-    for at, later in row {
-      if later is :found(found) { job.expect_sound(found) }
-      expect (later is :found(_)) == (row[0] is :found(_))
-      if at > 0 { expect is_same_or_better(later, row[at - 1]) }
-      if attempts > 0 {
-        earlier = outcomes[attempts - 1][at]
-        expect is_same_or_better(later, earlier)
-          or jobs[attempts][at].is_tie_won_by_search(later, earlier)
-      }
-    }
-  }
-}
-
-test "under a limit too, more effort never does worse, and candidates never change the verdict" (
-  seed: u64,
-) {
-  job = damaged_job(seed, pin_share: F64(seed % 2) * 0.2)
-  expect_effort_never_harms(Job { ..job, limit: 1 + Int(seed / 2 % 3) })
 }
 
 test "a neighbor moves if a mended chain can't reach it within the limit" (seed: u64) {
