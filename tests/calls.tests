@@ -63,6 +63,13 @@ pub fn Job.outcome(self) -> RepairOutcome {
   repair(Problem.new(@wanted, @host, @unusable), @old_chains, edit rng, @effort, @pinned, @limit)
 }
 
+// What a search from nothing gives for the same problem, seed, effort and limit.
+pub fn Job.searched(self) -> Outcome { outcome(@wanted, @host, @unusable, @seed, @effort, @limit) }
+
+pub fn Job.with_effort(self, attempts: Size, candidates: Size) -> Job {
+  Job { ..self, effort: Effort { ..@effort, attempts, candidates } }
+}
+
 // Expects an embedding to be found, and to keep every rule that holds for any repair.
 pub fn Job.repaired(self) -> Repair {
   :found(found) = @outcome() else panic("none was found")

@@ -6,17 +6,24 @@ import ./calls { Job }
 import ./model
 import ./shapes { apart, complete, grid, random_piece }
 
+// A graph of one piece or more. Each is a tree, with fewer than `edge_bound` more edges.
+fn random_pieces(
+  most: Size,
+  smallest: Size,
+  largest: Size,
+  edge_bound: Size,
+  edit rng: random.Rng,
+) -> Graph {
+  apart(List.filled_by(rng.between(1, most), _ => {
+    random_piece(rng.between(smallest, largest), rng.below(edge_bound), edit rng)
+  }))
+}
+
 // Graphs that may be in pieces, and so few rounds that attempts differ a good deal.
 pub fn hasty_case(seed: u64) -> (Graph, Graph, Effort) {
   var rng = random.new(seed)
-  wanted = apart(List.filled_by(rng.between(1, 2), _ => {
-    random_piece(rng.between(1, 7), rng.below(10), edit rng)
-  }))
-
-  host = apart(List.filled_by(rng.between(1, 3), _ => {
-    random_piece(rng.between(6, 24), rng.below(30), edit rng)
-  }))
-
+  wanted = random_pieces(most: 2, smallest: 1, largest: 7, edge_bound: 10, edit rng)
+  host = random_pieces(most: 3, smallest: 6, largest: 24, edge_bound: 30, edit rng)
   effort = Effort {
     attempts: rng.between(1, 6),
     untangling_rounds: rng.below(20),
@@ -49,15 +56,8 @@ pub fn small_job(seed: u64) -> (Job, List<List<List<Int>>>) {
 // Then some host nodes break, some chains are spoiled, and the design may gain an edge.
 pub fn damaged_job(seed: u64, pin_share: F64) -> Job {
   var rng = random.new(seed)
-  var wanted = apart(
-    List.filled_by(rng.between(1, 3), _ => random_piece(rng.between(1, 6), rng.below(6), edit rng))
-  )
-  host = apart(
-    List.filled_by(
-      rng.between(1, 3),
-      _ => random_piece(rng.between(8, 24), rng.below(30), edit rng),
-    )
-  )
+  var wanted = random_pieces(most: 3, smallest: 1, largest: 6, edge_bound: 6, edit rng)
+  host = random_pieces(most: 3, smallest: 8, largest: 24, edge_bound: 30, edit rng)
   hasty = Effort { attempts: 2, untangling_rounds: 20, shortening_rounds: 0, refinements: 0 }
   var old_chains = match find(Problem.new(wanted, host), edit rng, hasty) {
     :found(embedding) => embedding.chains
@@ -78,16 +78,18 @@ pub fn damaged_job(seed: u64, pin_share: F64) -> Job {
   (a, b) = (rng.below(wanted.node_count), rng.below(wanted.node_count))
   if a != b { wanted.edges.push((a, b)) }
 
-  // With so few rounds, attempts that succeed are mixed with ones that fail.
-  effort = Effort {
+  Job { wanted, old_chains, pinned, host, unusable, seed, effort: repair_effort(edit rng) }
+}
+
+// With so few rounds, attempts that succeed are mixed with ones that fail.
+fn repair_effort(edit rng: random.Rng) -> Effort {
+  Effort {
     attempts: rng.between(1, 4),
     untangling_rounds: rng.below(3) * rng.below(15),
     shortening_rounds: rng.below(3),
     refinements: rng.below(2),
     candidates: rng.below(4),
   }
-
-  Job { wanted, old_chains, pinned, host, unusable, seed, effort }
 }
 
 // A job like `damaged_job`, but the design has many small pieces, which crowd part of the host.
@@ -106,7 +108,7 @@ pub fn tiled_job(seed: u64) -> Job {
   pinned =
     List.filled_by(width * rows, owner => owner).filter(_ => seed % 2 == 1 and rng.chance(0.1))
   wanted = Graph { node_count: width * rows, edges }
-  Job { wanted, old_chains, pinned, host, unusable, seed, effort: damaged_job(seed, 0.0).effort }
+  Job { wanted, old_chains, pinned, host, unusable, seed, effort: repair_effort(edit rng) }
 }
 
 // A job whose old chains are valid, and have up to four nodes in all beyond the limit. The chains

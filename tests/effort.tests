@@ -98,14 +98,17 @@ test "more effort never harms a repair under a limit" (seed: u64) {
 }
 
 test "more candidates don't trade a search from nothing for a shorter one that changes more" {
-  // These are rare jobs that can't be mended, and whose later searches move more chains.
   job = damaged_job(each(60, 306, 1025, 5848, 6575), pin_share: 0.0)
-  sizes = [1, 3].map(
-    candidates => cost_of(
-      Job { ..job, effort: Effort { ..job.effort, attempts: 4, candidates } }.repaired()
-    )
-  )
-  expect sizes[1] <= sizes[0]
+  (one, three) =
+    (job.with_effort(attempts: 4, candidates: 1), job.with_effort(attempts: 4, candidates: 3))
+  expect cost_of(three.repaired()) <= cost_of(one.repaired())
+
+  // Few jobs put that to the test. The repair has to come from a search from nothing, and with more
+  // candidates that search has to move more chains. If either fails, the seed no longer draws such
+  // a job, and needs replacing by one that does.
+  expect one.searched() == :found(one.repaired().embedding)
+  :found(shorter) = three.searched() else panic("more candidates lost the embedding")
+  expect model.changed(job.old_chains, shorter.chains).size > one.repaired().changed.size
 }
 
 test "more candidates don't change a verdict of not found or impossible" {
@@ -136,11 +139,8 @@ test "the earliest wins a tie, as in the README's example" {
 // attempts, so it wins a tie with them.
 fn Job.is_tie_won_by_search(self, later: RepairOutcome, earlier: RepairOutcome) -> Bool {
   (:found(new), :found(previous)) = (later, earlier) else return false
-  var rng = random.new(@seed)
-  problem = Problem.new(@wanted, @host, @unusable)
   cost_of(new) == cost_of(previous)
-    and find(problem, edit rng, Effort { ..@effort, candidates: 1 }, @limit)
-      == :found(new.embedding)
+    and @with_effort(@effort.attempts, candidates: 1).searched() == :found(new.embedding)
 }
 
 test "a search from nothing wins a tie with a later attempt" {

@@ -277,9 +277,7 @@ test "with no pins, it finds an embedding whenever a search from nothing does" (
   limit: Size? = each(none, 1 + Int(seed % 3))
   for offset in 0..10 {
     job = Job { ..damaged_job(seed +% u64(offset), pin_share: 0.0), limit }
-    problem = Problem.new(job.wanted, job.host, job.unusable)
-    var rng = random.new(job.seed)
-    if find(problem, edit rng, job.effort, limit) is :found(_) { _ = job.repaired() }
+    if job.searched() is :found(_) { _ = job.repaired() }
   }
 }
 
