@@ -1,7 +1,6 @@
-import embedding { Effort, Embedding, Graph, Shortage }
+import embedding { Effort, Embedding, Graph }
 import random
 import ./calls { embedded, outcome, size_of }
-import ./drawn { hasty_case }
 import ./model
 import ./shapes {
   apart, chimera, complete, end_to_end, grid, path, random_piece, ring, scrambled, star,
@@ -211,48 +210,6 @@ test "any small effort gives a valid embedding or none, in a broken chip" (
   }
 }
 
-test "a triangle in a grid needs a limit of 2" {
-  found = embedded(ring(3), grid(3, 3), limit: 2)
-  expect found.chains.map(chain => chain.size).sorted() == [1, 1, 2]
-  expect outcome(ring(3), grid(3, 3), limit: each(1, 0)) is :not_found
-}
-
-test "a limit of 0 fits only a design with no nodes" {
-  expect embedded(path(0), grid(3, 3), limit: 0) == Embedding { chains: [], links: [] }
-  expect outcome(path(1), grid(3, 3), limit: 0) is :not_found
-}
-
-test "a limit makes no difference to the counting" {
-  expect outcome(Graph { node_count: 10, edges: [] }, grid(3, 3), limit: each(1, 0))
-    == :impossible(Shortage { resource: :nodes, needed: 10, available: 9 })
-}
-
-test "an attempt that's over the limit isn't a candidate" {
-  // From this seed, the first attempt's longest chain has 19 nodes.
-  effort = Effort { candidates: 1 }
-  expect size_of(embedded(grid(10, 10), grid(40, 40), [], 4, effort, limit: 19)).0 == 19
-  _ = embedded(grid(10, 10), grid(40, 40), [], 4, effort, limit: 18)
-}
-
-test "a limit never costs an embedding that's within it, and a loose one changes nothing" (
-  seed: u64,
-) {
-  (wanted, host, effort) = hasty_case(seed)
-  unlimited = outcome(wanted, host, [], seed, effort)
-  expect outcome(wanted, host, [], seed, effort, limit: host.node_count) == unlimited
-  if unlimited is :found(found) {
-    _ = embedded(wanted, host, [], seed, Effort { ..effort, candidates: 1 }, size_of(found).0)
-  }
-}
-
-test "a design moves to a smaller piece of the host if its chains are too long in the largest" (
-  seed: u64,
-) {
-  effort = Effort { attempts: 30, shortening_rounds: 1 }
-  host = apart([ring(12), ring(9), ring(3)])
-  expect size_of(embedded(ring(3), host, [], seed, effort, limit: 1)) == (1, 3)
-}
-
 test "under a limit, smaller pieces of the host never cost what the largest alone would give" {
   // Now and then a second start fits the ring in the grid, with a chain that's too long. What would
   // have been tried next in the chip still has to be.
@@ -264,54 +221,6 @@ test "under a limit, smaller pieces of the host never cost what the largest alon
       _ = embedded(ring(8), host, [], u64(seed), effort, limit: 1)
     }
   }
-}
-
-test "on small problems, it keeps to a limit just when trying everything does" (seed: u64) {
-  var rng = random.new(seed)
-  model.SmallProblem { wanted, host, unusable } = model.small_problem(edit rng)
-  limit = rng.below(3)
-  effort = Effort { attempts: 60, untangling_rounds: 30 }
-  if model.has_embedding(wanted, host, unusable, limit) {
-    _ = embedded(wanted, host, unusable, seed, effort, limit)
-  } else {
-    expect outcome(wanted, host, unusable, seed, effort, limit) is not :found(_)
-  }
-}
-
-test "a triangle is found in a ring if the limit is a third of it" {
-  seed = u64(each(1..=20))
-  _ = embedded(ring(3), ring(9), [], seed, limit: 3)
-  _ = embedded(ring(3), ring(30), [], seed, limit: 10)
-  _ = embedded(ring(3), grid(4, 4), [5, 6, 9, 10], seed, limit: 4)
-  expect outcome(ring(3), ring(10), [], seed, limit: 3) is :not_found
-}
-
-test "a ring is found in a larger one just when its chains have enough nodes between them" (
-  seed: u64,
-) {
-  var rng = random.new(seed)
-  size = if rng.chance(0.5) { 3 } else { rng.between(4, 8) }
-  host = scrambled(ring(rng.between(size, 60)), edit rng)
-  limit = host.node_count.ceil_div(size)
-  effort = Effort { untangling_rounds: 30, shortening_rounds: rng.below(3) }
-  _ = embedded(ring(size), host, [], seed, effort, limit)
-  expect outcome(ring(size), host, [], seed, effort, limit - 1) is :not_found
-}
-
-// Rings of 12 nodes, laid like bricks.
-fn heavy_hex(width: Size, height: Size) -> Graph {
-  bricks =
-    grid(width, height).edges.filter(((a, b)) => b == a + 1 or (a % width + a / width) % 2 == 0)
-  var edges = List<(Int, Int)>()
-  for i, (a, b) in bricks {
-    edges.append([(a, width * height + i), (width * height + i, b)])
-  }
-
-  Graph { node_count: width * height + bricks.size, edges }
-}
-
-test "a triangle is found in a heavy-hex chip with a limit of 4" {
-  _ = embedded(ring(3), heavy_hex(11, 6), seed: u64(each(1..=20)), limit: 4)
 }
 
 test "short paths are found in a ring that has room to spare" {

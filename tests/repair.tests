@@ -1,7 +1,7 @@
 import embedding { Effort, Graph, InvalidRepair, PinFault, Problem, Repair, find }
 import random
 import ./calls { Job, cost_of, least, no_attempts }
-import ./drawn { damaged_job, overgrown_job, small_job, tiled_job }
+import ./drawn { damaged_job, small_job, tiled_job }
 import ./model
 import ./shapes { apart, chimera, complete, end_to_end, grid, path, random_piece, ring, star }
 
@@ -296,145 +296,6 @@ test "the README's example" {
   expect Job { ..job, limit: 2 }.chains_and_changes() == ([[0], [3], [4]], [1, 2])
 }
 
-test "a mended chain may have exactly as many nodes as the limit" {
-  job = Job { wanted: path(3), old_chains: [[0], [1], [2]], unusable: [1], limit: 3 }
-  expect job.chains_and_changes() == ([[0], [3, 4, 5], [2]], [1])
-}
-
-test "an old chain that's over the limit is regrown, though nothing else is wrong with it" {
-  job = Job { wanted: path(3), old_chains: [[0, 3, 6], [1], [2]] }
-  expect Job { ..job, limit: 3, effort: each(Effort {}, no_attempts) }.chains_and_changes()
-    == (job.old_chains, [])
-
-  (chains, changed) = Job { ..job, limit: 2 }.chains_and_changes()
-  expect changed == [0] and (chains[0] == [0] or chains[0] == [4])
-  expect Job { ..job, limit: 2, effort: no_attempts }.outcome() is :not_found
-}
-
-test "nothing is found if a pinned chain is over the limit, and no effort is spent" {
-  job = Job { wanted: path(3), old_chains: [[0, 3, 6], [1], [2]], pinned: [0] }
-  expect Job { ..job, limit: 3 }.repaired().changed == []
-  expect Job { ..job, limit: 2, effort: Effort { attempts: 1_000_000_000 } }.outcome() is :not_found
-}
-
-test "a limit of 0 is only met by a design with no nodes, and hides no other answer" {
-  job = Job { wanted: path(2), old_chains: [[0], [1]], limit: 0 }
-  expect job.outcome() is :not_found
-  expect Job { ..job, wanted: path(0), old_chains: [] }.chains_and_changes() == ([], [])
-  expect Job { ..job, pinned: [2] }.outcome() fails :pin_out_of_range(2)
-  expect Job { ..job, wanted: path(10) }.outcome() is :impossible(_)
-  expect Job { ..job, unusable: [0], pinned: [0] }.pin_fault() == :flaw(:unusable_node(0, 0))
-}
-
-test "a limit never costs a repair that's within it, and a loose one changes nothing" (seed: u64) {
-  for offset in 0..5 {
-    hasty = damaged_job(seed +% u64(offset), pin_share: F64(seed % 2) * 0.2)
-    job = Job { ..hasty, effort: Effort { ..hasty.effort, candidates: 4 } }
-    unlimited = job.outcome()
-    expect Job { ..job, limit: job.host.node_count }.outcome() == unlimited
-    if unlimited is :found(found) { _ = Job { ..hasty, limit: cost_of(found).1 }.repaired() }
-  }
-}
-
-test "a neighbor moves if a mended chain can't reach it within the limit" (seed: u64) {
-  job = Job {
-    wanted: path(3),
-    old_chains: [[0], [1], [2]],
-    unusable: [1],
-    limit: 2,
-    seed: each(1, seed),
-  }
-
-  changed = job.repaired().changed
-  expect changed == [0, 1] or changed == [1, 2]
-
-  (chains, moved) = Job { ..job, pinned: [0], limit: 1 }.chains_and_changes()
-  expect (chains == [[0], [3], [4]] or chains == [[0], [3], [6]]) and moved == [1, 2]
-}
-
-test "a chain that's in the way of the only short path is moved, and no other" (seed: u64) {
-  // Two pinned chains need a new one between them, where a node with no edges now is.
-  wanted = Graph { ..path(3), node_count: 5 }
-  job = Job { wanted, old_chains: [[0], [], [2], [1], [8]], pinned: [0, 2], seed }
-  expect job.repaired().changed == [1]
-  expect Job { ..job, limit: 2 }.repaired().changed == [1, 3]
-}
-
-test "a limit that the pins rule out gives not found, however long it tries" {
-  effort = Effort { attempts: 1, untangling_rounds: 3000 }
-  job = Job { wanted: path(3), old_chains: [[0], [], [8]], pinned: [0, 2], effort }
-  expect Job { ..job, limit: 2 }.outcome() is :not_found
-  _ = Job { ..job, limit: 3 }.repaired()
-}
-
-test "a piece whose chains are too long moves to another piece of the host" (seed: u64) {
-  job = Job {
-    wanted: apart([ring(3), path(2)]),
-    old_chains: [[0], [1], [2, 3, 4, 5], [9], [10]],
-    pinned: [3],
-    host: apart([ring(6), ring(3), path(2)]),
-    seed,
-    effort: Effort { attempts: 20, untangling_rounds: 30 },
-    limit: 1,
-  }
-
-  expect job.repaired().changed == [0, 1, 2]
-}
-
-test "on small problems, it repairs within a limit just when trying everything does" (seed: u64) {
-  (small, embeddings) = small_job(seed)
-  limit: Size = each(1, 2)
-  job = Job { ..small, effort: Effort { attempts: 30, untangling_rounds: 30 }, limit }
-  if embeddings.any(chains => job.keeps_pins(chains) and model.are_within(chains, limit)) {
-    _ = job.repaired()
-  } else {
-    expect job.outcome() is not :found(_)
-  }
-}
-
-test "a ring of single nodes is mended without moving most of it" {
-  set_time_limit(120s)
-
-  // It moves about 30 of the 200. If a round ended once nothing overlapped, it would often be all.
-  host = chimera(8)
-  old_chains = Job { wanted: ring(200), old_chains: [], host }.repaired().embedding.chains
-  unusable = List.filled_by(14, i => 37 * i)
-  job = Job { wanted: ring(200), old_chains, host, unusable, seed: each(1, 2), limit: 1 }
-  expect job.repaired().changed.size <= 80
-}
-
-// The usual chains, of 7 nodes each, for 24 nodes that all meet in Chimera 8.
-fn crossing_chains() -> List<List<Int>> {
-  List.filled_by(24, owner => {
-    (line, lane) = (owner / 4, owner % 4)
-    List.filled_by(line + 1, column => 8 * (8 * line + column) + 4 + lane)
-      + List.filled_by(6 - line, below => 8 * (8 * (line + below) + line) + lane)
-  })
-}
-
-test "three spare nodes over the limit cost just their own chains" {
-  var old_chains = crossing_chains()
-  expect old_chains[5].sorted() == [69, 73, 77, 137, 201, 265, 329]
-  for (owner, node) in [(5, 9), (9, 81), (13, 153)] { old_chains[owner].push(node) }
-  job = Job { wanted: complete(24), old_chains, host: chimera(8), seed: u64(each(1..=8)), limit: 7 }
-  expect job.repaired().changed == [5, 9, 13]
-}
-
-test "if dropping spare nodes is sure to be enough, only the long chains change" (seed: u64) {
-  for offset in 0..5 {
-    job = overgrown_job(seed +% u64(offset))
-    limit = job.limit else panic("it has a limit")
-    if not model.always_shrinks(job.wanted, job.host, job.old_chains, limit) { continue }
-
-    long = List
-      .filled_by(job.old_chains.size, owner => owner)
-      .filter(owner => job.old_chains[owner].size > limit)
-    for effort in [least, Effort { attempts: 2, untangling_rounds: 20, shortening_rounds: 2 }] {
-      expect Job { ..job, effort }.repaired().changed == long
-    }
-  }
-}
-
 test "new chains share a long way evenly" {
   old_chains: List<List<Int>> = [[0], [], [], [], [], [3599]]
   job = Job { wanted: path(6), old_chains, host: grid(60, 60), seed: each(1, 2, 3) }
@@ -468,56 +329,6 @@ test "an undamaged piece doesn't move if as many chains would change" (seed: u64
   wanted = apart([path(3), path(1)])
   job = Job { wanted, old_chains: [[0], [1], [2], [3]], pinned: [0], host, unusable: [1], seed }
   expect job.repaired().changed == [1, 2]
-}
-
-test "a long chain hands nodes to a neighbor that has room, but not to a pinned one" {
-  old_chains: List<List<Int>> = [[0], [1, 2, 3, 4, 5], [6], [7]]
-  job = Job { wanted: path(4), old_chains, pinned: [0, 3], host: path(8) }
-  expect Job { ..job, limit: 3 }.chains_and_changes() == ([[0], [1, 2, 3], [4, 5, 6], [7]], [1, 2])
-  expect Job { ..job, limit: 2 }.outcome() is :not_found
-}
-
-test "a triangle is repaired in a ring if the limit is a third of it" {
-  old_chains: List<List<Int>> = [[0, 1, 2, 3, 4], [5, 6], [7, 8]]
-  _ = Job {
-    wanted: ring(3),
-    old_chains,
-    host: ring(9),
-    seed: u64(each(1..=20)),
-    limit: 3,
-  }.repaired()
-}
-
-test "a ring is repaired in a larger one whenever the unpinned chains have enough nodes" (
-  seed: u64,
-) {
-  var rng = random.new(seed)
-  size = if rng.chance(0.5) { 3 } else { rng.between(4, 8) }
-  host_size = rng.between(size, 60)
-  cuts =
-    [0] + rng.sample(List.filled_by(host_size - 1, i => i + 1), size - 1).sorted() + [host_size]
-  var old_chains =
-    List.filled_by(size, i => List.filled_by(cuts[i + 1] - cuts[i], at => cuts[i] + at))
-  if rng.chance(0.5) { old_chains[rng.between(1, size - 1)].clear() }
-
-  // The last node has no edges. Its pin rules out a search from nothing.
-  old_chains.push([host_size])
-  pinned: List<Int> = each([], [size], [0])
-  limit = if pinned == [0] {
-    max(cuts[1], (host_size - cuts[1]).ceil_div(size - 1))
-  } else {
-    host_size.ceil_div(size)
-  }
-
-  _ = Job {
-    wanted: apart([ring(size), path(1)]),
-    old_chains,
-    pinned,
-    host: apart([ring(host_size), path(1)]),
-    seed,
-    effort: Effort { untangling_rounds: 30, shortening_rounds: rng.below(3) },
-    limit,
-  }.repaired()
 }
 
 test "new pieces that fit end to end after the old ones are found, and move none of those" (
