@@ -169,7 +169,7 @@ pub fn undamaged(
   owners.filter(owner => reached_from(wanted, owners, owner).all(other => is_whole[other]))
 }
 
-// Every reason that the ticket gives for pins not to hold. There's a chain for each wanted node.
+// Every reason that the README gives for pins not to hold. There's a chain for each wanted node.
 pub fn pin_faults(
   wanted: Graph,
   host: Graph,

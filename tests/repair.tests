@@ -1,16 +1,13 @@
+// A repair. Its other rules are in pins.tests, effort.tests and limit.tests.
+
 import embedding { Effort, Graph, InvalidRepair, PinFault, Problem, Repair, find }
 import random
 import ./calls { Job, cost_of, least, no_attempts }
-import ./drawn { damaged_job, small_job, tiled_job }
+import ./drawn { damaged_job, small_job }
 import ./model
-import ./shapes { apart, chimera, complete, end_to_end, grid, path, random_piece, ring, star }
+import ./shapes { apart, chimera, complete, end_to_end, grid, path, ring, star }
 
-test "valid chains come back unchanged, with links, even with no attempts" {
-  effort = each(Effort {}, no_attempts)
-  pinned: List<Int> = each([], [0, 1, 2])
-  found = Job { wanted: ring(3), old_chains: [[4, 3], [1, 2], [0]], pinned, effort }.repaired()
-  expect found.embedding.chains == [[3, 4], [1, 2], [0]] and found.changed == []
-}
+// Bad input is refused before anything else, and its fault is named -------------------------------
 
 test "bad input is refused, with its place" {
   job = Job { wanted: path(3), old_chains: [] }
@@ -35,45 +32,41 @@ test "bad input comes before a shortage, which needs no attempts" {
   expect Job { ..job, old_chains: [[0, 0]] }.outcome() fails :repeated_node(0, 0)
 }
 
+test "a refusal says what's wrong, and where" {
+  expect "{InvalidRepair.too_many_chains(3, 4)}" == "there are 4 old chains for 3 wanted nodes"
+  expect "{InvalidRepair.node_not_in_host(1, 9)}"
+    == "old chain 1 has node 9, which isn't in the host"
+  expect "{InvalidRepair.repeated_node(1, 0)}" == "old chain 1 has node 0 twice"
+  expect "{InvalidRepair.pin_out_of_range(3)}" == "pin 3 isn't a wanted node"
+  expect "{PinFault.flaw(:empty_chain(2))}" == "chain 2 is empty"
+  expect "{PinFault.walled_in(0, 3, 2)}"
+    == "chain 0 is walled in: it needs 3 nodes next to it, and has 2"
+}
+
+// Valid chains come back unchanged, and one chain changes if that's enough ------------------------
+
+test "valid chains come back unchanged, with links, even with no attempts" {
+  effort = each(Effort {}, no_attempts)
+  pinned: List<Int> = each([], [0, 1, 2])
+  found = Job { wanted: ring(3), old_chains: [[4, 3], [1, 2], [0]], pinned, effort }.repaired()
+  expect found.embedding.chains == [[3, 4], [1, 2], [0]] and found.changed == []
+}
+
 test "one longer chain is better than moving two, but it takes an attempt" {
   job = Job { wanted: path(3), old_chains: [[0], [1], [2]], unusable: [1] }
   expect job.chains_and_changes() == ([[0], [3, 4, 5], [2]], [1])
   expect Job { ..job, effort: no_attempts }.outcome() is :not_found
 }
 
-test "a chain that misses a neighbor, is new or is in pieces is grown to the pinned ones" {
-  old_chains: List<List<Int>> = each([[0], [1], [2]], [[0], [1]], [[0], [1], [1, 8]])
-  expect Job { wanted: ring(3), old_chains, pinned: [0, 1] }.chains_and_changes()
-    == ([[0], [1], [3, 4]], [2])
-}
-
-test "an edge that's listed twice gets a link for each listing, in that listing's direction" {
-  found = Job {
-    wanted: Graph { node_count: 3, edges: [(0, 1), (1, 0), (1, 2)] },
-    old_chains: [[0], [1], [2]],
-    pinned: [0],
-    host: grid(3, 2),
-    unusable: [1],
-  }.repaired()
-
-  expect found.embedding.chains == [[0], [3, 4, 5], [2]] and found.changed == [1]
-  expect found.embedding.links == [(0, 3), (3, 0), (5, 2)]
+test "a sound chain keeps its needless nodes while another is mended" {
+  job = Job { wanted: path(2), old_chains: [[0, 1, 3, 4, 6, 7, 5]] }
+  expect job.repaired().changed == [1]
 }
 
 test "a chain moves if the host edge that linked it has broken" {
   host = Graph { node_count: 4, edges: [(1, 2), (2, 3), (3, 0)] }
   job = Job { wanted: path(2), old_chains: [[0], [1]], pinned: [0], host }
   expect job.chains_and_changes() == ([[0], [3]], [1])
-}
-
-test "new leaves take the nodes around a pinned center" {
-  (chains, changed) = Job { wanted: star(3), old_chains: [[1]], pinned: [0] }.chains_and_changes()
-  expect chains[1..].sorted() == [[0], [2], [4]] and changed == [1, 2, 3]
-}
-
-test "a sound chain keeps its needless nodes while another is mended" {
-  job = Job { wanted: path(2), old_chains: [[0, 1, 3, 4, 6, 7, 5]] }
-  expect job.repaired().changed == [1]
 }
 
 test "a chain with many neighbors finds the one region that touches them all" (seed: u64) {
@@ -94,83 +87,6 @@ test "a chain with many neighbors finds the one region that touches them all" (s
   expect Job { wanted: star(20), old_chains, host, seed, effort: least }.repaired().changed == [0]
 }
 
-test "with no old chains, it gives just the embedding that a search does" {
-  seed: u64 = each(1, 2, 3)
-  old_chains: List<List<Int>> = each([], [[], []])
-  effort = Effort { candidates: each(1, 3) }
-  var rng = random.new(seed)
-  :found(embedding) =
-    find(Problem.new(complete(6), chimera(2)), edit rng, effort) else panic("none was found")
-  expect Job { wanted: complete(6), old_chains, host: chimera(2), seed, effort }.repaired()
-    == Repair { embedding, changed: [0, 1, 2, 3, 4, 5] }
-}
-
-test "a shortage comes before pins that can't hold" {
-  lone = Graph { node_count: 10, edges: [] }
-  expect Job { wanted: lone, old_chains: [[0], [0]], pinned: [0, 1] }.outcome() is :impossible(_)
-}
-
-test "pins can't hold on a chain that has a flaw, whatever the effort" {
-  job = Job { wanted: path(3), old_chains: [[0], [1], [2]], effort: each(Effort {}, no_attempts) }
-  expect Job { ..job, unusable: [1], pinned: [1] }.pin_fault() == :flaw(:unusable_node(1, 1))
-  expect Job { ..job, old_chains: [[0], [1]], pinned: [2] }.pin_fault() == :flaw(:empty_chain(2))
-  expect Job { ..job, old_chains: [[0, 2]], pinned: [0] }.pin_fault()
-    == :flaw(:disconnected_chain(0))
-  expect Job { ..job, old_chains: [[4], [], [4]], pinned: [2, 0] }.pin_fault()
-    == :flaw(:shared_node(0, 2, 4))
-  expect Job { ..job, wanted: ring(3), pinned: [0, 1, 2] }.pin_fault()
-    == :flaw(:chains_do_not_touch(2))
-}
-
-test "pins can't hold on a chain that's walled in, and a pin that's listed twice counts once" {
-  job = Job { wanted: star(3), old_chains: [[0]], pinned: each([0], [0, 0]) }
-  expect job.pin_fault() == :walled_in(0, 3, 2)
-}
-
-test "a flaw in the pinned chains is named before a chain that's walled in" {
-  job = Job { wanted: star(4), old_chains: [[0], [8]] }
-  expect Job { ..job, pinned: [0, 1] }.pin_fault() == :flaw(:chains_do_not_touch(0))
-  expect Job { ..job, pinned: [0] }.pin_fault() == :walled_in(0, 4, 2)
-}
-
-test "of two chains that are walled in, the lower is named, however the pins are listed" {
-  job = Job {
-    wanted: apart([star(3), star(3)]),
-    old_chains: [[15], [], [], [], [0]],
-    pinned: each([4, 0], [0, 4]),
-    host: grid(4, 4),
-  }
-
-  expect job.pin_fault() == :walled_in(0, 3, 2)
-}
-
-test "a refusal says what's wrong, and where" {
-  expect "{InvalidRepair.too_many_chains(3, 4)}" == "there are 4 old chains for 3 wanted nodes"
-  expect "{InvalidRepair.node_not_in_host(1, 9)}"
-    == "old chain 1 has node 9, which isn't in the host"
-  expect "{InvalidRepair.repeated_node(1, 0)}" == "old chain 1 has node 0 twice"
-  expect "{InvalidRepair.pin_out_of_range(3)}" == "pin 3 isn't a wanted node"
-  expect "{PinFault.flaw(:empty_chain(2))}" == "chain 2 is empty"
-  expect "{PinFault.walled_in(0, 3, 2)}"
-    == "chain 0 is walled in: it needs 3 nodes next to it, and has 2"
-}
-
-test "on small problems, pins are refused just as the model says, and only if nothing keeps them" (
-  seed: u64,
-) {
-  (job, embeddings) = small_job(seed)
-  shortages = model.shortages(job.wanted, job.host, job.unusable)
-  faults = model.pin_faults(job.wanted, job.host, job.unusable, job.old_chains, job.pinned)
-  match Job { ..job, effort: no_attempts }.outcome() {
-    :impossible(shortage) => expect shortages.first() == shortage
-    :pins_cannot_hold(fault) => {
-      expect shortages.is_empty() and faults.has(fault)
-      expect not embeddings.any(chains => job.keeps_pins(chains))
-    }
-    :found(_) | :not_found => expect shortages.is_empty() and faults.is_empty()
-  }
-}
-
 test "on small problems, just one chain changes if that's enough, with the least effort" (
   seed: u64,
 ) {
@@ -185,12 +101,7 @@ test "on small problems, just one chain changes if that's enough, with the least
   }
 }
 
-test "a chain that's in the way is moved, unless it's pinned" {
-  wanted = Graph { ..path(3), node_count: 4 }
-  job = Job { wanted, old_chains: [[0], [], [4], [2]], pinned: [0, 2], host: path(6) }
-  expect job.chains_and_changes() == ([[0], [1, 2, 3], [4], [5]], [1, 3])
-  expect Job { ..job, pinned: [0, 2, 3] }.outcome() is :not_found
-}
+// Other chains move if they have to, and no more of them than it can help -------------------------
 
 test "a chain with no room for its new neighbors is moved" (seed: u64) {
   // The corner has two neighbors. The last node has no edges, and its pin rules out a new search.
@@ -219,16 +130,6 @@ test "chains that were only moved to untangle others are put back" {
   expect found.changed.count(owner => 1 <= owner <= 8) <= 3
 }
 
-test "on small problems, it finds a repair just when an embedding keeps the pins" (seed: u64) {
-  (small, embeddings) = small_job(seed)
-  job = Job { ..small, effort: Effort { attempts: 30, untangling_rounds: 30 } }
-  if embeddings.any(chains => job.keeps_pins(chains)) {
-    _ = job.repaired()
-  } else {
-    expect job.outcome() is not :found(_)
-  }
-}
-
 test "a piece of the design moves to another piece of the host, and leaves the rest alone" (
   seed: u64,
 ) {
@@ -244,6 +145,37 @@ test "a piece of the design moves to another piece of the host, and leaves the r
   }
 
   expect job.repaired().changed == [0, 1, 2]
+}
+
+// A repair is found if one exists, and with no pins, whenever a search finds one ------------------
+
+test "on small problems, it finds a repair just when an embedding keeps the pins" (seed: u64) {
+  (small, embeddings) = small_job(seed)
+  job = Job { ..small, effort: Effort { attempts: 30, untangling_rounds: 30 } }
+  if embeddings.any(chains => job.keeps_pins(chains)) {
+    _ = job.repaired()
+  } else {
+    expect job.outcome() is not :found(_)
+  }
+}
+
+test "with no pins, it finds an embedding whenever a search from nothing does" (seed: u64) {
+  limit: Size? = each(none, 1 + Int(seed % 3))
+  for offset in 0..10 {
+    job = Job { ..damaged_job(seed +% u64(offset), pin_share: 0.0), limit }
+    if job.searched() is :found(_) { _ = job.repaired() }
+  }
+}
+
+test "with no old chains, it gives just the embedding that a search does" {
+  seed: u64 = each(1, 2, 3)
+  old_chains: List<List<Int>> = each([], [[], []])
+  effort = Effort { candidates: each(1, 3) }
+  var rng = random.new(seed)
+  :found(embedding) =
+    find(Problem.new(complete(6), chimera(2)), edit rng, effort) else panic("none was found")
+  expect Job { wanted: complete(6), old_chains, host: chimera(2), seed, effort }.repaired()
+    == Repair { embedding, changed: [0, 1, 2, 3, 4, 5] }
 }
 
 test "a piece that fits anywhere makes way for a new one that has only one home" (seed: u64) {
@@ -273,63 +205,7 @@ test "a long path winds through a flat host from a pinned end" {
   _ = job.repaired()
 }
 
-test "with no pins, it finds an embedding whenever a search from nothing does" (seed: u64) {
-  limit: Size? = each(none, 1 + Int(seed % 3))
-  for offset in 0..10 {
-    job = Job { ..damaged_job(seed +% u64(offset), pin_share: 0.0), limit }
-    if job.searched() is :found(_) { _ = job.repaired() }
-  }
-}
-
-test "the order in which old nodes and pins are listed makes no difference" (seed: u64) {
-  job = damaged_job(seed, pin_share: 0.2)
-  old_chains = job.old_chains.map(chain => chain.reversed())
-  if job.outcome() is :found(found) {
-    expect Job { ..job, old_chains, pinned: job.pinned.reversed() + job.pinned }.repaired() == found
-  }
-}
-
-test "the README's example" {
-  host = Graph { node_count: 6, edges: [(0, 1), (1, 2), (3, 4), (4, 5), (0, 3), (1, 4), (2, 5)] }
-  job = Job { wanted: path(3), old_chains: [[0], [1], [2]], pinned: [0], host, unusable: [1] }
-  expect job.chains_and_changes() == ([[0], [3, 4, 5], [2]], [1])
-  expect Job { ..job, limit: 2 }.chains_and_changes() == ([[0], [3], [4]], [1, 2])
-}
-
-test "new chains share a long way evenly" {
-  old_chains: List<List<Int>> = [[0], [], [], [], [], [3599]]
-  job = Job { wanted: path(6), old_chains, host: grid(60, 60), seed: each(1, 2, 3) }
-  expect cost_of(job.repaired()) == (4, 30, 119)
-}
-
-test "pinning the undamaged pieces never gives a repair with fewer changes" (seed: u64) {
-  for drawn in [tiled_job(seed), damaged_job(seed, pin_share: F64(seed % 2) * 0.2)] {
-    for limit in [none, Size.of(1 + Int(seed / 2 % 3))] {
-      job = Job { ..drawn, limit }
-      undamaged = model.undamaged(job.wanted, job.host, job.unusable, job.old_chains, limit)
-      :found(careful) = Job { ..job, pinned: job.pinned + undamaged }.outcome() else continue
-      expect job.repaired().changed.size <= careful.changed.size
-    }
-  }
-}
-
-test "an undamaged piece moves if that changes fewer chains" (seed: u64) {
-  // The path's middle broke. The lone node is in the only way round, and the path could start again
-  // in the other piece of the host.
-  host = Graph { node_count: 8, edges: [(0, 1), (1, 2), (0, 3), (3, 2), (5, 6), (6, 7)] }
-  wanted = apart([path(3), path(1)])
-  job = Job { wanted, old_chains: [[0], [1], [2], [3]], host, unusable: [1], seed }
-  expect Job { ..job, pinned: [3] }.repaired().changed == [0, 1, 2]
-  expect job.repaired().changed == [1, 3]
-}
-
-test "an undamaged piece doesn't move if as many chains would change" (seed: u64) {
-  // The lone node could make way, or the path's end could move to the branch at 4.
-  host = Graph { node_count: 7, edges: [(0, 1), (1, 2), (0, 3), (3, 2), (0, 4), (4, 5), (5, 6)] }
-  wanted = apart([path(3), path(1)])
-  job = Job { wanted, old_chains: [[0], [1], [2], [3]], pinned: [0], host, unusable: [1], seed }
-  expect job.repaired().changed == [1, 2]
-}
+// Pieces that fit end to end in a narrow host are found -------------------------------------------
 
 test "new pieces that fit end to end after the old ones are found, and move none of those" (
   seed: u64,
@@ -354,4 +230,40 @@ test "a path that's cut in two moves past the others to the free end of a line" 
   wanted = apart(List.filled(5, path(8)))
   job = Job { wanted, old_chains, host: path(56), unusable: [3, 20], seed, effort }
   expect job.repaired().changed.size == 16
+}
+
+// The form of the answer --------------------------------------------------------------------------
+
+test "the README's example" {
+  host = Graph { node_count: 6, edges: [(0, 1), (1, 2), (3, 4), (4, 5), (0, 3), (1, 4), (2, 5)] }
+  job = Job { wanted: path(3), old_chains: [[0], [1], [2]], pinned: [0], host, unusable: [1] }
+  expect job.chains_and_changes() == ([[0], [3, 4, 5], [2]], [1])
+  expect Job { ..job, limit: 2 }.chains_and_changes() == ([[0], [3], [4]], [1, 2])
+}
+
+test "an edge that's listed twice gets a link for each listing, in that listing's direction" {
+  found = Job {
+    wanted: Graph { node_count: 3, edges: [(0, 1), (1, 0), (1, 2)] },
+    old_chains: [[0], [1], [2]],
+    pinned: [0],
+    host: grid(3, 2),
+    unusable: [1],
+  }.repaired()
+
+  expect found.embedding.chains == [[0], [3, 4, 5], [2]] and found.changed == [1]
+  expect found.embedding.links == [(0, 3), (3, 0), (5, 2)]
+}
+
+test "the order in which old nodes and pins are listed makes no difference" (seed: u64) {
+  job = damaged_job(seed, pin_share: 0.2)
+  old_chains = job.old_chains.map(chain => chain.reversed())
+  if job.outcome() is :found(found) {
+    expect Job { ..job, old_chains, pinned: job.pinned.reversed() + job.pinned }.repaired() == found
+  }
+}
+
+test "new chains share a long way evenly" {
+  old_chains: List<List<Int>> = [[0], [], [], [], [], [3599]]
+  job = Job { wanted: path(6), old_chains, host: grid(60, 60), seed: each(1, 2, 3) }
+  expect cost_of(job.repaired()) == (4, 30, 119)
 }
