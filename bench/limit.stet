@@ -2,15 +2,8 @@
 
 import embedding { Problem }
 import random
+import ../tests/runs { broken_grid, longest, must_find }
 import ../tests/shapes { chimera, complete, grid }
-
-fn first_chains(problem: Problem) -> List<List<Int>> {
-  var rng = random.new(1)
-  :found(found) = embedding.find(problem, edit rng) else panic("no embedding was found")
-  found.chains
-}
-
-fn longest(chains: [List<Int>]) -> Int { chains.map(chain => chain.size).max() else 0 }
 
 fn report(limit: Size?, summary: Str, time: Duration) {
   label: Text = if limit is some(most) { "limit {most}" } else { "no limit" }
@@ -59,11 +52,10 @@ fn measure_searches(name: Str, problem: Problem, limits: [Size?]) {
 fn main() {
   measure_searches("complete 32 in chimera 8", Problem.new(complete(32), chimera(8)), [none, 13, 7])
 
-  grid_chains = first_chains(Problem.new(grid(16, 16), chimera(12)))
-  broken = List.filled_by(1152, node => node).filter(node => node % 37 == 0)
+  (grid_problem, grid_chains) = broken_grid()
   measure_repairs(
     "grid 16 in chimera 12, every 37th node broken",
-    Problem.new(grid(16, 16), chimera(12), broken),
+    grid_problem,
     grid_chains,
     [none, 16, 8, 4, 2],
     runs: 5,
@@ -71,12 +63,12 @@ fn main() {
   measure_repairs(
     "complete 24 in chimera 8, four more nodes",
     Problem.new(complete(28), chimera(8)),
-    first_chains(Problem.new(complete(24), chimera(8))),
+    must_find(Problem.new(complete(24), chimera(8))).chains,
     [none, 24, 16],
     runs: 5,
   )
 
-  dense_chains = first_chains(Problem.new(complete(32), chimera(16)))
+  dense_chains = must_find(Problem.new(complete(32), chimera(16))).chains
   measure_repairs(
     "complete 32 in chimera 16, two chains broken",
     Problem.new(complete(32), chimera(16), [dense_chains[1][0], dense_chains[2][0]]),

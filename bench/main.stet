@@ -2,6 +2,7 @@
 
 import embedding { Graph, Problem }
 import random
+import ../tests/runs { longest }
 import ../tests/shapes { apart, chimera, complete, grid, path, ring, star }
 
 // A ring with random chords, so that nearly every node has `degree` neighbors.
@@ -26,8 +27,8 @@ fn measure(name: Str, wanted: Graph, host: Graph, broken_percent: Int = 0) {
   seconds = (Clock.monotonic() - start).float_seconds()
   summary: Text = match outcome {
     :found(found) => {
-      sizes = found.chains.map(chain => chain.size)
-      "longest chain {sizes.max() else 0}, {sizes.sum()} of {host.node_count} nodes used"
+      used = found.chains.sum(chain => chain.size)
+      "longest chain {longest(found.chains)}, {used} of {host.node_count} nodes used"
     }
     :impossible(shortage) => "impossible: {shortage}"
     :not_found => "not found"

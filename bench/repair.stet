@@ -2,16 +2,8 @@
 // the chains come out.
 
 import embedding { Graph, Problem }
-import random
+import ../tests/runs { broken_grid, longest, must_find, must_repair }
 import ../tests/shapes { chimera, complete, grid }
-
-fn search(problem: Problem) -> List<List<Int>> {
-  var rng = random.new(1)
-  :found(found) = embedding.find(problem, edit rng) else panic("no embedding was found")
-  found.chains
-}
-
-fn longest(chains: [List<Int>]) -> Int { chains.map(chain => chain.size).max() else 0 }
 
 fn span(numbers: [Int]) -> Text { "{numbers.min() else 0} to {numbers.max() else 0}" }
 
@@ -20,14 +12,13 @@ fn measure(name: Str, old_chains: [List<Int>], problems: [Problem]) {
   var changes = List<Int>(), lengths = List<Int>()
   started = Clock.monotonic()
   for problem in problems {
-    var rng = random.new(1)
-    :found(found) = embedding.repair(problem, old_chains, edit rng) else panic("{name}: not found")
+    found = must_repair(problem, old_chains)
     changes.push(found.changed.size)
     lengths.push(longest(found.embedding.chains))
   }
 
   repaired = Clock.monotonic()
-  chains = search(problems[0])
+  chains = must_find(problems[0]).chains
   search_time = Clock.monotonic() - repaired
   moved = List
     .filled_by(chains.size, owner => owner)
@@ -42,7 +33,7 @@ fn measure(name: Str, old_chains: [List<Int>], problems: [Problem]) {
 
 // Breaks the lowest node of each of the first few chains in turn.
 fn measure_breaks(name: Str, wanted: Graph, host: Graph, runs: Size) {
-  old_chains = search(Problem.new(wanted, host))
+  old_chains = must_find(Problem.new(wanted, host)).chains
   problems = List.filled_by(runs, owner => Problem.new(wanted, host, [old_chains[owner][0]]))
   measure("{name}, one node broken", old_chains, problems)
 }
@@ -52,17 +43,14 @@ fn main() {
   measure_breaks("complete 32 in chimera 16", complete(32), chimera(16), runs: 20)
   measure_breaks("complete 20 in chimera 360", complete(20), chimera(360), runs: 1)
 
-  old_chains = search(Problem.new(grid(16, 16), chimera(12)))
-  broken = List.filled_by(1152, node => node).filter(node => node % 37 == 0)
-  measure("grid 16 in chimera 12, every 37th node broken", old_chains, [
-    Problem.new(grid(16, 16), chimera(12), broken),
-  ])
+  (problem, old_chains) = broken_grid()
+  measure("grid 16 in chimera 12, every 37th node broken", old_chains, [problem])
   measure("grid 16 in chimera 12, two more rows", old_chains, [
     Problem.new(grid(16, 18), chimera(12)),
   ])
   measure(
     "complete 24 in chimera 8, four more nodes",
-    search(Problem.new(complete(24), chimera(8))),
+    must_find(Problem.new(complete(24), chimera(8))).chains,
     [Problem.new(complete(28), chimera(8))],
   )
 }

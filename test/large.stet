@@ -2,6 +2,7 @@
 
 import embedding { Effort, Graph, Problem }
 import random
+import ../tests/runs { longest, must_find, must_repair }
 import ../tests/shapes { apart, chimera, complete, grid, path, ring, star }
 
 fn expect_found(
@@ -13,34 +14,30 @@ fn expect_found(
 ) {
   problem = Problem.new(wanted, host, unusable)
 
-  // The limits are for one candidate too, since the best of several would hide a worse search.
+  // The bounds are for one candidate too, since the best of several would hide a worse search.
   for effort in [Effort { candidates: 1 }, Effort {}] {
-    var rng = random.new(1)
-    :found(found) = embedding.find(problem, edit rng, effort) else panic("{name}: none was found")
+    found = must_find(problem, effort: effort)
     embedding.check(problem, found)
-    longest = found.chains.map(chain => chain.size).max() else 0
-    if longest > max_length { panic("{name}: a chain has {longest} nodes") }
+    length = longest(found.chains)
+    if length > max_length { panic("{name}: a chain has {length} nodes") }
   }
 }
 
 // Embeds the design, breaks a node of its first chain, and expects just that chain to change.
 fn expect_mended(name: Str, wanted: Graph, host: Graph) {
-  var rng = random.new(1)
-  :found(first) = embedding.find(Problem.new(wanted, host), edit rng, Effort { candidates: 1 })
-    else panic("{name}: none was found")
+  first = must_find(Problem.new(wanted, host), effort: Effort { candidates: 1 })
   problem = Problem.new(wanted, host, [first.chains[0][0]])
   pinned = List.filled_by(wanted.node_count / 2, i => 2 * i + 1)
-  :found(found) = embedding.repair(problem, first.chains, edit rng, pinned: pinned)
-    else panic("{name}: no repair was found")
+  found = must_repair(problem, first.chains, pinned: pinned)
   if found.changed != [0] { panic("{name}: {found.changed.size} chains changed") }
 }
 
 // Every old chain has two nodes or more, and needs only one.
 fn expect_shrunk(name: Str, problem: Problem, old_chains: [List<Int>]) {
+  found = must_repair(problem, old_chains, limit: 1)
+  if longest(found.embedding.chains) > 1 { panic("{name}: a chain is too long") }
+
   var rng = random.new(1)
-  :found(found) = embedding.repair(problem, old_chains, edit rng, limit: 1)
-    else panic("{name}: no repair was found")
-  if found.embedding.chains.any(chain => chain.size > 1) { panic("{name}: a chain is too long") }
   if embedding.repair(problem, old_chains, edit rng, limit: 0) is not :not_found {
     panic("{name}: the repair should have given up")
   }
@@ -50,26 +47,15 @@ fn expect_shrunk(name: Str, problem: Problem, old_chains: [List<Int>]) {
 fn expect_thinned() {
   strip = List.filled_by(299_998, i => i + 1)
   problem = Problem.new(path(3), grid(2, 150_000))
-  var rng = random.new(1)
   least = Effort { attempts: 1, shortening_rounds: 0, refinements: 0 }
-  :found(found) = embedding.repair(
-    problem,
-    [[0], strip, [299_999]],
-    edit rng,
-    least,
-    [0, 2],
-    limit: 200_000,
-  ) else panic("a thick chain: no repair was found")
+  found =
+    must_repair(problem, [[0], strip, [299_999]], effort: least, pinned: [0, 2], limit: 200_000)
   if found.changed != [1] { panic("a thick chain: {found.changed} changed") }
 }
 
 fn expect_ring_shared(size: Size, host_size: Size) {
-  var rng = random.new(1)
   effort = Effort { attempts: 2, untangling_rounds: 2, shortening_rounds: 0, refinements: 0 }
-  problem = Problem.new(ring(size), ring(host_size))
-  if embedding.find(problem, edit rng, effort, limit: host_size / size) is not :found(_) {
-    panic("a ring of {size} wasn't found in a ring of {host_size}")
-  }
+  _ = must_find(Problem.new(ring(size), ring(host_size)), effort: effort, limit: host_size / size)
 }
 
 fn main() {

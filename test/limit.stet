@@ -2,17 +2,14 @@
 
 import embedding { Problem }
 import random
-import ../tests/shapes { chimera, complete, grid }
-
-fn longest(chains: [List<Int>]) -> Size { chains.map(chain => chain.size).max() else 0 }
+import ../tests/runs { broken_grid, longest, must_find, must_repair }
+import ../tests/shapes { chimera, complete }
 
 fn expect_search_keeps_limit() {
   problem = Problem.new(complete(32), chimera(8))
-  var rng = random.new(1)
-  :found(found) = embedding.find(problem, edit rng, limit: 13) else panic("none was found")
-  if longest(found.chains) > 13 { panic("a chain is over the limit") }
+  if longest(must_find(problem, limit: 13).chains) > 13 { panic("a chain is over the limit") }
 
-  rng = random.new(1)
+  var rng = random.new(1)
   if embedding.find(problem, edit rng, limit: 7) is not :not_found {
     panic("the search should have given up")
   }
@@ -20,16 +17,10 @@ fn expect_search_keeps_limit() {
 
 // With no limit, mending these 17 damaged chains gives one of 34 nodes.
 fn expect_few_changes(limit: Size, max_mean: Int) {
-  var rng = random.new(1)
-  :found(first) =
-    embedding.find(Problem.new(grid(16, 16), chimera(12)), edit rng) else panic("none was found")
-  unusable = List.filled_by(1152, node => node).filter(node => node % 37 == 0)
-  problem = Problem.new(grid(16, 16), chimera(12), unusable)
+  (problem, old_chains) = broken_grid()
   var counts = List<Int>()
   for seed in 1..=5 {
-    rng = random.new(seed)
-    :found(found) = embedding.repair(problem, first.chains, edit rng, limit: limit)
-      else panic("no repair was found")
+    found = must_repair(problem, old_chains, seed, limit: limit)
     embedding.check(problem, found.embedding)
     if longest(found.embedding.chains) > limit { panic("a chain is over the limit") }
     counts.push(found.changed.size)
@@ -37,7 +28,8 @@ fn expect_few_changes(limit: Size, max_mean: Int) {
 
   Log.line("with a limit of {limit}, the repairs changed {counts}")
 
-  // The first bound is the owner's. The second is nearer to what it manages.
+  // No run may move more than about a third of the 256 chains. The mean has a tighter bound, which
+  // is near to what the repairs manage.
   if counts.any(count => count > 80) or counts.sum() > 5 * max_mean {
     panic("too many chains changed")
   }
@@ -46,8 +38,7 @@ fn expect_few_changes(limit: Size, max_mean: Int) {
 // Adds a free neighboring node to one of the longest chains, which takes it over the limit.
 fn expect_spare_node_dropped() {
   problem = Problem.new(complete(32), chimera(8))
-  var rng = random.new(1)
-  :found(first) = embedding.find(problem, edit rng) else panic("none was found")
+  first = must_find(problem)
   limit = longest(first.chains)
   used = Set.of(first.chains.flat_map(chain => chain))
   var tried = 0
@@ -61,9 +52,7 @@ fn expect_spare_node_dropped() {
     old_chains[owner].push(spare)
     others = List.filled_by(32, other => other).filter(other => other != owner)
     for pinned in [[], others] {
-      rng = random.new(1)
-      :found(found) = embedding.repair(problem, old_chains, edit rng, pinned: pinned, limit: limit)
-        else panic("node {spare} in chain {owner} lost the embedding")
+      found = must_repair(problem, old_chains, pinned: pinned, limit: limit)
       if found.changed != [owner] {
         panic("node {spare} in chain {owner} changed {found.changed}")
       }

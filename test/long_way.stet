@@ -2,6 +2,7 @@
 
 import embedding { Effort, Graph, Problem, Repair }
 import random
+import ../tests/runs { must_repair }
 import ../tests/shapes { apart, chimera, complete, grid, path, ring, star }
 
 data Job {
@@ -12,10 +13,8 @@ data Job {
 }
 
 fn Job.timed_repair(self, effort: Effort) -> (Repair, Duration) {
-  var rng = random.new(1)
   started = Clock.monotonic()
-  :found(found) = embedding.repair(@problem, @old_chains, edit rng, effort, @pinned, @limit)
-    else panic("no repair was found")
+  found = must_repair(@problem, @old_chains, seed: 1, effort, @pinned, @limit)
   (found, Clock.monotonic() - started)
 }
 

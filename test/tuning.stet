@@ -1,19 +1,17 @@
 // Shows that two steps of the search earn their keep. At the default effort, either one saves so
 // few nodes that luck can hide it, so each is measured where it matters most.
 //
-// Each limit lies between the mean that the search gives and the mean without that step, and is
+// Each bound lies between the mean that the search gives and the mean without that step, and is
 // several standard errors from both. So a change which only draws other random numbers passes.
 
 import embedding { Effort, Problem }
-import random
+import ../tests/runs { must_find }
 import ../tests/shapes { chimera, complete, grid }
 
 fn expect_few_nodes(name: Str, problem: Problem, effort: Effort, runs: Size, max_nodes: F64) {
   var nodes = 0
   for seed in 1..=runs {
-    var rng = random.new(u64(seed))
-    :found(found) = embedding.find(problem, edit rng, effort) else panic("{name}: none was found")
-    nodes += found.chains.sum(chain => chain.size)
+    nodes += must_find(problem, seed, effort).chains.sum(chain => chain.size)
   }
 
   mean_nodes = F64(nodes) / F64(runs)
