@@ -71,7 +71,7 @@ pub spec fn is_no_worse(best: Found?, lengths: [Int]) -> Bool {
       or lengths_of(kept.chains).sum() <= lengths.sum())
 }
 
-// Whether its changes, if there is one, were counted against these old chains.
+// Whether the changes of what was found, if anything was, were counted against these old chains.
 pub spec fn is_counted(found: Found?, old_chains: [List<Int>]) -> Bool {
   if found is some(mended) { mended.changed == given.changes(old_chains, mended.chains) }
 }
